@@ -1,0 +1,61 @@
+// One of the four small tables: every total that a group of invoices can make, in rising order.
+import ./money { Cents }
+
+pub const max_invoices = 64
+pub const max_group_size = max_invoices / 4
+
+// A set of invoices. Bit i stands for the invoice at position i in the whole list.
+pub type Selection = u64
+
+// Stands for all of the sets that have one total. The search handles them as one, so equal totals
+// make it faster, and it can still count them and say what they share.
+pub data Bucket {
+  total: Int,
+  count: u64,
+  common: Selection,  // the invoices that are in every one of the sets
+}
+
+pub type Group {
+  pub readonly buckets: List<Bucket>,
+  sets: List<Selection>,  // sorted by total
+  starts: List<Size>,     // where each bucket's sets begin
+}
+
+// Builds the table for the invoices from position `start` up to `end`. It includes the empty set.
+pub fn Group.new(amounts: [Cents], start: Size, end: Size) -> Group {
+  require start <= end <= amounts.size <= max_invoices, end - start <= max_group_size
+
+  var subsets: List<(Int, Selection)> = [(0, 0)]
+  for position in start..end {
+    for i in 0..subsets.size {
+      (total, set) = subsets[i]
+      subsets.push((total + amounts[position], set | (u64(1) << position)))
+    }
+  }
+
+  subsets.sort_by_int(((total, _)) => total)
+
+  var buckets = List<Bucket>(), starts = List<Size>()
+  for i, (total, set) in subsets {
+    if i == 0 or subsets[i - 1].0 != total {
+      buckets.push(Bucket { total, count: 0, common: set })
+      starts.push(i)
+    }
+
+    edit bucket = buckets[buckets.size - 1]
+    bucket.count += 1
+    bucket.common &= set
+  }
+
+  Group { buckets, sets: subsets.map(((_, set)) => set), starts }
+}
+
+pub fn Group.lowest(self) -> Int { @buckets[0].total }
+
+pub fn Group.highest(self) -> Int { @buckets[@buckets.size - 1].total }
+
+// Returns the sets that the bucket at this index stands for.
+pub fn Group.sets_in(self, index: Size) -> [Selection] {
+  start = @starts[index]
+  @sets[start..start + Int(@buckets[index].count)]
+}
