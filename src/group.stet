@@ -7,6 +7,16 @@ pub const max_group_size = max_invoices / 4
 // A set of invoices. Bit i stands for the invoice at position i in the whole list.
 pub type Selection = u64
 
+// Returns the positions of a set's invoices, in rising order.
+pub fn positions(set: Selection) -> List<Size> {
+  var found = List<Size>()
+  for position in 0..max_invoices {
+    if (set >> position) & 1 == 1 { found.push(position) }
+  }
+
+  found
+}
+
 // Stands for all of the sets that have one total. The search handles them as one, so equal totals
 // make it faster, and it can still count them and say what they share.
 pub data Bucket {

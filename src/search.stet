@@ -1,0 +1,93 @@
+// The Schroeppel-Shamir search for the sets of invoices that match a payment.
+//
+// The invoices are split into a left half and a right half, of two groups each. The left half's
+// totals are streamed upward and the right half's downward. With a fee, one left total can match a
+// run of right totals, and the next one can match some of them again, so that run is kept in a
+// window. It has at most one entry for each cent of the fee, and one more.
+import ./group { Bucket, Group, Selection, max_invoices }
+import ./money { Cents }
+import ./payment { Payment }
+import ./stream { Stream }
+
+const everything = ~u64(0)
+
+pub type Search {
+  pub readonly payment: Payment,
+  amounts: List<Cents>,
+  rising: Stream,
+  falling: Stream,
+  left: Bucket?,   // the rising total that's being matched
+  right: Bucket?,  // the next falling total, which hasn't entered the window
+  window: Deque<Bucket> = Deque(),
+  sets_in_window: u64 = 0,
+
+  // How many sets have matched so far. Only the empty set can never match, so this fits.
+  pub readonly count: u64 = 0,
+
+  // The invoices of each half that are in every set that has matched.
+  left_common: Selection = everything,
+  right_common: Selection = everything,
+}
+
+pub fn Search.new(amounts: [Cents], payment: Payment) -> Search {
+  require amounts.size <= max_invoices
+
+  a = quarter(amounts, 0)
+  b = quarter(amounts, 1)
+  c = quarter(amounts, 2)
+  d = quarter(amounts, 3)
+
+  // Each stream starts at its first total that the other half could bring to the payment.
+  var rising = Stream.new(a, b, :rising, payment.lowest_total() - c.highest() - d.highest())
+  var falling = Stream.new(c, d, :falling, payment.highest_total() - a.lowest() - b.lowest())
+  left = rising.next()
+  right = falling.next()
+  Search { payment, amounts, rising, falling, left, right }
+}
+
+fn quarter(amounts: [Cents], index: Size) -> Group {
+  Group.new(amounts, amounts.size * index / 4, amounts.size * (index + 1) / 4)
+}
+
+// It's finished once either half has no total left that could match.
+pub fn Search.is_finished(self) -> Bool { @left is none or (@right is none and @window.is_empty()) }
+
+// Returns the positions of the invoices that are known to be in every matching set.
+pub fn Search.certainly_paid(self) -> List<Size> {
+  // Nothing is certain if there may be more sets to find, or if no set explains the payment.
+  claim if not @is_finished() or @count == 0 { result.is_empty() }
+
+  if not @is_finished() or @count == 0 { return [] }
+  group.positions(@left_common | @right_common)
+}
+
+// Moves one of the streams on by one total. It does nothing once the search is finished.
+pub fn Search.step(edit self) {
+  left = @left else return
+
+  // The left totals only rise, so a right total that's too high now will never match again.
+  ceiling = @payment.highest_total() - left.total
+  while @window.first() is some(oldest) and oldest.total > ceiling {
+    @sets_in_window -= oldest.count
+    _ = @window.pop_front()
+  }
+
+  if @right is some(right) and left.total + right.total >= @payment.lowest_total() {
+    if right.total <= ceiling {
+      @window.push_back(right)
+      @sets_in_window += right.count
+      @right_common &= right.common
+    }
+
+    @right = @falling.next()
+    return
+  }
+
+  // The window now has exactly the right totals that match this left one.
+  if not @window.is_empty() {
+    @count += left.count * @sets_in_window
+    @left_common &= left.common
+  }
+
+  @left = @rising.next()
+}

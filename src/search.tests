@@ -1,0 +1,71 @@
+import random
+import ./plain
+
+type Small = Int where -3 <= it <= 9  // With so few amounts, totals are often equal.
+type SmallPayment = Int where 1 <= it <= 30
+type SmallFee = Int where 0 <= it <= 6
+
+fn start(amounts: [Int], amount: Int, max_fee: Int = 0) -> Search {
+  Search.new(amounts.map(it => Cents(it)), Payment { amount, max_fee })
+}
+
+fn finish(amounts: [Int], amount: Int, max_fee: Int = 0) -> Search {
+  var search = start(amounts, amount, max_fee)
+  while not search.is_finished() { search.step() }
+  search
+}
+
+fn Search.verdict(self) -> (u64, List<Int>) { (@count, @certainly_paid().map(it => Int(it))) }
+
+fn expect_plain_result(amounts: [Int], amount: Int, max_fee: Int) {
+  sets = plain.matching_sets(amounts, amount, max_fee)
+  var search = start(amounts, amount, max_fee)
+  while not search.is_finished() {
+    expect search.certainly_paid().is_empty()
+    expect search.window.size <= max_fee + 1
+    search.step()
+  }
+
+  expect search.verdict() == (u64(sets.size), plain.in_every_set(sets))
+}
+
+test "it agrees with trying every set" (drawn: List<Small>, amount: SmallPayment, fee: SmallFee) {
+  expect_plain_result(drawn.first_items(10).map(it => Int(it)), amount, fee)
+}
+
+test "it agrees on every small case" {
+  var amounts = List<Int>()
+  for _ in 0..each(0..5) { amounts.push(each(-1, 0, 1, 2)) }
+  for amount in 1..=5 {
+    for max_fee in 0..=2 { expect_plain_result(amounts, amount, max_fee) }
+  }
+}
+
+// Here few sets match, so some invoices are certain and others aren't.
+test "it agrees when amounts are spread out" (seed: u64) {
+  var rng = random.new(seed)
+  amounts = List.filled_by(1 + rng.below(11), _ => 1 + rng.below(2000))
+  expect_plain_result(amounts, 1 + rng.below(amounts.sum()), rng.below(30))
+}
+
+test "the fee is allowed to the cent, and only above the payment" {
+  expect finish([1000], each(975, 1000), 25).verdict() == (1, [0])
+  expect finish([1000], each(974, 1001), 25).verdict() == (0, [])
+}
+
+test "an invoice isn't used twice" { expect finish([500, 1, 2, 3], 1000).count == 0 }
+
+test "neither of two equal invoices is certain" {
+  expect finish([300, 300, 1000, 7], 1300).verdict() == (2, [2])
+}
+
+test "forty equal invoices make every set of twenty" {
+  expect finish(List.filled(40, 50_000), 1_000_000).verdict() == (137_846_528_820, [])
+}
+
+test "the largest amounts, and the largest count" {
+  most = money.max_cents
+  expect finish(List.filled(64, most), most, most).count == 64 + 64 * 63 / 2
+  expect finish(List.filled(63, -most) + [most], most).verdict() == (1, [63])
+  expect finish(List.filled(64, 1), 1, 63).verdict() == (u64.max_value(), [])
+}
