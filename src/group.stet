@@ -65,7 +65,34 @@ pub fn Group.lowest(self) -> Int { @buckets[0].total }
 pub fn Group.highest(self) -> Int { @buckets[@buckets.size - 1].total }
 
 // Returns the sets that the bucket at this index stands for.
-pub fn Group.sets_in(self, index: Size) -> [Selection] {
+fn Group.sets_in(self, index: Size) -> [Selection] {
   start = @starts[index]
   @sets[start..start + Int(@buckets[index].count)]
+}
+
+// Visits every way to make a total from a set of each group. It stops, and returns false, as soon
+// as `visit` returns false. The search doesn't store the sets behind a total, so this finds them
+// again, by walking up one table and down the other.
+pub fn each_set<E>(
+  first: Group,
+  second: Group,
+  total: Int,
+  visit: fn(Selection) -> Bool fails E,
+) -> Bool {
+  var i = 0, j = second.buckets.size - 1
+  while i < first.buckets.size and j >= 0 {
+    sum = first.buckets[i].total + second.buckets[j].total
+    if sum == total {
+      for one in first.sets_in(i) {
+        for other in second.sets_in(j) {
+          if not visit(one | other) { return false }
+        }
+      }
+    }
+
+    i += Int(sum <= total)
+    j -= Int(sum >= total)
+  }
+
+  true
 }

@@ -6,7 +6,7 @@
 // window. It has at most one entry for each cent of the fee, and one more.
 import ./group { Bucket, Group, Selection, max_invoices }
 import ./money { Cents }
-import ./payment { Payment }
+import ./payment { Answer, Payment }
 import ./stream { Stream }
 
 const everything = ~u64(0)
@@ -14,12 +14,14 @@ const everything = ~u64(0)
 pub type Search {
   pub readonly payment: Payment,
   amounts: List<Cents>,
+  groups: [Group; 4],
   rising: Stream,
   falling: Stream,
   left: Bucket?,   // the rising total that's being matched
   right: Bucket?,  // the next falling total, which hasn't entered the window
   window: Deque<Bucket> = Deque(),
   sets_in_window: u64 = 0,
+  is_listing: Bool = true,
 
   // How many sets have matched so far. Only the empty set can never match, so this fits.
   pub readonly count: u64 = 0,
@@ -42,7 +44,7 @@ pub fn Search.new(amounts: [Cents], payment: Payment) -> Search {
   var falling = Stream.new(c, d, :falling, payment.highest_total() - a.lowest() - b.lowest())
   left = rising.next()
   right = falling.next()
-  Search { payment, amounts, rising, falling, left, right }
+  Search { payment, amounts, groups: [a, b, c, d], rising, falling, left, right }
 }
 
 fn quarter(amounts: [Cents], index: Size) -> Group {
@@ -62,7 +64,10 @@ pub fn Search.certainly_paid(self) -> List<Size> {
 }
 
 // Moves one of the streams on by one total. It does nothing once the search is finished.
-pub fn Search.step(edit self) {
+//
+// Each set that matches is passed to `visit`, until that first returns false. After that, sets are
+// still counted, and still decide what's certain.
+pub fn Search.step<E>(edit self, visit: fn(Answer) -> Bool fails E) {
   left = @left else return
 
   // The left totals only rise, so a right total that's too high now will never match again.
@@ -87,7 +92,21 @@ pub fn Search.step(edit self) {
   if not @window.is_empty() {
     @count += left.count * @sets_in_window
     @left_common &= left.common
+    if @is_listing { @is_listing = @list_matches(left.total, visit) }
   }
 
   @left = @rising.next()
+}
+
+// Visits the sets that a left total makes with the window. Returns false once `visit` has.
+fn Search.list_matches<E>(self, left_total: Int, visit: fn(Answer) -> Bool fails E) -> Bool {
+  group.each_set(@groups[0], @groups[1], left_total, left_set => {
+    @window.all(right => {
+      group.each_set(@groups[2], @groups[3], right.total, right_set => {
+        answer = @payment.check(@amounts, left_set | right_set)
+          else panic("the search found a set that doesn't add up")
+        visit(answer)
+      })
+    })
+  })
 }

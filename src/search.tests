@@ -11,7 +11,7 @@ fn start(amounts: [Int], amount: Int, max_fee: Int = 0) -> Search {
 
 fn finish(amounts: [Int], amount: Int, max_fee: Int = 0) -> Search {
   var search = start(amounts, amount, max_fee)
-  while not search.is_finished() { search.step() }
+  while not search.is_finished() { search.step(_ => false) }
   search
 }
 
@@ -19,13 +19,18 @@ fn Search.verdict(self) -> (u64, List<Int>) { (@count, @certainly_paid().map(it 
 
 fn expect_plain_result(amounts: [Int], amount: Int, max_fee: Int) {
   sets = plain.matching_sets(amounts, amount, max_fee)
-  var search = start(amounts, amount, max_fee)
+  var search = start(amounts, amount, max_fee), listed = List<List<Int>>()
   while not search.is_finished() {
     expect search.certainly_paid().is_empty()
     expect search.window.size <= max_fee + 1
-    search.step()
+    search.step(answer => {
+      listed.push(answer.positions.map(it => Int(it)))
+      true
+    })
   }
 
+  expect listed.sorted() == sets
+  expect finish(amounts, amount, max_fee).verdict() == search.verdict()
   expect search.verdict() == (u64(sets.size), plain.in_every_set(sets))
 }
 
@@ -68,4 +73,17 @@ test "the largest amounts, and the largest count" {
   expect finish(List.filled(64, most), most, most).count == 64 + 64 * 63 / 2
   expect finish(List.filled(63, -most) + [most], most).verdict() == (1, [63])
   expect finish(List.filled(64, 1), 1, 63).verdict() == (u64.max_value(), [])
+}
+
+test "listing stops when asked, and counting goes on" {
+  wanted = each(1, 2, 69)
+  var search = start(List.filled(8, 5), 20), visits = 0
+  while not search.is_finished() {
+    search.step(_ => {
+      visits += 1
+      visits < wanted
+    })
+  }
+
+  expect visits == wanted and search.count == 70
 }
