@@ -1,0 +1,72 @@
+// Reads the list of open invoices, which is CSV with the columns "invoice" and "amount".
+import csv
+import unicode
+import ./group { max_invoices }
+import ./money { Cents }
+
+pub data Invoice { name: Text, amount: Cents }
+
+pub data BadLine { line: Size, problem: Problem }
+
+pub type Problem =
+  | not_csv(csv.ErrorKind)
+  | missing_column
+  | no_name
+  | repeated_name(first_line: Size)
+  | bad_amount
+  | too_many
+
+pub fn Problem.message(self) -> Text {
+  match self {
+    :not_csv(:wrong_cell_count) =>
+      "it has more or fewer cells than the heading (an amount with a comma needs quotes)"
+    :not_csv(kind) => "{kind.message()}"
+    :missing_column => "expected a heading with the columns invoice and amount"
+    :no_name => "the invoice has no name"
+    :repeated_name(first_line) => "this invoice is already on line {first_line}"
+    :bad_amount => "the amount {money.expected_form}"
+    :too_many => "there are more than {max_invoices} invoices"
+  }
+}
+
+pub fn parse(text: Str) -> List<Invoice> {
+  claim if succeeds { result.size <= max_invoices }
+
+  read_rows(text) catch csv.ParseError(e) {
+    fail BadLine { line: e.line, problem: :not_csv(e.kind) }
+  }
+}
+
+fn read_rows(text: Str) -> List<Invoice> {
+  claim if succeeds { result.size <= max_invoices }
+
+  var reader = csv.named_reader(text, ',')
+  reader.rename_columns(name => name.trim().lower_ascii())
+  name_column = reader.names.find("invoice") else fail bad_line(reader, :missing_column)
+  amount_column = reader.names.find("amount") else fail bad_line(reader, :missing_column)
+
+  var invoices = List<Invoice>(), first_lines = Map<Text, Size>()
+  while reader.next() {
+    // A spreadsheet saves an empty row as a line of commas.
+    if reader.row.all(cell => cell.is_blank()) { continue }
+
+    name = unicode.trim(reader.row[name_column])
+    if name.is_empty() { fail bad_line(reader, :no_name) }
+
+    // An invoice that was listed twice could be used twice in one set.
+    key = unicode.name_key(name)
+    if first_lines.get(key) is some(line) { fail bad_line(reader, :repeated_name(line)) }
+    first_lines[key] = reader.line
+
+    amount =
+      money.parse(unicode.trim(reader.row[amount_column])) else fail bad_line(reader, :bad_amount)
+    if invoices.size == max_invoices { fail bad_line(reader, :too_many) }
+    invoices.push(Invoice { name, amount })
+  }
+
+  invoices
+}
+
+fn bad_line(reader: csv.Reader, problem: Problem) -> BadLine {
+  BadLine { line: reader.line, problem }
+}

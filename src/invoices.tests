@@ -1,0 +1,46 @@
+const heading = "invoice,amount\n"
+
+test "a spreadsheet's export is read, and its other columns are ignored" {
+  text = "\u{feff}Date, Amount ,Invoice\r\n4 Jan,\"$1,200.50\", A 1 \r\n,,\r\n\r\n,-80,CN-2\r\n"
+  expect parse(text)
+    == [Invoice { name: "A 1", amount: 120_050 }, Invoice { name: "CN-2", amount: -8000 }]
+  expect parse(heading).is_empty()
+}
+
+test "the heading is required" {
+  expect parse(each("", "A1,100\n", "invoice,total\nA1,100\n")) fails BadLine {
+    line: 1,
+    problem: :missing_column,
+  }
+
+  expect parse("invoice,amount,Amount\n") fails BadLine { problem: :not_csv(:duplicate_column), .. }
+}
+
+test "an invoice can't be listed twice, however it's capitalized" {
+  expect parse("{heading}A1,1\nA2,1\n{each("A1", " a1")},2\n") fails BadLine {
+    line: 4,
+    problem: :repeated_name(2),
+  }
+}
+
+test "a row that can't be read is refused, and not skipped" {
+  expect parse("{heading}A1,1\n,500\n") fails BadLine { line: 3, problem: :no_name }
+  expect parse("{heading}A1,{each("", "1.005")}\n") fails BadLine { line: 2, problem: :bad_amount }
+  expect parse("{heading}A1{each("", ",1,200.50")}\n") fails BadLine {
+    line: 2,
+    problem: :not_csv(:wrong_cell_count),
+  }
+}
+
+test "there can be 64 invoices" {
+  full = heading + List.filled_by(64, i => "A{i},1\n").join("")
+  expect parse(full).size == 64
+  expect parse("{full}B,1\n") fails BadLine { line: 66, problem: :too_many }
+}
+
+test "damaged text is read or refused, with no panic" (position: u8, new_byte: u8?) {
+  var bytes = copy "invoice,amount,note\nA1,\"$1,200.50\",x\nA2,-3,\n".bytes
+  index = Int(position) % bytes.size
+  if new_byte is some(byte) { bytes[index] = byte } else { bytes.truncate(index) }
+  _ = parse(bytes.utf8_lossy()) catch BadLine(_) { return }
+}
