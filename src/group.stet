@@ -72,15 +72,15 @@ fn Group.sets_in(self, index: Size) -> [Selection] {
 
 // Visits every way to make a total from a set of each group. It stops, and returns false, as soon
 // as `visit` returns false. The search doesn't store the sets behind a total, so this finds them
-// again, by walking up one table and down the other.
+// again, by walking down one table and up the other.
 pub fn each_set<E>(
   first: Group,
   second: Group,
   total: Int,
   visit: fn(Selection) -> Bool fails E,
 ) -> Bool {
-  var i = 0, j = second.buckets.size - 1
-  while i < first.buckets.size and j >= 0 {
+  var i = first.buckets.size - 1, j = 0
+  while i >= 0 and j < second.buckets.size {
     sum = first.buckets[i].total + second.buckets[j].total
     if sum == total {
       for one in first.sets_in(i) {
@@ -90,8 +90,8 @@ pub fn each_set<E>(
       }
     }
 
-    i += Int(sum <= total)
-    j -= Int(sum >= total)
+    i -= Int(sum >= total)
+    j += Int(sum <= total)
   }
 
   true

@@ -36,3 +36,16 @@ fn is_whole_number(text: Str) -> Bool {
 fn is_digits(text: Str) -> Bool {
   not text.is_empty() and text.bytes.all(byte => byte.is_digit())
 }
+
+// An amount on the command line.
+pub data Amount { cents: Cents }
+
+pub Amount is Shown {
+  fn text(self) -> Text { format(@cents) }
+}
+
+pub Amount is FromText {
+  misfit = expected_form
+
+  fn read(text: Str) -> Amount? { Amount { cents: try parse(text) } }
+}

@@ -1,0 +1,51 @@
+// The wording of the results.
+import printf
+import unicode
+import ./invoices { Invoice }
+import ./money
+import ./payment { Answer, Payment }
+import ./search { Search }
+
+pub fn answer_line(number: Int, answer: Answer, open: [Invoice], payment: Payment) -> Text {
+  names = answer.positions.map(position => printf.replace_control_chars(open[position].name))
+  fee = answer.total - payment.amount
+  fee_note = if fee == 0 { "" } else { ", less a fee of {money.format(fee)}" }
+  "{number}. {names.join(" + ")} = {money.format(answer.total)}{fee_note}"
+}
+
+// Returns the lines that follow the sets, of which `shown` were printed.
+pub fn summary(search: Search, shown: Size, open: [Invoice]) -> List<Text> {
+  payment = describe(search.payment)
+  if search.count == 0 { return ["No set of invoices matches {payment}."] }
+
+  count = "{search.count}".with_commas()
+  sets_match = if search.count == 1 { "set matches" } else { "sets match" }
+  var lines: List<Text> = ["{count} {sets_match} {payment}."]
+  if u64(shown) < search.count {
+    lines.push("Sets shown: {shown}. To see every one, use --all.")
+  }
+
+  lines + paid_lines(search.certainly_paid(), open)
+}
+
+fn paid_lines(paid: [Size], open: [Invoice]) -> List<Text> {
+  if paid.is_empty() {
+    return ["No invoice is in every set, so none is certainly paid."]
+  }
+
+  rows: List<List<Text>> = paid.map(at => [open[at].name, money.format(open[at].amount)])
+  listing = unicode.format_table(rows, [:left, :right])
+  var lines: List<Text> = ["Certainly paid (in every set):"]
+  for line in listing.lines() { lines.push("  {line}") }
+  lines
+}
+
+fn describe(payment: Payment) -> Text {
+  fee_note = if payment.max_fee == 0 {
+    ""
+  } else {
+    " with a fee of up to {money.format(payment.max_fee)}"
+  }
+
+  "a payment of {money.format(payment.amount)}{fee_note}"
+}
