@@ -13,17 +13,22 @@ import ./search { Search }
 const exit_matched = 0
 const exit_no_match = 1
 const exit_bad_input = 2
+const exit_unfinished = 3
+
+// Reading the clock takes about as long as a step of the search.
+const steps_between_clock_reads = 64
 
 type Received = Amount where it.cents > 0, "must be more than 0"
 type Fee = Amount where it.cents >= 0, "can't be negative"
 
 // Finds which open invoices add up to a payment.
 data Options {
-  file: cli.FileOrDash,  // CSV with the columns invoice and amount, or - for standard input
-  payment: Received,     // the amount that arrived
-  fee: Fee?,             // the most that may have been kept back from the payment
-  show: Size = 20,       // how many sets to print, though all of them are counted
-  all: Bool,             // print every set
+  file: cli.FileOrDash,   // CSV with the columns invoice and amount, or - for standard input
+  payment: Received,      // the amount that arrived
+  fee: Fee?,              // the most that may have been kept back from the payment
+  show: Size = 20,        // how many sets to print, though all of them are counted
+  all: Bool,              // print every set
+  time_limit: Duration?,  // give up after this long, such as 30s, and call nothing certain
 }
 
 Options is cli.Cli { file as "FILE", payment as "PAYMENT", fee as "--fee AMOUNT" }
@@ -41,19 +46,30 @@ fn main() -> u8 {
 
 fn match_payment(open: [Invoice], options: Options) -> u8 {
   payment = Payment { amount: options.payment.cents, max_fee: options.fee?.cents else 0 }
+  deadline = options.time_limit.map(limit => Clock.monotonic() + limit)
   var search = Search.new(open.map(invoice => invoice.amount), payment), shown = 0
-  while not search.is_finished() {
-    search.step(answer => {
-      if shown == options.show and not options.all { return false }
-      shown += 1
-      Console.print(report.answer_line(shown, answer, open, payment))
-      true
-    })
+  loop {
+    for _ in 0..steps_between_clock_reads {
+      search.step(answer => {
+        // One step can have billions of sets to print, so the deadline applies here too.
+        if (shown == options.show and not options.all) or is_past(deadline) { return false }
+        shown += 1
+        Console.print(report.answer_line(shown, answer, open, payment))
+        true
+      })
+    }
+
+    if search.is_finished() or is_past(deadline) { break }
   }
 
   if shown > 0 { Console.print("") }
   for line in report.summary(search, shown, open) { Console.print(line) }
+  if not search.is_finished() { return exit_unfinished }
   if search.count > 0 { exit_matched } else { exit_no_match }
+}
+
+fn is_past(deadline: MonotonicTime?) -> Bool {
+  deadline is some(time) and Clock.monotonic() >= time
 }
 
 fn refuse(message: Str) -> u8 {

@@ -48,7 +48,7 @@ test "a set that isn't shown still keeps an invoice from being certain" with sce
     1. A1 = 300.00
 
     2 sets match a payment of 300.00.
-    Sets shown: 1. To see every one, use --all.
+    Sets shown: 1. To see every one, use --all with no time limit.
     No invoice is in every set, so none is certainly paid.
 
     """
@@ -64,6 +64,23 @@ test "if no set matches, nothing is called paid" with scenarios {
     expect run_command("open.csv 300.01") == CommandResult { exit_code: 1, stdout }
     expect run_command("- 300.01", input: "invoice,amount\n")
       == CommandResult { exit_code: 1, stdout }
+  })
+}
+
+test "a search that runs out of time calls nothing certain" with scenarios {
+  // Every set that matches has Big, but a search that stops early can't know that.
+  var input = "invoice,amount\n"
+  for i in 0..19 { input.add("N{i},{1 << i}\n") }
+  input.add("Big,1000000\n")
+  with_tool(() => {
+    stopped = run_command("- 1000000 --fee 600000 --time-limit 0s", input: input)
+    expect stopped.exit_code == 3
+    expect stopped.stdout.starts_with("Time ran out.")
+    expect stopped.stdout.ends_with("\nThere may be others, so no invoice is certainly paid.\n")
+
+    finished = run_command("- 1000000 --fee 600000 --time-limit 1h", input: input)
+    expect finished.exit_code == 0
+    expect finished.stdout.ends_with("Certainly paid (in every set):\n  Big  1,000,000.00\n")
   })
 }
 

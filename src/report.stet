@@ -16,13 +16,20 @@ pub fn answer_line(number: Int, answer: Answer, open: [Invoice], payment: Paymen
 // Returns the lines that follow the sets, of which `shown` were printed.
 pub fn summary(search: Search, shown: Size, open: [Invoice]) -> List<Text> {
   payment = describe(search.payment)
+  count = "{search.count}".with_commas()
+  if not search.is_finished() {
+    return [
+      "Time ran out. Sets found so far for {payment}: {count}.",
+      "There may be others, so no invoice is certainly paid.",
+    ]
+  }
+
   if search.count == 0 { return ["No set of invoices matches {payment}."] }
 
-  count = "{search.count}".with_commas()
   sets_match = if search.count == 1 { "set matches" } else { "sets match" }
   var lines: List<Text> = ["{count} {sets_match} {payment}."]
   if u64(shown) < search.count {
-    lines.push("Sets shown: {shown}. To see every one, use --all.")
+    lines.push("Sets shown: {shown}. To see every one, use --all with no time limit.")
   }
 
   lines + paid_lines(search.certainly_paid(), open)
