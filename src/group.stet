@@ -9,12 +9,25 @@ pub type Selection = u64
 
 // Returns the positions of a set's invoices, in rising order.
 pub fn positions(set: Selection) -> List<Size> {
+  claim every position in result { position < max_invoices and has(set, position) }
+  claim every position in 0..max_invoices {
+    if has(set, position) { result.has(position) }
+  }
+
+  claim every i in 0..result.size {
+    every j in 0..i { result[j] < result[i] }
+  }
+
   var found = List<Size>()
   for position in 0..max_invoices {
     if (set >> position) & 1 == 1 { found.push(position) }
   }
 
   found
+}
+
+pub spec fn has(set: Selection, position: Int) -> Bool {
+  0 <= position < max_invoices and (set >> position) & 1 == 1
 }
 
 // Stands for all of the sets that have one total. The search handles them as one, so equal totals

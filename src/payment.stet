@@ -30,6 +30,12 @@ pub fn Payment.check(self, amounts: [Cents], set: Selection) -> Answer? {
     }
   }
 
+  // A set that adds up is never turned away.
+  claim if group.positions(set).all(position => position < amounts.size)
+      and 0 <= total_of(amounts, group.positions(set)) - @amount <= @max_fee {
+    result is some(answer) and answer.positions == group.positions(set)
+  }
+
   positions = group.positions(set)
   if positions.any(position => position >= amounts.size) { return none }
   total = positions.sum(position => Int(amounts[position]))
