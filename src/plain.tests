@@ -11,3 +11,15 @@ pub fn in_every_set(sets: [List<Int>]) -> List<Int> {
   first = sets.first() else return []
   first.filter(position => sets.all(set => set.has(position)))
 }
+
+// A second plain version, for too many invoices to try every set. It keeps a count for every total,
+// so the amounts have to be small and positive.
+pub fn count_sets(amounts: [Int], payment: Int, max_fee: Int) -> Int {
+  var ways = List.filled(payment + max_fee + 1, 0)
+  ways[0] = 1
+  for amount in amounts {
+    for total in reverse amount..ways.size { ways[total] += ways[total - amount] }
+  }
+
+  ways[payment..].sum()
+}

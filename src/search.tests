@@ -90,3 +90,27 @@ test "listing stops when asked, and counting goes on" {
 
   expect visits == wanted and search.count == 70
 }
+
+test "forty invoices agree with counting by total" {
+  var rng = random.new(each(u64(1), u64(2)))
+  amounts = List.filled_by(40, _ => 100 + rng.below(3000))
+  amount = amounts.sum() / each(2, 9)
+  max_fee = each(0, 25)
+  expect finish(amounts, amount, max_fee).count == u64(plain.count_sets(amounts, amount, max_fee))
+}
+
+test "the one odd invoice of forty is certain, wherever it is" {
+  var amounts = List.filled_by(40, i => 200 + 2 * (i * i % 97))
+  odd_one = each(0, 9, 10, 19, 20, 29, 30, 39)
+  amounts[odd_one] += 1
+  expect finish(amounts, 5001).verdict() == (u64(plain.count_sets(amounts, 5001, 0)), [odd_one])
+}
+
+test "the last row of the largest tables is reached" {
+  amounts = List.filled_by(64, i => 1 << (i % 16))
+
+  // A set matches if it leaves out one of the four invoices for a cent.
+  paid = List.filled_by(64, i => i).filter(i => i % 16 != 0)
+  expect finish(amounts, amounts.sum() - 1).verdict() == (4, paid)
+  expect finish(amounts, 1).verdict() == (4, [])
+}

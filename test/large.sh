@@ -1,0 +1,38 @@
+#!/bin/sh
+# Runs the built program, $PROGRAM, on forty invoices, and on the most that it accepts.
+set -e
+
+# Prints invoices of 150.00 to 4,500.00, which are the same on every run.
+make_invoices() {
+  echo invoice,amount
+  seed=1
+  for i in $(seq "$1"); do
+    seed=$((seed * 48271 % 2147483647))
+    cents=$((15000 + seed % 435001))
+    printf 'L%d,%d.%02d\n' "$i" $((cents / 100)) $((cents % 100))
+  done
+}
+
+expect_line() {
+  grep -qxF -- "$1" out || { echo "expected '$1', but got: $(tail -n 5 out)"; exit 1; }
+}
+
+# Near half of the total, the most sets match and the search takes longest. These counts were worked
+# out separately, by counting the ways to make each total.
+make_invoices 40 > forty.csv
+"$PROGRAM" forty.csv 46000 --fee 25 > out
+expect_line '1,007,074,263 sets match a payment of 46,000.00 with a fee of up to 25.00.'
+test "$(grep -c ' = ' out)" = 20
+
+"$PROGRAM" forty.csv 20000 --all > out
+expect_line '845 sets match a payment of 20,000.00.'
+test "$(grep ' = 20,000.00$' out | cut -d ' ' -f 2- | sort -u | wc -l)" -eq 845
+
+# The time limit ends a search that would take minutes, and a listing that would take years.
+make_invoices 64 > most.csv
+for listing in --show=1 --all; do
+  code=0
+  "$PROGRAM" most.csv 72000 --fee 25 --time-limit 500ms $listing > out || code=$?
+  test $code = 3
+  expect_line 'There may be others, so no invoice is certainly paid.'
+done
