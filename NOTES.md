@@ -10,3 +10,13 @@
 3. No matching set is missed or counted twice, however many invoices or totals are equal.
 4. I'm told that an invoice is certainly paid only if the search finished, some set matches, and the invoice is in every set that does, including those that weren't printed.
 5. An amount that I wrote is never rounded or guessed at. It's read exactly, or refused.
+
+## Other rules
+- An amount may have a `$`, commas between thousands, and one or two decimal places. Anything else, such as 1.500 or 12,50, is refused.
+- An invoice may be for zero, or be negative, as a credit note is. The payment has to be more than zero, and the fee can't be negative.
+- The fee is one amount for the whole payment, and not one for each invoice.
+- The file has to be UTF-8. Its headings may be in any case and order. Other columns, empty rows and spaces around a cell are ignored.
+- A row with no invoice name, a bad amount or a name that's already been used stops the run. Names that differ only in case count as the same.
+- Sets are printed in the order that they're found, which says nothing about how likely they are. Within a set, invoices are in the file's order.
+- The time limit also cuts the listing short. If the search still finishes, its count and its certain invoices stand.
+- Control characters in a name are printed as U+FFFD.
