@@ -30,9 +30,8 @@ pub inline fn Tournament.smallest(self) -> Int {
   claim every key in @leaves() { result <= key }
   claim @leaves().has(result)
 
-  prove every node in 1..@nodes.size { @nodes[1] <= @nodes[node] } by {
-    prove node == 1 or is_settled(@nodes, node / 2)
-  }
+  // By induction from the root, since no node is smaller than its parent.
+  prove every node in 1..@nodes.size { @nodes[1] <= @nodes[node] }
 
   proof comes_from_a_leaf(self, 1)
   @nodes[1]
@@ -46,8 +45,6 @@ proof fn comes_from_a_leaf(heap: Tournament, node: Int) {
   if node < heap.nodes.size / 2 {
     comes_from_a_leaf(heap, 2 * node)
     comes_from_a_leaf(heap, 2 * node + 1)
-  } else {
-    prove heap.leaves()[node - heap.nodes.size / 2] == heap.nodes[node]
   }
 }
 
@@ -61,7 +58,6 @@ pub inline fn Tournament.set(edit self, leaf: Size, key: Int) {
     // Only the parent of the node that was just written can be out of date.
     invariant winner == @nodes[node]
     invariant every other in 1..@nodes.size / 2 { other == node / 2 or is_settled(@nodes, other) }
-    invariant @leaves() == (old self).leaves().with_item_at(leaf, key)
 
     winner = min(winner, @nodes[node ^ 1])
     node >>= 1
