@@ -59,11 +59,18 @@ pub fn Search.certainly_paid(self) -> List<Size> {
   // Nothing is certain if there may be more sets to find, or if no set explains the payment.
   claim if not @is_finished() or @count == 0 { result.is_empty() }
 
+  // Otherwise it's just the invoices that the search found in every set.
+  claim if @is_finished() and @count > 0 {
+    every position in 0..max_invoices {
+      result.has(position) == group.has(@left_common | @right_common, position)
+    }
+  }
+
   if not @is_finished() or @count == 0 { return [] }
   group.positions(@left_common | @right_common)
 }
 
-// Moves one of the streams on by one total. It does nothing once the search is finished.
+// Moves one of the streams on by one total. Once the search is finished, it finds nothing more.
 //
 // Each set that matches is passed to `visit`, until that first returns false. After that, sets are
 // still counted, and still decide what's certain.
