@@ -95,7 +95,7 @@ test "what's printed agrees with trying every set" (
 ) with scenarios {
   amounts = drawn.first_items(8).map(it => Int(it))
   sets = plain.matching_sets(amounts, amount, fee)
-  expected_sets = sets.map(set => {
+  expected_sets = plain.in_printed_order(amounts, sets).map(set => {
     total = set.sum(at => amounts[at])
     note = if total > amount { ", less a fee of {total - amount}.00" } else { "" }
     "{set.map(at => "N{at}").join(" + ")} = {total}.00{note}"
@@ -109,7 +109,7 @@ test "what's printed agrees with trying every set" (
 
     lines = run.stdout.lines()
     printed_sets = lines.filter_map(line => line.cut_text(". ").1).map(set => copy set)
-    expect printed_sets.sorted() == expected_sets.sorted()
+    expect printed_sets == expected_sets
     expect sets.is_empty() or lines[sets.size + 1].starts_with("{sets.size} set")
 
     paid = lines.filter(line => line.starts_with("  ")).map(line => line.words().list().join(" "))

@@ -32,7 +32,7 @@ fn expect_plain_result(amounts: [Int], amount: Int, max_fee: Int) {
   // More steps change nothing.
   for _ in 0..3 { search.step(_ => panic("the search was finished")) }
 
-  expect listed.sorted() == sets
+  expect listed == plain.in_printed_order(amounts, sets)
   expect finish(amounts, amount, max_fee).verdict() == search.verdict()
   expect search.verdict() == (u64(sets.size), plain.in_every_set(sets))
 }
