@@ -38,49 +38,78 @@ pub data Bucket {
   common: Selection,  // the invoices that are in every one of the sets
 }
 
+// Each list has an item for each total, apart from `sets`. A u16 is a set of this group's invoices.
 pub type Group {
-  pub readonly buckets: List<Bucket>,
-  sets: List<Selection>,  // sorted by total
-  starts: List<Size>,     // where each bucket's sets begin
+  pub readonly totals: List<Int>,
+  first_position: Int where 0 <= it <= max_invoices - max_group_size,
+  commons: List<u16>,
+  starts: List<u32>,  // where each total's sets begin, and lastly where they all end
+  sets: List<u16>,    // sorted by total
 }
 
 // Builds the table for the invoices from position `start` up to `end`. It includes the empty set.
 pub fn Group.new(amounts: [Cents], start: Size, end: Size) -> Group {
   require start <= end <= amounts.size <= max_invoices, end - start <= max_group_size
 
-  var subsets: List<(Int, Selection)> = [(0, 0)]
-  for position in start..end {
-    for i in 0..subsets.size {
-      (total, set) = subsets[i]
-      subsets.push((total + amounts[position], set | (u64(1) << position)))
-    }
+  // A key has a set's total in its high bits and the set in its low ones, so both add up at once.
+  steps = List.filled_by(end - start, i => amounts[start + i] * (1 << max_group_size) + (1 << i))
+  var keys = sorted_sums(steps)
+  sets = keys.map(key => u16.wrap(key))
+
+  // The totals take the keys' place.
+  var commons = List.filled(keys.size, ~u16(0)), starts = List.filled(keys.size + 1, u32(0))
+  var last: Size = 0, last_total = keys[0] >> max_group_size
+  for i in 0..keys.size {
+    total = keys[i] >> max_group_size
+    last += Int(total != last_total)
+    last_total = total
+    keys[last] = total
+    commons[last] &= sets[i]
+    starts[last + 1] = u32(i + 1)
   }
 
-  subsets.sort_by_int(((total, _)) => total)
-
-  var buckets = List<Bucket>(), starts = List<Size>()
-  for i, (total, set) in subsets {
-    if i == 0 or subsets[i - 1].0 != total {
-      buckets.push(Bucket { total, count: 0, common: set })
-      starts.push(i)
-    }
-
-    edit bucket = buckets[buckets.size - 1]
-    bucket.count += 1
-    bucket.common &= set
-  }
-
-  Group { buckets, sets: subsets.map(((_, set)) => set), starts }
+  keys.truncate(last + 1)
+  Group { totals: keys, first_position: start, commons, starts, sets }
 }
 
-pub fn Group.lowest(self) -> Int { @buckets[0].total }
+// Returns the sum of every subset of the steps, in rising order.
+pub fn sorted_sums<T: Addable + Ordered + Plain>(steps: [T]) -> List<T> {
+  zero = steps[..0].sum()
+  var sums = List.filled(1 << steps.size, zero), whole = zero
+  for done, step in steps {
+    // Merges the sums so far with those that also have this step, but only their upper half.
+    size = 1 << done
+    var without = size - 1, within = size - 1
+    for at in reverse size..2 * size {
+      (plain, stepped) = (sums[without], sums[within] + step)
+      sums[at] = max(plain, stepped)
+      without -= Int(plain >= stepped)
+      within -= Int(plain < stepped)
+    }
 
-pub fn Group.highest(self) -> Int { @buckets[@buckets.size - 1].total }
+    // Each sum in the lower half is what one in the upper half leaves out.
+    whole += step
+    for at in 0..size { sums[at] = whole - sums[2 * size - 1 - at] }
+  }
 
-// Returns the sets that the bucket at this index stands for.
-fn Group.sets_in(self, index: Size) -> [Selection] {
-  start = @starts[index]
-  @sets[start..start + Int(@buckets[index].count)]
+  sums
+}
+
+pub fn Group.lowest(self) -> Int { @totals[0] }
+
+pub fn Group.highest(self) -> Int { @totals[@totals.size - 1] }
+
+// Returns how many sets have the total at this index.
+pub inline fn Group.count(self, index: Size) -> Size { Int(@starts[index + 1]) - @starts[index] }
+
+// Returns one of the sets that have the total at this index.
+pub inline fn Group.set(self, index: Size, number: Size) -> Selection {
+  u64(@sets[Int(@starts[index]) + number]) << @first_position
+}
+
+// Returns the invoices that are in every set that has the total at this index.
+pub inline fn Group.common(self, index: Size) -> Selection {
+  u64(@commons[index]) << @first_position
 }
 
 // Visits every way to make a total from a set of each group. It stops, and returns false, as soon
@@ -92,13 +121,13 @@ pub fn each_set<E>(
   total: Int,
   visit: fn(Selection) -> Bool fails E,
 ) -> Bool {
-  var i = first.buckets.size - 1, j = 0
-  while i >= 0 and j < second.buckets.size {
-    sum = first.buckets[i].total + second.buckets[j].total
+  var i = first.totals.size - 1, j = 0
+  while i >= 0 and j < second.totals.size {
+    sum = first.totals[i] + second.totals[j]
     if sum == total {
-      for one in first.sets_in(i) {
-        for other in second.sets_in(j) {
-          if not visit(one | other) { return false }
+      for one in 0..first.count(i) {
+        for other in 0..second.count(j) {
+          if not visit(first.set(i, one) | second.set(j, other)) { return false }
         }
       }
     }

@@ -14,11 +14,8 @@ const everything = ~u64(0)
 pub type Search {
   pub readonly payment: Payment,
   amounts: List<Cents>,
-  groups: [Group; 4],
   rising: Stream,
   falling: Stream,
-  left: Bucket?,   // the rising total that's being matched
-  right: Bucket?,  // the next falling total, which hasn't entered the window
   window: Deque<Bucket> = Deque(),
   sets_in_window: u64 = 0,
   is_listing: Bool = true,
@@ -34,17 +31,13 @@ pub type Search {
 pub fn Search.new(amounts: [Cents], payment: Payment) -> Search {
   require amounts.size <= max_invoices
 
-  a = quarter(amounts, 0)
-  b = quarter(amounts, 1)
-  c = quarter(amounts, 2)
-  d = quarter(amounts, 3)
+  var rising = Stream.new(quarter(amounts, 0), quarter(amounts, 1), :rising)
+  var falling = Stream.new(quarter(amounts, 2), quarter(amounts, 3), :falling)
 
   // Each stream starts at its first total that the other half could bring to the payment.
-  var rising = Stream.new(a, b, :rising, payment.lowest_total() - c.highest() - d.highest())
-  var falling = Stream.new(c, d, :falling, payment.highest_total() - a.lowest() - b.lowest())
-  left = rising.next()
-  right = falling.next()
-  Search { payment, amounts, groups: [a, b, c, d], rising, falling, left, right }
+  rising.seek(payment.lowest_total() - falling.highest())
+  falling.seek(payment.highest_total() - rising.lowest())
+  Search { payment, amounts, rising, falling }
 }
 
 fn quarter(amounts: [Cents], index: Size) -> Group {
@@ -52,7 +45,9 @@ fn quarter(amounts: [Cents], index: Size) -> Group {
 }
 
 // It's finished once either half has no total left that could match.
-pub fn Search.is_finished(self) -> Bool { @left is none or (@right is none and @window.is_empty()) }
+pub fn Search.is_finished(self) -> Bool {
+  @rising.is_finished() or (@falling.is_finished() and @window.is_empty())
+}
 
 // Returns the positions of the invoices that are known to be in every matching set.
 pub fn Search.certainly_paid(self) -> List<Size> {
@@ -70,46 +65,50 @@ pub fn Search.certainly_paid(self) -> List<Size> {
   group.positions(@left_common | @right_common)
 }
 
-// Moves one of the streams on by one total. Once the search is finished, it finds nothing more.
+// Moves the streams on by a total that matches, or past a band of those that don't. Once the search
+// is finished, it finds nothing more.
 //
 // Each set that matches is passed to `visit`, until that first returns false. After that, sets are
 // still counted, and still decide what's certain.
 pub fn Search.step<E>(edit self, visit: fn(Answer) -> Bool fails E) {
-  left = @left else return
+  if @is_finished() { return }
+  (lowest, highest) = (@payment.lowest_total(), @payment.highest_total())
+  if @window.is_empty() and not stream.skip_misses(edit @rising, edit @falling, lowest, highest) {
+    return
+  }
 
   // The left totals only rise, so a right total that's too high now will never match again.
-  ceiling = @payment.highest_total() - left.total
-  while @window.first() is some(oldest) and oldest.total > ceiling {
+  left_total = @rising.next_total()
+  while @window.first() is some(oldest) and left_total + oldest.total > highest {
     @sets_in_window -= oldest.count
     _ = @window.pop_front()
   }
 
-  if @right is some(right) and left.total + right.total >= @payment.lowest_total() {
-    if right.total <= ceiling {
+  if not @falling.is_finished() and left_total + @falling.next_total() >= lowest {
+    right = @falling.next_bucket()
+    if left_total + right.total <= highest {
       @window.push_back(right)
       @sets_in_window += right.count
       @right_common &= right.common
     }
 
-    @right = @falling.next()
     return
   }
 
   // The window now has exactly the right totals that match this left one.
   if not @window.is_empty() {
+    left = @rising.next_bucket()
     @count += left.count * @sets_in_window
     @left_common &= left.common
     if @is_listing { @is_listing = @list_matches(left.total, visit) }
   }
-
-  @left = @rising.next()
 }
 
 // Visits the sets that a left total makes with the window. Returns false once `visit` has.
 fn Search.list_matches<E>(self, left_total: Int, visit: fn(Answer) -> Bool fails E) -> Bool {
-  group.each_set(@groups[0], @groups[1], left_total, left_set => {
+  group.each_set(@rising.rows, @rising.columns, left_total, left_set => {
     @window.all(right => {
-      group.each_set(@groups[2], @groups[3], right.total, right_set => {
+      group.each_set(@falling.rows, @falling.columns, right.total, right_set => {
         answer = @payment.check(@amounts, left_set | right_set)
           else panic("the search found a set that doesn't add up")
         visit(answer)

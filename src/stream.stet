@@ -1,70 +1,195 @@
 // Streams the totals that two groups make together, in order, without storing them.
 //
-// Picture a grid with a row for each bucket of one group and a column for each bucket of the other.
+// Picture a grid with a row for each total of one group and a column for each total of the other.
 // Each row is already in order, so a heap that holds the next cell of every row can merge them.
+// It gives up all of the cells in a narrow band of totals at once, and those are then sorted, which
+// is several times quicker than asking it for each in turn.
+//
+// A table is symmetric, since each set has another that's made of the invoices that it leaves out.
+// So the gaps between its totals are the same from either end, and a falling stream steps through
+// them just as a rising one does. It only negates its totals, and counts columns from the far end.
+import hint
+import sorted/numbers
 import ./group { Bucket, Group, max_group_size }
-import ./money { max_cents }
 import ./tournament { Tournament }
 
-// A key in the heap has a cell's total in its high bits, and the cell's row in its low ones.
-const row_bits = max_group_size
-const max_rows = 1 << row_bits
+// The heap's key for a row is the total of its next cell, or this if it has no cells left.
+const exhausted = 1 << 62
 
-// The key of a row that has no cells left. Its total is more than two groups can make.
-const exhausted = (2 * max_group_size * max_cents + 1) * max_rows
+// A band is made wider or narrower, to hold about this many cells.
+const band_cells = 8192
 
-// A falling stream negates its totals, streams those upward, and negates each one again.
+// A cell in a band is one number, so that they're quick to sort. From the top, it has how far its
+// total is into the band, its leaf in the heap, and how many columns come before it. The rows take
+// the leaves from last to first, so that's the order in which tied cells come out.
+const leaf_shift = max_group_size
+const total_shift = 2 * max_group_size
+const max_band_width = 1 << (63 - total_shift)
+
 pub table Direction | sign: Int {
   rising            | 1
   falling           | -1
 }
 
+// Stands for the sets that have one total from each group.
+pub data Cell { total: Int, row: u16, column: u16 }
+
 pub type Stream {
+  pub readonly rows: Group,
+  pub readonly columns: Group,
   direction: Direction,
-  rows: List<Bucket>,
-  columns: List<Bucket>,
-  next_columns: List<Size>,  // the column that each row has reached
-  heap: Tournament,          // the key of the cell there
+  heap: Tournament,
+  passed: List<u16>,  // how many columns each leaf's row has passed
+  band: List<Int> = [],
+  band_start: Int = 0,
+  band_width: Int = 1,
+  taken: Size = 0,  // how many of the band's cells have come out
 }
 
-// Skips the totals that come before `from`, which costs one binary search for each row.
-pub fn Stream.new(first: Group, second: Group, direction: Direction, from: Int) -> Stream {
-  rows = oriented(first, direction)
-  columns = oriented(second, direction)
-  start = from * direction.sign
-  next_columns = rows.map(row => Size(columns.partition_point(it => row.total + it.total < start)))
-  keys = List.filled_by(rows.size, row => key_of(rows, columns, row, next_columns[row]))
-  Stream { direction, rows, columns, next_columns, heap: Tournament.new(keys) }
+// The stream is empty until `seek` says where it starts.
+pub fn Stream.new(take rows: Group, take columns: Group, direction: Direction) -> Stream {
+  size = rows.totals.size
+  heap = Tournament.filled(size, exhausted)
+  Stream { rows, columns, direction, passed: List.filled(size, u16(0)), heap }
+}
+
+pub fn Stream.lowest(self) -> Int { @rows.lowest() + @columns.lowest() }
+
+pub fn Stream.highest(self) -> Int { @rows.highest() + @columns.highest() }
+
+// Starts again, and skips the totals that come before `from`.
+pub fn Stream.seek(edit self, from: Int) {
+  @reset_heap(from * @direction.sign)
+  @band_width = 1
+  @load_band()
+}
+
+fn Stream.reset_heap(edit self, start: Int) {
+  sign = @direction.sign
+  rows = @rows.totals[..]
+  columns = @columns.totals[..]
+  shift = if sign > 0 { 0 } else { @columns.lowest() + @columns.highest() }
+
+  // Each row starts near where the one before it did.
+  var column = 0
+  @heap.refill(leaf => {
+    base = sign * rows[rows.size - 1 - leaf] - shift
+    while column > 0 and base + columns[column - 1] >= start { column -= 1 }
+    while column < columns.size and base + columns[column] < start { column += 1 }
+    if column == columns.size { return exhausted }
+    @passed[leaf] = u16(column)
+    base + columns[column]
+  })
+}
+
+// Replaces the band with the next one, which is empty only if the stream has ended.
+fn Stream.load_band(edit self) {
+  hint.no_inline()
+  @taken = 0
+  @band_start = @heap.smallest()
+  while not @fill_band() {
+    @band_width = max(@band_width / 8, 1)
+    @reset_heap(@band_start)
+  }
+
+  numbers.sort_ints(edit @band)
+  @band_width =
+    (@band_width * band_cells / max(@band.size, band_cells / 2)).clamp(1, max_band_width)
+}
+
+// Returns false if the totals are so much denser here that the band would take too much memory. A
+// band that's one cent wide has at most one cell from each row, and always fits.
+fn Stream.fill_band(edit self) -> Bool {
+  columns = @columns.totals[..]
+  room = 2 * band_cells + @passed.size
+  start = @band_start
+  end = min(start + @band_width, exhausted)
+  @band.clear()
+  @heap.replace_below(end, (leaf, first_total) => {
+    var column = Int(@passed[leaf])
+    base = first_total - columns[column]
+    while column < columns.size and @band.size <= room {
+      total = base + columns[column]
+      if total >= end {
+        @passed[leaf] = u16(column)
+        return total
+      }
+
+      @band.push(((total - start) << total_shift) | (leaf << leaf_shift) | column)
+      column += 1
+    }
+
+    exhausted
+  })
+
+  @band.size <= room
+}
+
+pub inline fn Stream.is_finished(self) -> Bool { @band.is_empty() }
+
+// Returns the total of the cell that's next. The stream mustn't have finished.
+pub inline fn Stream.next_total(self) -> Int {
+  (@band_start + (@band[@taken] >> total_shift)) * @direction.sign
+}
+
+// The stream mustn't have finished.
+pub inline fn Stream.next_cell(edit self) -> Cell {
+  packed = @band[@taken]
+  passed = Int(u16.wrap(packed))
+  cell = Cell {
+    total: @next_total(),
+    row: u16(@passed.size - 1 - u16.wrap(packed >> leaf_shift)),
+    column: u16(if @direction is :rising { passed } else { @columns.totals.size - 1 - passed }),
+  }
+
+  @move_to(@taken + 1)
+  cell
+}
+
+inline fn Stream.move_to(edit self, taken: Size) {
+  @taken = taken
+  if taken == @band.size { @load_band() }
 }
 
 // Returns the next total, with all of the cells that tie for it merged into one bucket.
-pub fn Stream.next(edit self) -> Bucket? {
-  var key = @heap.smallest()
-  if key == exhausted { return none }
-
-  total = key >> row_bits
+// The stream mustn't have finished.
+pub inline fn Stream.next_bucket(edit self) -> Bucket {
+  total = @next_total()
   var count = u64(0), common = ~u64(0)
-  while key >> row_bits == total {
-    row = key & (max_rows - 1)
-    column = @next_columns[row]
-    count += @rows[row].count * @columns[column].count
-    common &= @rows[row].common | @columns[column].common
-
-    @next_columns[row] = column + 1
-    @heap.set(row, key_of(@rows, @columns, row, column + 1))
-    key = @heap.smallest()
+  while not @is_finished() and @next_total() == total {
+    cell = @next_cell()
+    count += u64(@count(cell))
+    common &= @rows.common(cell.row) | @columns.common(cell.column)
   }
 
-  Bucket { total: total * @direction.sign, count, common }
+  Bucket { total, count, common }
 }
 
-inline fn key_of(rows: [Bucket], columns: [Bucket], row: Size, column: Size) -> Int {
-  if column == columns.size { return exhausted }
-  (rows[row].total + columns[column].total) * max_rows + row
+// Returns how many sets a cell stands for.
+pub inline fn Stream.count(self, cell: Cell) -> Size {
+  @rows.count(cell.row) * @columns.count(cell.column)
 }
 
-fn oriented(group: Group, direction: Direction) -> List<Bucket> {
-  var buckets = group.buckets.map(it => Bucket { ..it, total: it.total * direction.sign })
-  if direction is :falling { buckets.reverse() }
-  buckets
+// Passes over the cells that can't make a total from `lowest` to `highest` with any cell that the
+// other stream has left. Returns true if the next two cells make one, and false if it stopped at
+// the end of a band. Most cells go this way, so it takes no branch that depends on their totals.
+pub fn skip_misses(edit rising: Stream, edit falling: Stream, lowest: Int, highest: Int) -> Bool {
+  low = lowest - rising.band_start + falling.band_start
+  high = low + (highest - lowest)
+  var left = rising.taken, right = falling.taken, is_match = false
+  while left < rising.band.size and right < falling.band.size {
+    total = (rising.band[left] >> total_shift) - (falling.band[right] >> total_shift)
+    (is_low, is_high) = (Int(total < low), Int(total > high))
+    if is_low + is_high == 0 {
+      is_match = true
+      break
+    }
+
+    left += is_low
+    right += is_high
+  }
+
+  rising.move_to(left)
+  falling.move_to(right)
+  is_match
 }

@@ -1,11 +1,15 @@
 // A min-heap in the form of a tournament: each key stays in a leaf of its own, and each node above
 // holds the smaller of its two children.
 //
-// Replacing a key follows a path that's known in advance, so it takes no unpredictable branch, and
-// no load has to wait for a comparison. Sifting down an ordinary binary heap has one or the other.
+// Leaves never move, so all of the keys below a bound can be found and replaced in one trip down
+// the tree and back, with no unpredictable branch. An ordinary binary heap would sift for each of
+// them.
 
 // The root is at 1, node n's children are at 2n and 2n + 1, and the leaves are the second half.
-pub type Tournament { nodes: List<Int> } where nodes.size >= 2, nodes.size % 2 == 0
+pub type Tournament {
+  nodes: List<Int>,
+  queue: List<u32>,  // scratch space for `replace_below`
+} where nodes.size >= 2, nodes.size % 2 == 0
   claim every node in 1..@nodes.size / 2 { is_settled(@nodes, node) }
 
 spec fn is_settled(nodes: [Int], node: Int) -> Bool {
@@ -16,14 +20,18 @@ spec fn is_settled(nodes: [Int], node: Int) -> Bool {
 
 pub spec fn Tournament.leaves(self) -> [Int] { @nodes[@nodes.size / 2..] }
 
-pub fn Tournament.new(keys: [Int]) -> Tournament {
-  require keys.size > 0
-  claim result.leaves() == keys
+pub fn Tournament.filled(size: Size, key: Int) -> Tournament {
+  require size > 0
+  claim result.leaves().size == size and result.leaves().all(leaf => leaf == key)
 
-  var nodes = List.filled(keys.size, 0)
-  nodes.extend(keys)
-  for node in reverse 1..keys.size { nodes[node] = min(nodes[2 * node], nodes[2 * node + 1]) }
-  Tournament { nodes }
+  Tournament { nodes: List.filled(2 * size, key), queue: List.filled(2 * size, u32(0)) }
+}
+
+// Replaces every key. It asks for the new ones in the order of their leaves.
+pub inline fn Tournament.refill(edit self, key_of: fn(Size) -> Int) {
+  size = @nodes.size / 2
+  for leaf in 0..size { @nodes[size + leaf] = key_of(leaf) }
+  for node in reverse 1..size { @nodes[node] = min(@nodes[2 * node], @nodes[2 * node + 1]) }
 }
 
 pub inline fn Tournament.smallest(self) -> Int {
@@ -48,19 +56,30 @@ proof fn comes_from_a_leaf(heap: Tournament, node: Int) {
   }
 }
 
-pub inline fn Tournament.set(edit self, leaf: Size, key: Int) {
-  require leaf < @nodes.size / 2
-  claim @leaves() == (old self).leaves().with_item_at(leaf, key)
+// Replaces each key that's below the bound with `new_key(leaf, key)`, in the order of their leaves.
+pub inline fn Tournament.replace_below(edit self, bound: Int, new_key: fn(Size, Int) -> Int) {
+  if @nodes[1] >= bound { return }
 
-  var node = @nodes.size / 2 + leaf, winner = key
-  @nodes[node] = winner
-  while node > 1 {
-    // Only the parent of the node that was just written can be out of date.
-    invariant winner == @nodes[node]
-    invariant every other in 1..@nodes.size / 2 { other == node / 2 or is_settled(@nodes, other) }
+  // Goes down level by level. A child is always stored, but only counted if it's below the bound.
+  first_leaf = @nodes.size / 2
+  var parents: Size = 0, queued: Size = 1
+  @queue[0] = 1
+  while parents < queued and @queue[parents] < first_leaf {
+    child = 2 * Int(@queue[parents])
+    parents += 1
+    @queue[queued] = u32(child)
+    queued += Int(@nodes[child] < bound)
+    @queue[queued] = u32(child + 1)
+    queued += Int(@nodes[child + 1] < bound)
+  }
 
-    winner = min(winner, @nodes[node ^ 1])
-    node >>= 1
-    @nodes[node] = winner
+  for at in parents..queued {
+    node = Int(@queue[at])
+    @nodes[node] = new_key(node - first_leaf, @nodes[node])
+  }
+
+  for at in reverse 0..parents {
+    node = Int(@queue[at])
+    @nodes[node] = min(@nodes[2 * node], @nodes[2 * node + 1])
   }
 }
