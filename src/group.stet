@@ -7,6 +7,8 @@ pub const max_group_size = max_invoices / 4
 // A set of invoices. Bit i stands for the invoice at position i in the whole list.
 pub type Selection = u64
 
+pub const everything = ~u64(0)
+
 // Returns the positions of a set's invoices, in rising order.
 pub fn positions(set: Selection) -> List<Size> {
   claim every position in result { position < max_invoices and has(set, position) }
@@ -110,31 +112,4 @@ pub inline fn Group.set(self, index: Size, number: Size) -> Selection {
 // Returns the invoices that are in every set that has the total at this index.
 pub inline fn Group.common(self, index: Size) -> Selection {
   u64(@commons[index]) << @first_position
-}
-
-// Visits every way to make a total from a set of each group. It stops, and returns false, as soon
-// as `visit` returns false. The search doesn't store the sets behind a total, so this finds them
-// again, by walking down one table and up the other.
-pub fn each_set<E>(
-  first: Group,
-  second: Group,
-  total: Int,
-  visit: fn(Selection) -> Bool fails E,
-) -> Bool {
-  var i = first.totals.size - 1, j = 0
-  while i >= 0 and j < second.totals.size {
-    sum = first.totals[i] + second.totals[j]
-    if sum == total {
-      for one in 0..first.count(i) {
-        for other in 0..second.count(j) {
-          if not visit(first.set(i, one) | second.set(j, other)) { return false }
-        }
-      }
-    }
-
-    i -= Int(sum >= total)
-    j += Int(sum <= total)
-  }
-
-  true
 }

@@ -4,11 +4,12 @@
 import cli
 import io
 import system
+import ./halves { Halves }
 import ./invoices { BadLine, Invoice }
+import ./listing { Listing }
 import ./money { Amount }
 import ./payment { Payment }
 import ./report
-import ./search { Search }
 
 const exit_matched = 0
 const exit_no_match = 1
@@ -17,6 +18,7 @@ const exit_unfinished = 3
 
 // Reading the clock takes about as long as a step of the search.
 const steps_between_clock_reads = 64
+const sets_per_batch = 1024
 
 type Received = Amount where it.cents > 0, "must be more than 0"
 type Fee = Amount where it.cents >= 0, "can't be negative"
@@ -47,18 +49,20 @@ fn main() -> u8 {
 fn match_payment(open: [Invoice], options: Options) -> u8 {
   payment = Payment { amount: options.payment.cents, max_fee: options.fee?.cents else 0 }
   deadline = options.time_limit.map(limit => Clock.monotonic() + limit)
-  var search = Search.new(open.map(invoice => invoice.amount), payment), shown = 0
-  loop {
-    for _ in 0..steps_between_clock_reads {
-      search.step(answer => {
-        // One step can have billions of sets to print, so the deadline applies here too.
-        if (shown == options.show and not options.all) or is_past(deadline) { return false }
-        shown += 1
-        Console.print(report.answer_line(shown, answer, open, payment))
-        true
-      })
+  amounts = open.map(invoice => invoice.amount)
+  wanted = if options.all { Int.max_value() } else { options.show }
+  var listing = Listing.new(Halves.new(amounts), payment), shown = 0
+  while shown < wanted and not listing.is_finished() and not is_past(deadline) {
+    for set in listing.next_sets(min(wanted - shown, sets_per_batch)) {
+      answer = payment.check(amounts, set) else panic("the search found a set that doesn't add up")
+      shown += 1
+      Console.print(report.answer_line(shown, answer, open, payment))
     }
+  }
 
+  var search = listing.into_search()
+  loop {
+    for _ in 0..steps_between_clock_reads { search.step() }
     if search.is_finished() or is_past(deadline) { break }
   }
 

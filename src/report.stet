@@ -16,7 +16,7 @@ pub fn answer_line(number: Int, answer: Answer, open: [Invoice], payment: Paymen
 // Returns the lines that follow the sets, of which `shown` were printed.
 pub fn summary(search: Search, shown: Size, open: [Invoice]) -> List<Text> {
   payment = describe(search.payment)
-  count = "{search.count}".with_commas()
+  count = "{max(search.count, u64(shown))}".with_commas()
   if not search.is_finished() {
     return [
       "Time ran out. Sets found so far for {payment}: {count}.",

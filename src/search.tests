@@ -1,17 +1,19 @@
 import random
+import ./listing { Listing }
+import ./money { Cents }
 import ./plain
 
 type Small = Int where -3 <= it <= 9  // With so few amounts, totals are often equal.
 type SmallPayment = Int where 1 <= it <= 30
 type SmallFee = Int where 0 <= it <= 6
 
-fn start(amounts: [Int], amount: Int, max_fee: Int = 0) -> Search {
-  Search.new(amounts.map(it => Cents(it)), Payment { amount, max_fee })
+fn start(amounts: [Int], amount: Int, max_fee: Int = 0) -> Listing {
+  Listing.new(Halves.new(amounts.map(it => Cents(it))), Payment { amount, max_fee })
 }
 
 fn finish(amounts: [Int], amount: Int, max_fee: Int = 0) -> Search {
-  var search = start(amounts, amount, max_fee)
-  while not search.is_finished() { search.step(_ => false) }
+  var search = start(amounts, amount, max_fee).into_search()
+  while not search.is_finished() { search.step() }
   search
 }
 
@@ -19,22 +21,31 @@ fn Search.verdict(self) -> (u64, List<Int>) { (@count, @certainly_paid().map(it 
 
 fn expect_plain_result(amounts: [Int], amount: Int, max_fee: Int) {
   sets = plain.matching_sets(amounts, amount, max_fee)
-  var search = start(amounts, amount, max_fee), listed = List<List<Int>>()
-  while not search.is_finished() {
-    expect search.certainly_paid().is_empty()
-    expect search.window.size <= max_fee + 1
-    search.step(answer => {
-      listed.push(answer.positions.map(it => Int(it)))
-      true
-    })
+  in_order = plain.in_printed_order(amounts, sets)
+
+  // The listing may be stopped at any set, or go on to its end.
+  for wanted in [0, 1, sets.size / 2, sets.size, sets.size + 1] {
+    var listing = start(amounts, amount, max_fee), listed = List<List<Int>>()
+    while listed.size < wanted and not listing.is_finished() {
+      for set in listing.next_sets(min(wanted - listed.size, 3)) {
+        listed.push(group.positions(set).map(it => Int(it)))
+      }
+    }
+
+    expect listed == in_order.first_items(wanted)
+
+    var search = listing.into_search()
+    while not search.is_finished() {
+      expect search.certainly_paid().is_empty()
+      expect search.window.size <= max_fee + 1
+      search.step()
+    }
+
+    // More steps change nothing.
+    for _ in 0..3 { search.step() }
+
+    expect search.verdict() == (u64(sets.size), plain.in_every_set(sets))
   }
-
-  // More steps change nothing.
-  for _ in 0..3 { search.step(_ => panic("the search was finished")) }
-
-  expect listed == plain.in_printed_order(amounts, sets)
-  expect finish(amounts, amount, max_fee).verdict() == search.verdict()
-  expect search.verdict() == (u64(sets.size), plain.in_every_set(sets))
 }
 
 test "it agrees with trying every set" (drawn: List<Small>, amount: SmallPayment, fee: SmallFee) {
@@ -80,15 +91,14 @@ test "the largest amounts, and the largest count" {
 
 test "listing stops when asked, and counting goes on" {
   wanted = each(1, 2, 69)
-  var search = start(List.filled(8, 5), 20), visits = 0
-  while not search.is_finished() {
-    search.step(_ => {
-      visits += 1
-      visits < wanted
-    })
-  }
+  var listing = start(List.filled(8, 5), 20)
+  expect listing.next_sets(wanted).size <= wanted
+  while listing.count < wanted { _ = listing.next_sets(wanted - listing.count) }
+  expect listing.count == wanted
 
-  expect visits == wanted and search.count == 70
+  var search = listing.into_search()
+  while not search.is_finished() { search.step() }
+  expect search.count == 70
 }
 
 test "forty invoices agree with counting by total" {

@@ -10,7 +10,7 @@
 // them just as a rising one does. It only negates its totals, and counts columns from the far end.
 import hint
 import sorted/numbers
-import ./group { Bucket, Group, max_group_size }
+import ./group { Bucket, Group, Selection, everything, max_group_size }
 import ./tournament { Tournament }
 
 // The heap's key for a row is the total of its next cell, or this if it has no cells left.
@@ -155,7 +155,7 @@ inline fn Stream.move_to(edit self, taken: Size) {
 // The stream mustn't have finished.
 pub inline fn Stream.next_bucket(edit self) -> Bucket {
   total = @next_total()
-  var count = u64(0), common = ~u64(0)
+  var count = u64(0), common = everything
   while not @is_finished() and @next_total() == total {
     cell = @next_cell()
     count += u64(@count(cell))
@@ -168,6 +168,12 @@ pub inline fn Stream.next_bucket(edit self) -> Bucket {
 // Returns how many sets a cell stands for.
 pub inline fn Stream.count(self, cell: Cell) -> Size {
   @rows.count(cell.row) * @columns.count(cell.column)
+}
+
+// Returns one of the sets that a cell stands for.
+pub inline fn Stream.set(self, cell: Cell, number: Size) -> Selection {
+  in_column = @columns.count(cell.column)
+  @rows.set(cell.row, number / in_column) | @columns.set(cell.column, number % in_column)
 }
 
 // Passes over the cells that can't make a total from `lowest` to `highest` with any cell that the

@@ -1,0 +1,41 @@
+// The two streams of the Schroeppel-Shamir search.
+//
+// The invoices are split into a left half and a right half, of two groups each. The left half's
+// totals are streamed upward and the right half's downward, so that they meet at the payment.
+import ./group { Group, max_invoices }
+import ./money { Cents }
+import ./payment { Payment }
+import ./stream { Stream }
+
+pub data Halves { rising: Stream, falling: Stream }
+
+// The streams are empty until `seek` says where they start.
+pub fn Halves.new(amounts: [Cents]) -> Halves {
+  require amounts.size <= max_invoices
+
+  Halves {
+    rising: Stream.new(quarter(amounts, 0), quarter(amounts, 1), :rising),
+    falling: Stream.new(quarter(amounts, 2), quarter(amounts, 3), :falling),
+  }
+}
+
+fn quarter(amounts: [Cents], index: Size) -> Group {
+  Group.new(amounts, amounts.size * index / 4, amounts.size * (index + 1) / 4)
+}
+
+// Skips the left totals below `from`, and whatever the other half couldn't bring to the payment.
+pub fn Halves.seek(edit self, payment: Payment, from: Int) {
+  @rising.seek(max(from, payment.lowest_total() - @falling.highest()))
+  @falling.seek(payment.highest_total() - from)
+}
+
+// Returns true if the streams' next cells match the payment, and false if it should be called
+// again.
+pub inline fn Halves.skip_misses(edit self, payment: Payment) -> Bool {
+  stream.skip_misses(edit @rising, edit @falling, payment.lowest_total(), payment.highest_total())
+}
+
+// Says whether the next right total is enough to bring this left one up to the payment.
+pub inline fn Halves.reaches(self, payment: Payment, left_total: Int) -> Bool {
+  not @falling.is_finished() and left_total + @falling.next_total() >= payment.lowest_total()
+}

@@ -1,0 +1,109 @@
+// Lists the sets that match a payment, a batch at a time.
+//
+// With a fee, one left cell can match a run of right cells, and the next one can match some of them
+// again, so that run is kept in a window. A cell only enters it when its sets are about to be
+// listed, so a huge fee costs nothing if only a few sets are wanted.
+import ./group { Selection, everything }
+import ./halves { Halves }
+import ./payment { Payment }
+import ./search { Progress, Search }
+import ./stream { Cell }
+
+pub type Listing {
+  payment: Payment,
+  halves: Halves,
+  window: Deque<Cell> = Deque(),  // It's empty if there's no left cell to list.
+  left: Cell,
+
+  // The next set to list is one of the left cell's, with one of a right cell's.
+  left_number: Size = 0,
+  window_index: Size = 0,
+  right_number: Size = 0,
+
+  pub readonly count: Size = 0,  // how many sets have been listed
+  count_below_left: Size = 0,    // how many of them have a lower left total
+  common: Selection = everything,
+}
+
+pub fn Listing.new(take halves: Halves, payment: Payment) -> Listing {
+  lowest = halves.rising.lowest()
+  halves.seek(payment, lowest)
+  Listing { payment, halves, left: Cell { total: lowest, row: 0, column: 0 } }
+}
+
+pub fn Listing.is_finished(self) -> Bool {
+  @window.is_empty() and (@halves.rising.is_finished() or @halves.falling.is_finished())
+}
+
+// Returns the next sets. It never takes long, so it may return fewer than are wanted, or none at
+// all.
+pub fn Listing.next_sets(edit self, wanted: Size) -> List<Selection> {
+  var sets = List<Selection>()
+  if @window.is_empty() and not @next_left_cell() { return sets }
+
+  loop {
+    left_set = @halves.rising.set(@left, @left_number)
+    while @window_index < @window.size or @admit_right_cell() {
+      right = @window[@window_index]
+      for number in @right_number..@halves.falling.count(right) {
+        if sets.size == wanted {
+          @right_number = number
+          return sets
+        }
+
+        set = left_set | @halves.falling.set(right, number)
+        sets.push(set)
+        @count += 1
+        @common &= set
+      }
+
+      @right_number = 0
+      @window_index += 1
+    }
+
+    @window_index = 0
+    @left_number += 1
+    if @left_number == @halves.rising.count(@left) and not @next_left_cell() { return sets }
+  }
+}
+
+// The right totals only fall, so one that comes after those in the window isn't too high.
+inline fn Listing.admit_right_cell(edit self) -> Bool {
+  if not @halves.reaches(@payment, @left.total) { return false }
+  @window.push_back(@halves.falling.next_cell())
+  true
+}
+
+// Moves to the next left cell that matches. If it gives up first, it leaves the window empty.
+inline fn Listing.next_left_cell(edit self) -> Bool {
+  if @halves.rising.is_finished() {
+    @window.clear()
+    return false
+  }
+
+  // The left totals only rise, so a right total that's too high now will never match again.
+  ceiling = @payment.highest_total() - @halves.rising.next_total()
+  while @window.first() is some(oldest) and oldest.total > ceiling { @window.pop_front() }
+
+  if @window.is_empty() {
+    if not @halves.skip_misses(@payment) { return false }
+    @window.push_back(@halves.falling.next_cell())
+  }
+
+  left = @halves.rising.next_cell()
+  if left.total != @left.total { @count_below_left = @count }
+  @left = left
+  @left_number = 0
+  true
+}
+
+// Returns a search that counts the sets from where the listing has stopped.
+pub fn Listing.into_search(take self) -> Search {
+  progress = if @is_finished() {
+    Progress { left_total: @halves.rising.highest() + 1, count: u64(@count), common: @common }
+  } else {
+    Progress { left_total: @left.total, count: u64(@count_below_left), common: @common }
+  }
+
+  Search.new(take @halves, @payment, progress)
+}
