@@ -9,6 +9,7 @@ import ./invoices { BadLine, Invoice }
 import ./listing { Listing }
 import ./money { Amount }
 import ./payment { Payment }
+import ./printer { Printer }
 import ./report
 
 const exit_matched = 0
@@ -51,13 +52,12 @@ fn match_payment(open: [Invoice], options: Options) -> u8 {
   deadline = options.time_limit.map(limit => Clock.monotonic() + limit)
   amounts = open.map(invoice => invoice.amount)
   wanted = if options.all { Int.max_value() } else { options.show }
+  printer = Printer.new(open, payment)
   var listing = Listing.new(Halves.new(amounts), payment), shown = 0
   while shown < wanted and not listing.is_finished() and not is_past(deadline) {
-    for set in listing.next_sets(min(wanted - shown, sets_per_batch)) {
-      answer = payment.check(amounts, set) else panic("the search found a set that doesn't add up")
-      shown += 1
-      Console.print(report.answer_line(shown, answer, open, payment))
-    }
+    sets = listing.next_sets(min(wanted - shown, sets_per_batch))
+    Stdout.write(printer.lines(shown, sets))
+    shown += sets.size
   }
 
   var search = listing.into_search()

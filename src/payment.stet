@@ -9,40 +9,42 @@ pub fn Payment.lowest_total(self) -> Int { @amount }
 
 pub fn Payment.highest_total(self) -> Int { @amount + @max_fee }
 
-// A set of invoices that matches. Only `check` can make one.
-pub type Answer { pub readonly positions: List<Size>, pub readonly total: Int }
+// A set of invoices that matches. Only `check` can make one. It has a bit for each invoice, so none
+// can be in it twice.
+pub type Answer { pub readonly set: Selection, pub readonly total: Int }
 
 // Adds up a set from the invoices themselves, with no help from the search's tables.
-pub fn Payment.check(self, amounts: [Cents], set: Selection) -> Answer? {
+pub inline fn Payment.check(self, amounts: [Cents], set: Selection) -> Answer? {
   require amounts.size <= max_invoices
 
   // An answer adds up to the payment, plus no more than the fee.
-  claim if result is some(answer) {
-    answer.positions.all(position => position < amounts.size)
-      and answer.total == total_of(amounts, answer.positions)
+  tested claim if result is some(answer) {
+    is_among(amounts, answer.set)
+      and answer.total == total_of(amounts, answer.set)
       and 0 <= answer.total - @amount <= @max_fee
   }
 
-  // No invoice is in an answer twice.
-  claim if result is some(answer) {
-    every i in 0..answer.positions.size {
-      every j in 0..i { answer.positions[j] != answer.positions[i] }
-    }
-  }
-
   // A set that adds up is never turned away.
-  claim if group.positions(set).all(position => position < amounts.size)
-      and 0 <= total_of(amounts, group.positions(set)) - @amount <= @max_fee {
-    result is some(answer) and answer.positions == group.positions(set)
+  tested claim if is_among(amounts, set) and 0 <= total_of(amounts, set) - @amount <= @max_fee {
+    result is some(answer) and answer.set == set
   }
 
-  positions = group.positions(set)
-  if positions.any(position => position >= amounts.size) { return none }
-  total = positions.sum(position => Int(amounts[position]))
+  if set.bit_width() > amounts.size { return none }
+  var total = 0
+  for position, amount in amounts {
+    total += if (set >> position) & 1 == 1 { amount } else { 0 }
+  }
+
   if not @lowest_total() <= total <= @highest_total() { return none }
-  Answer { positions, total }
+  Answer { set, total }
 }
 
-spec fn total_of(amounts: [Cents], positions: [Size]) -> Int {
-  positions.sum(position => amounts.get(position) else 0)
+spec fn is_among(amounts: [Cents], set: Selection) -> Bool {
+  every position in amounts.size..max_invoices { not group.has(set, position) }
+}
+
+spec fn total_of(amounts: [Cents], set: Selection) -> Int {
+  range_list(0, amounts.size).sum(position => {
+    if group.has(set, position) { amounts.get(position) else 0 } else { 0 }
+  })
 }

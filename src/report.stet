@@ -1,17 +1,9 @@
-// The wording of the results.
-import printf
+// The wording of the summary that follows the sets.
 import unicode
 import ./invoices { Invoice }
 import ./money
-import ./payment { Answer, Payment }
+import ./payment { Payment }
 import ./search { Search }
-
-pub fn answer_line(number: Int, answer: Answer, open: [Invoice], payment: Payment) -> Text {
-  names = answer.positions.map(position => printf.replace_control_chars(open[position].name))
-  fee = answer.total - payment.amount
-  fee_note = if fee == 0 { "" } else { ", less a fee of {money.format(fee)}" }
-  "{number}. {names.join(" + ")} = {money.format(answer.total)}{fee_note}"
-}
 
 // Returns the lines that follow the sets, of which `shown` were printed.
 pub fn summary(search: Search, shown: Size, open: [Invoice]) -> List<Text> {

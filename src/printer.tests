@@ -1,0 +1,30 @@
+import random
+
+// The plain way to write a line.
+fn plain_line(number: Int, set: Selection, open: [Invoice], payment: Payment) -> Text {
+  chosen = group.positions(set).map(position => open[position])
+  names = chosen.map(invoice => printf.replace_control_chars(invoice.name))
+  total = chosen.sum(invoice => Int(invoice.amount))
+  fee = total - payment.amount
+  fee_note = if fee == 0 { "" } else { ", less a fee of {money.format(fee)}" }
+  "{number}. {names.join(" + ")} = {money.format(total)}{fee_note}\n"
+}
+
+test "lines are the same as when their names are joined one by one" (seed: u64, before: u32) {
+  var rng = random.new(seed)
+  longest_name = [1, 13, 70][rng.below(3)]
+  open = List.filled_by([1 + rng.below(max_invoices), max_invoices][rng.below(2)], at => {
+    name = "{at}" + ["x", "é", "\n"][rng.below(3)].repeat(rng.below(longest_name))
+    Invoice { name, amount: 1 + rng.below(2) }
+  })
+
+  payment = Payment { amount: 1, max_fee: 200 }
+  sets = List.filled_by(4, _ => {
+    var set = u64(1) << rng.below(open.size)
+    for _ in 0..rng.below(2 * open.size) { set |= u64(1) << rng.below(open.size) }
+    set
+  })
+
+  expected = List.filled_by(sets.size, i => plain_line(before + i + 1, sets[i], open, payment))
+  expect Printer.new(open, payment).lines(before, sets).into_text() == expected.join("")
+}
