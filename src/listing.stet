@@ -9,6 +9,8 @@ import ./payment { Payment }
 import ./search { Progress, Search }
 import ./stream { Cell }
 
+const bands_per_call = 32
+
 pub type Listing {
   payment: Payment,
   halves: Halves,
@@ -35,20 +37,24 @@ pub fn Listing.is_finished(self) -> Bool {
   @window.is_empty() and (@halves.rising.is_finished() or @halves.falling.is_finished())
 }
 
-// Returns the next sets. It never takes long, so it may return fewer than are wanted, or none at
-// all.
-pub fn Listing.next_sets(edit self, wanted: Size) -> List<Selection> {
-  var sets = List<Selection>()
-  if @window.is_empty() and not @next_left_cell() { return sets }
+// Adds the next sets to a list, until it's of this size. It never takes long, so it may stop short.
+pub fn Listing.add_sets(edit self, edit sets: List<Selection>, size: Size) {
+  for _ in 0..bands_per_call {
+    if sets.size >= size or @is_finished() { return }
+    if not @window.is_empty() or @next_left_cell() { @add_band(edit sets, size) }
+  }
+}
 
+// Stops when the list is full, or when a band ends with no match in hand.
+fn Listing.add_band(edit self, edit sets: List<Selection>, size: Size) {
   loop {
     left_set = @halves.rising.set(@left, @left_number)
     while @window_index < @window.size or @admit_right_cell() {
       right = @window[@window_index]
       for number in @right_number..@halves.falling.count(right) {
-        if sets.size == wanted {
+        if sets.size == size {
           @right_number = number
-          return sets
+          return
         }
 
         set = left_set | @halves.falling.set(right, number)
@@ -63,7 +69,7 @@ pub fn Listing.next_sets(edit self, wanted: Size) -> List<Selection> {
 
     @window_index = 0
     @left_number += 1
-    if @left_number == @halves.rising.count(@left) and not @next_left_cell() { return sets }
+    if @left_number == @halves.rising.count(@left) and not @next_left_cell() { return }
   }
 }
 

@@ -4,10 +4,12 @@
 import cli
 import io
 import system
+import ./deadline { Deadline }
 import ./halves { Halves }
 import ./invoices { BadLine, Invoice }
 import ./listing { Listing }
 import ./money { Amount }
+import ./output
 import ./payment { Payment }
 import ./printer { Printer }
 import ./report
@@ -19,7 +21,6 @@ const exit_unfinished = 3
 
 // Reading the clock takes about as long as a step of the search.
 const steps_between_clock_reads = 64
-const sets_per_batch = 1024
 
 type Received = Amount where it.cents > 0, "must be more than 0"
 type Fee = Amount where it.cents >= 0, "can't be negative"
@@ -49,31 +50,28 @@ fn main() -> u8 {
 
 fn match_payment(open: [Invoice], options: Options) -> u8 {
   payment = Payment { amount: options.payment.cents, max_fee: options.fee?.cents else 0 }
-  deadline = options.time_limit.map(limit => Clock.monotonic() + limit)
+  deadline = Deadline.new(options.time_limit)
   amounts = open.map(invoice => invoice.amount)
-  wanted = if options.all { Int.max_value() } else { options.show }
+  wanted = if options.all { Size.largest() } else { options.show }
   printer = Printer.new(open, payment)
-  var listing = Listing.new(Halves.new(amounts), payment), shown = 0
-  while shown < wanted and not listing.is_finished() and not is_past(deadline) {
-    sets = listing.next_sets(min(wanted - shown, sets_per_batch))
-    Stdout.write(printer.lines(shown, sets))
-    shown += sets.size
+  var listing = Listing.new(Halves.new(amounts), payment)
+  if min(wanted, 1 << min(open.size, 32)) <= output.batch_size(printer) {
+    output.print_few(edit listing, printer, wanted, deadline)
+  } else {
+    output.print_many(edit listing, printer, wanted, deadline)
   }
 
+  shown = listing.count
   var search = listing.into_search()
   loop {
     for _ in 0..steps_between_clock_reads { search.step() }
-    if search.is_finished() or is_past(deadline) { break }
+    if search.is_finished() or deadline.is_past() { break }
   }
 
   if shown > 0 { Console.print("") }
   for line in report.summary(search, shown, open) { Console.print(line) }
   if not search.is_finished() { return exit_unfinished }
   if search.count > 0 { exit_matched } else { exit_no_match }
-}
-
-fn is_past(deadline: MonotonicTime?) -> Bool {
-  deadline is some(time) and Clock.monotonic() >= time
 }
 
 fn refuse(message: Str) -> u8 {

@@ -12,18 +12,28 @@ const run_size = 4
 const pieces_per_run = 1 << run_size
 const separator = " + "
 
-// Text is copied in whole blocks and then cut back, since a copy of a fixed size takes no branch.
+// A short piece is copied as a whole block, since a copy of a fixed size takes no branch. What
+// comes next then overwrites the excess.
 const block_size = 64
 
 // Enough for a line's number, total and fee.
 const room_for_numbers = 80
 
+const growth = 4096
+
 data Piece { start: Size, size: Size }
+
+// A buffer that can be filled again and again.
+pub type Lines { bytes: List<u8>, size: Size }
+
+pub fn Lines.new() -> Lines { Lines { bytes: [], size: 0 } }
+
+pub fn Lines.text(self) -> [u8] { @bytes[..@size] }
 
 pub type Printer {
   payment: Payment,
   amounts: List<Cents>,
-  pieces: List<Piece>,
+  runs: List<[Piece; pieces_per_run]>,
   text: List<u8>,  // the pieces, and then a spare block
   pub readonly longest_line: Size,
 }
@@ -32,63 +42,89 @@ pub fn Printer.new(open: [Invoice], payment: Payment) -> Printer {
   require open.size <= max_invoices
 
   names = open.map(invoice => printf.replace_control_chars(invoice.name) + separator)
-  var pieces = List<Piece>(), text = List<u8>()
+  var runs = List<[Piece; pieces_per_run]>(), text = List<u8>()
   for run in names.chunks(run_size) {
+    var pieces = [Piece { start: 0, size: 0 }; pieces_per_run]
     for subset in 0..pieces_per_run {
       start = text.size
       for at, name in run {
         if (subset >> at) & 1 == 1 { text.extend(name) }
       }
 
-      pieces.push(Piece { start, size: text.size - start })
+      pieces[subset] = Piece { start, size: text.size - start }
     }
+
+    runs.push(pieces)
   }
 
   text.grow_by(block_size, 0)
   amounts = open.map(invoice => invoice.amount)
   longest_line = names.sum(name => name.size) + room_for_numbers
-  Printer { payment, amounts, pieces, text, longest_line }
+  Printer { payment, amounts, runs, text, longest_line }
 }
 
-// Returns the lines for these sets, which come after `count_before` others.
-pub simd fn Printer.lines(self, count_before: Size, sets: [Selection]) -> List<u8> {
-  var out = List<u8>(), ending = "", ending_total = 0
-  out.reserve(sets.size * @longest_line + block_size)
-  for index, set in sets {
+// Replaces the lines with those for these sets, which come after `count_before` others.
+pub simd fn Printer.fill(self, edit lines: Lines, count_before: Size, sets: [Selection]) {
+  var size: Size = 0, ending = "", ending_total = 0
+  var label = copy "{count_before}. ".bytes
+  for set in sets {
     answer = @payment.check(@amounts, set) else panic("the search found a set that doesn't add up")
-    out.extend_number(count_before + index + 1, 10)
-    out.extend(". ")
-    @add_names(edit out, answer.set)
 
     // A payment is more than zero, so the first line always works its ending out.
     if answer.total != ending_total {
       (ending, ending_total) = (@ending(answer.total), answer.total)
     }
 
-    out.extend(ending)
-  }
-
-  out
-}
-
-// The set isn't empty, since it comes to more than zero.
-inline fn Printer.add_names(self, edit out: List<u8>, set: Selection) {
-  var rest = set
-  for first in 0..@pieces.size by pieces_per_run {
-    piece = @pieces[first + Int(rest % pieces_per_run)]
-    rest >>= run_size
-    end = out.size + piece.size
-    var at = piece.start
-    loop {
-      out.extend(@text[at..at + block_size])
-      at += block_size
-      if out.size >= end { break }
+    if lines.bytes.size < size + @longest_line + block_size {
+      lines.bytes.grow_by(growth + @longest_line + block_size, 0)
     }
 
-    out.truncate(end)
+    edit out = lines.bytes[..]
+    count_up(edit label)
+    size = put(edit out, size, label)
+    size = @put_names(edit out, size, answer.set)
+    size = put(edit out, size, ending)
   }
 
-  out.truncate(out.size - separator.size)
+  lines.size = size
+}
+
+// Adds one to the number in a label such as "19. ".
+inline fn count_up(edit label: List<u8>) {
+  for at in reverse 0..label.size - 2 {
+    if label[at] != '9' {
+      label[at] += 1
+      return
+    }
+
+    label[at] = '0'
+  }
+
+  label.insert(0, '1')
+}
+
+// Returns where the text ends.
+inline fn put(edit out: [u8], at: Size, text: [u8]) -> Size {
+  out[at..at + text.size].copy_from(text)
+  at + text.size
+}
+
+// Returns where the names end. The set isn't empty, since it comes to more than zero.
+inline fn Printer.put_names(self, edit out: [u8], start: Size, set: Selection) -> Size {
+  var rest = set, at = start
+  for run in @runs {
+    piece = run[Int(rest % pieces_per_run)]
+    rest >>= run_size
+    if piece.size <= block_size {
+      out[at..at + block_size].copy_from(@text[piece.start..piece.start + block_size])
+    } else {
+      _ = put(edit out, at, @text[piece.start..piece.start + piece.size])
+    }
+
+    at += piece.size
+  }
+
+  at - separator.size
 }
 
 fn Printer.ending(self, total: Int) -> Text {

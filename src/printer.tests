@@ -26,5 +26,9 @@ test "lines are the same as when their names are joined one by one" (seed: u64, 
   })
 
   expected = List.filled_by(sets.size, i => plain_line(before + i + 1, sets[i], open, payment))
-  expect Printer.new(open, payment).lines(before, sets).into_text() == expected.join("")
+  printer = Printer.new(open, payment)
+  var lines = Lines.new()
+  printer.fill(edit lines, 999_998, sets + sets)
+  printer.fill(edit lines, before, sets)
+  expect lines.text().utf8() == expected.join("")[..]
 }

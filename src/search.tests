@@ -27,9 +27,9 @@ fn expect_plain_result(amounts: [Int], amount: Int, max_fee: Int) {
   for wanted in [0, 1, sets.size / 2, sets.size, sets.size + 1] {
     var listing = start(amounts, amount, max_fee), listed = List<List<Int>>()
     while listed.size < wanted and not listing.is_finished() {
-      for set in listing.next_sets(min(wanted - listed.size, 3)) {
-        listed.push(group.positions(set).map(it => Int(it)))
-      }
+      var batch = List<Selection>()
+      listing.add_sets(edit batch, min(wanted - listed.size, 3))
+      for set in batch { listed.push(group.positions(set).map(it => Int(it))) }
     }
 
     expect listed == in_order.first_items(wanted)
@@ -92,9 +92,9 @@ test "the largest amounts, and the largest count" {
 test "listing stops when asked, and counting goes on" {
   wanted = each(1, 2, 69)
   var listing = start(List.filled(8, 5), 20)
-  expect listing.next_sets(wanted).size <= wanted
-  while listing.count < wanted { _ = listing.next_sets(wanted - listing.count) }
-  expect listing.count == wanted
+  var sets = List<Selection>()
+  listing.add_sets(edit sets, wanted)
+  expect sets.size == wanted and listing.count == wanted
 
   var search = listing.into_search()
   while not search.is_finished() { search.step() }
