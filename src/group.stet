@@ -97,6 +97,21 @@ pub fn sorted_sums<T: Addable + Ordered + Plain>(steps: [T]) -> List<T> {
   sums
 }
 
+// Returns the table with an entry for each set, so that a total may be there several times. If it
+// will be read from its end, sets that tie are put the other way round, to come out in their order.
+pub fn Group.unmerged(self, is_read_backward: Bool) -> Group {
+  var totals = List<Int>(), sets = copy @sets
+  for index, total in @totals {
+    totals.grow_by(@count(index), total)
+    if is_read_backward { sets[@starts[index]..@starts[index + 1]].reverse() }
+  }
+
+  starts = List.filled_by(sets.size + 1, at => u32(at))
+  Group { totals, first_position: @first_position, commons: sets, starts, sets }
+}
+
+pub fn Group.set_count(self) -> Size { @sets.size }
+
 pub fn Group.lowest(self) -> Int { @totals[0] }
 
 pub fn Group.highest(self) -> Int { @totals[@totals.size - 1] }

@@ -6,10 +6,24 @@
 import ./group { Selection, everything }
 import ./halves { Halves }
 import ./payment { Payment }
-import ./search { Progress, Search }
+import ./search { Progress }
 import ./stream { Cell }
 
-const bands_per_call = 32
+// Gives the matching sets in the order that they're printed in.
+pub trait Lister {
+  // How many sets it has given.
+  count(self) -> Size
+  is_finished(self) -> Bool
+
+  // Adds the next sets to a list, until it's of this size. It never takes long, so it may stop
+  // short.
+  add_sets(edit self, edit sets: List<Selection>, size: Size)
+
+  // Where a search should take over, to count the sets that it hasn't given.
+  progress(self) -> Progress
+}
+
+pub const bands_per_call = 32
 
 pub type Listing {
   payment: Payment,
@@ -22,8 +36,8 @@ pub type Listing {
   window_index: Size = 0,
   right_number: Size = 0,
 
-  pub readonly count: Size = 0,  // how many sets have been listed
-  count_below_left: Size = 0,    // how many of them have a lower left total
+  listed: Size = 0,            // how many sets have been listed
+  count_below_left: Size = 0,  // how many of them have a lower left total
   common: Selection = everything,
 }
 
@@ -33,15 +47,26 @@ pub fn Listing.new(take halves: Halves, payment: Payment) -> Listing {
   Listing { payment, halves, left: Cell { total: lowest, row: 0, column: 0 } }
 }
 
-pub fn Listing.is_finished(self) -> Bool {
-  @window.is_empty() and (@halves.rising.is_finished() or @halves.falling.is_finished())
-}
+pub Listing is Lister {
+  fn count(self) -> Size { @listed }
 
-// Adds the next sets to a list, until it's of this size. It never takes long, so it may stop short.
-pub fn Listing.add_sets(edit self, edit sets: List<Selection>, size: Size) {
-  for _ in 0..bands_per_call {
-    if sets.size >= size or @is_finished() { return }
-    if not @window.is_empty() or @next_left_cell() { @add_band(edit sets, size) }
+  fn is_finished(self) -> Bool {
+    @window.is_empty() and (@halves.rising.is_finished() or @halves.falling.is_finished())
+  }
+
+  fn add_sets(edit self, edit sets: List<Selection>, size: Size) {
+    for _ in 0..bands_per_call {
+      if sets.size >= size or @is_finished() { return }
+      if not @window.is_empty() or @next_left_cell() { @add_band(edit sets, size) }
+    }
+  }
+
+  fn progress(self) -> Progress {
+    if @is_finished() {
+      Progress { left_total: @halves.rising.highest() + 1, count: u64(@listed), common: @common }
+    } else {
+      Progress { left_total: @left.total, count: u64(@count_below_left), common: @common }
+    }
   }
 }
 
@@ -59,7 +84,7 @@ fn Listing.add_band(edit self, edit sets: List<Selection>, size: Size) {
 
         set = left_set | @halves.falling.set(right, number)
         sets.push(set)
-        @count += 1
+        @listed += 1
         @common &= set
       }
 
@@ -97,19 +122,10 @@ inline fn Listing.next_left_cell(edit self) -> Bool {
   }
 
   left = @halves.rising.next_cell()
-  if left.total != @left.total { @count_below_left = @count }
+  if left.total != @left.total { @count_below_left = @listed }
   @left = left
   @left_number = 0
   true
 }
 
-// Returns a search that counts the sets from where the listing has stopped.
-pub fn Listing.into_search(take self) -> Search {
-  progress = if @is_finished() {
-    Progress { left_total: @halves.rising.highest() + 1, count: u64(@count), common: @common }
-  } else {
-    Progress { left_total: @left.total, count: u64(@count_below_left), common: @common }
-  }
-
-  Search.new(take @halves, @payment, progress)
-}
+pub fn Listing.into_halves(take self) -> Halves { take @halves }

@@ -5,14 +5,12 @@ import cli
 import io
 import system
 import ./deadline { Deadline }
-import ./halves { Halves }
 import ./invoices { BadLine, Invoice }
-import ./listing { Listing }
 import ./money { Amount }
-import ./output
+import ./output { Printed }
 import ./payment { Payment }
-import ./printer { Printer }
 import ./report
+import ./search { Search }
 
 const exit_matched = 0
 const exit_no_match = 1
@@ -51,18 +49,10 @@ fn main() -> u8 {
 fn match_payment(open: [Invoice], options: Options) -> u8 {
   payment = Payment { amount: options.payment.cents, max_fee: options.fee?.cents else 0 }
   deadline = Deadline.new(options.time_limit)
-  amounts = open.map(invoice => invoice.amount)
   wanted = if options.all { Size.largest() } else { options.show }
-  printer = Printer.new(open, payment)
-  var listing = Listing.new(Halves.new(amounts), payment)
-  if min(wanted, 1 << min(open.size, 32)) <= output.batch_size(printer) {
-    output.print_few(edit listing, printer, wanted, deadline)
-  } else {
-    output.print_many(edit listing, printer, wanted, deadline)
-  }
-
-  shown = listing.count
-  var search = listing.into_search()
+  Printed { count: shown, halves, progress } =
+    take output.print_sets(open, payment, wanted, deadline)
+  var search = Search.new(halves, payment, progress)
   loop {
     for _ in 0..steps_between_clock_reads { search.step() }
     if search.is_finished() or deadline.is_past() { break }

@@ -117,6 +117,27 @@ test "what's printed agrees with trying every set" (
   })
 }
 
+test "a long listing has every set once, in order and numbered" with scenarios {
+  amounts = List.filled_by(16, i => 1 + i * i % 23)
+  (amount, fee) = (30, each(0, 1))
+  sets = plain.in_printed_order(amounts, plain.matching_sets(amounts, amount, fee))
+
+  // Long names make short batches.
+  names = List.filled_by(16, at => "N{at}".pad_end(600, '.'))
+  var input = "invoice,amount\n"
+  for at, dollars in amounts { input.add("{names[at]},{dollars}\n") }
+  with_tool(() => {
+    wanted = each(sets.size - 7, sets.size + 7)
+    lines = run_command("- {amount} --fee {fee} --show {wanted}", input: input).stdout.lines()
+    shown = sets.first_items(wanted)
+    for index, set in shown {
+      expect lines[index].starts_with("{index + 1}. {set.map(at => names[at]).join(" + ")} = ")
+    }
+
+    expect lines[shown.size].is_empty() and lines[shown.size + 1].starts_with("{sets.size} sets")
+  })
+}
+
 test "a name can't add a line to the output, or control the terminal" with scenarios {
   with_tool(() => {
     stdout = run_command("- 1", input: "invoice,amount\n\"A\n\u{1b}B\",1\n").stdout

@@ -65,14 +65,16 @@ pub fn Printer.new(open: [Invoice], payment: Payment) -> Printer {
 
 // Replaces the lines with those for these sets, which come after `count_before` others.
 pub simd fn Printer.fill(self, edit lines: Lines, count_before: Size, sets: [Selection]) {
-  var size: Size = 0, ending = "", ending_total = 0
-  var label = copy "{count_before}. ".bytes
+  var size: Size = 0
+  var label = Block.of("{count_before + 1}. ")
+  var ending = Block.of("")
+  var ending_total = 0
   for set in sets {
     answer = @payment.check(@amounts, set) else panic("the search found a set that doesn't add up")
 
     // A payment is more than zero, so the first line always works its ending out.
     if answer.total != ending_total {
-      (ending, ending_total) = (@ending(answer.total), answer.total)
+      (ending, ending_total) = (Block.of(@ending(answer.total)), answer.total)
     }
 
     if lines.bytes.size < size + @longest_line + block_size {
@@ -80,33 +82,39 @@ pub simd fn Printer.fill(self, edit lines: Lines, count_before: Size, sets: [Sel
     }
 
     edit out = lines.bytes[..]
-    count_up(edit label)
-    size = put(edit out, size, label)
+    size = label.put(edit out, size)
+    label.count_up()
     size = @put_names(edit out, size, answer.set)
-    size = put(edit out, size, ending)
+    size = ending.put(edit out, size)
   }
 
   lines.size = size
 }
 
-// Adds one to the number in a label such as "19. ".
-inline fn count_up(edit label: List<u8>) {
-  for at in reverse 0..label.size - 2 {
-    if label[at] != '9' {
-      label[at] += 1
-      return
-    }
+// A short text, such as a line's number or its ending.
+type Block { bytes: [u8; block_size], size: Int where 0 <= it <= block_size }
 
-    label[at] = '0'
-  }
-
-  label.insert(0, '1')
+fn Block.of(text: Str) -> Block {
+  var bytes = [u8(0); block_size]
+  bytes[..text.size].copy_from(text)
+  Block { bytes, size: text.size }
 }
 
 // Returns where the text ends.
-inline fn put(edit out: [u8], at: Size, text: [u8]) -> Size {
-  out[at..at + text.size].copy_from(text)
-  at + text.size
+inline fn Block.put(self, edit out: [u8], at: Size) -> Size {
+  out[at..at + block_size].copy_from(@bytes)
+  at + @size
+}
+
+// Adds one to the number in a label such as "19. ".
+inline fn Block.count_up(edit self) {
+  var at = @size - 3
+  while at >= 0 and @bytes[at] == '9' {
+    @bytes[at] = '0'
+    at -= 1
+  }
+
+  if at >= 0 { @bytes[at] += 1 } else { self = Block.of("1{@bytes[..@size].utf8_lossy()}") }
 }
 
 // Returns where the names end. The set isn't empty, since it comes to more than zero.
@@ -118,7 +126,7 @@ inline fn Printer.put_names(self, edit out: [u8], start: Size, set: Selection) -
     if piece.size <= block_size {
       out[at..at + block_size].copy_from(@text[piece.start..piece.start + block_size])
     } else {
-      _ = put(edit out, at, @text[piece.start..piece.start + piece.size])
+      out[at..at + piece.size].copy_from(@text[piece.start..piece.start + piece.size])
     }
 
     at += piece.size

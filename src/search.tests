@@ -11,8 +11,13 @@ fn start(amounts: [Int], amount: Int, max_fee: Int = 0) -> Listing {
   Listing.new(Halves.new(amounts.map(it => Cents(it))), Payment { amount, max_fee })
 }
 
+fn take_over(take listing: Listing, amount: Int, max_fee: Int = 0) -> Search {
+  progress = listing.progress()
+  Search.new(listing.into_halves(), Payment { amount, max_fee }, progress)
+}
+
 fn finish(amounts: [Int], amount: Int, max_fee: Int = 0) -> Search {
-  var search = start(amounts, amount, max_fee).into_search()
+  var search = take_over(start(amounts, amount, max_fee), amount, max_fee)
   while not search.is_finished() { search.step() }
   search
 }
@@ -34,7 +39,7 @@ fn expect_plain_result(amounts: [Int], amount: Int, max_fee: Int) {
 
     expect listed == in_order.first_items(wanted)
 
-    var search = listing.into_search()
+    var search = take_over(listing, amount, max_fee)
     while not search.is_finished() {
       expect search.certainly_paid().is_empty()
       expect search.window.size <= max_fee + 1
@@ -94,9 +99,9 @@ test "listing stops when asked, and counting goes on" {
   var listing = start(List.filled(8, 5), 20)
   var sets = List<Selection>()
   listing.add_sets(edit sets, wanted)
-  expect sets.size == wanted and listing.count == wanted
+  expect sets.size == wanted and listing.count() == wanted
 
-  var search = listing.into_search()
+  var search = take_over(listing, 20)
   while not search.is_finished() { search.step() }
   expect search.count == 70
 }

@@ -13,11 +13,12 @@ import sorted/numbers
 import ./group { Bucket, Group, Selection, everything, max_group_size }
 import ./tournament { Tournament }
 
-// The heap's key for a row is the total of its next cell, or this if it has no cells left.
+// A cell's key is its total, which a falling stream negates. The heap has the key of each row's
+// next cell, or this if it has none left.
 const exhausted = 1 << 62
 
 // A band is made wider or narrower, to hold about this many cells.
-const band_cells = 8192
+const band_cells = 4096
 
 // A cell in a band is one number, so that they're quick to sort. From the top, it has how far its
 // total is into the band, its leaf in the heap, and how many columns come before it. The rows take
@@ -40,7 +41,7 @@ pub type Stream {
   direction: Direction,
   heap: Tournament,
   passed: List<u16>,  // how many columns each leaf's row has passed
-  band: List<Int> = [],
+  pub readonly band: List<Int> = [],
   band_start: Int = 0,
   band_width: Int = 1,
   taken: Size = 0,  // how many of the band's cells have come out
@@ -57,6 +58,16 @@ pub fn Stream.lowest(self) -> Int { @rows.lowest() + @columns.lowest() }
 
 pub fn Stream.highest(self) -> Int { @rows.highest() + @columns.highest() }
 
+// Returns an empty stream of the same sets, with a cell for each. They come out in the same order.
+pub fn Stream.unmerged(self) -> Stream {
+  Stream.new(@rows.unmerged(true), @columns.unmerged(@direction is :falling), @direction)
+}
+
+// Returns how many sets a cell stands for, on average and rounded down.
+pub fn Stream.sets_per_cell(self) -> Size {
+  @rows.set_count() * @columns.set_count() / (@rows.totals.size * @columns.totals.size)
+}
+
 // Starts again, and skips the totals that come before `from`.
 pub fn Stream.seek(edit self, from: Int) {
   @reset_heap(from * @direction.sign)
@@ -64,7 +75,8 @@ pub fn Stream.seek(edit self, from: Int) {
   @load_band()
 }
 
-fn Stream.reset_heap(edit self, start: Int) {
+// Moves each row to its first cell whose key is at least `start`.
+pub fn Stream.reset_heap(edit self, start: Int) {
   sign = @direction.sign
   rows = @rows.totals[..]
   columns = @columns.totals[..]
@@ -86,36 +98,46 @@ fn Stream.reset_heap(edit self, start: Int) {
 fn Stream.load_band(edit self) {
   hint.no_inline()
   @taken = 0
-  @band_start = @heap.smallest()
-  while not @fill_band() {
-    @band_width = max(@band_width / 8, 1)
+  @band_start = @next_key()
+  while not @fill_band(@band_start, @band_width) {
+    @band_width = narrower(@band_width)
     @reset_heap(@band_start)
   }
 
   numbers.sort_ints(edit @band)
-  @band_width =
-    (@band_width * band_cells / max(@band.size, band_cells / 2)).clamp(1, max_band_width)
+  @band_width = next_width(@band_width, @band.size)
 }
 
-// Returns false if the totals are so much denser here that the band would take too much memory. A
-// band that's one cent wide has at most one cell from each row, and always fits.
-fn Stream.fill_band(edit self) -> Bool {
+// Returns the width to try after a band that didn't fit.
+pub fn narrower(width: Int) -> Int { width.ceil_div(8) }
+
+// Returns the width to try after a band that had this many cells.
+pub fn next_width(width: Int, cells: Size) -> Int {
+  (width * band_cells / max(cells, band_cells / 2)).clamp(1, max_band_width)
+}
+
+// Takes the cells of a band from the heap, in the order of their leaves. It mustn't start after the
+// next key. Returns false if there are far too many, and then the heap has to be reset. A band
+// that's one cent wide can't be made narrower, so that always fits.
+pub fn Stream.fill_band(edit self, start: Int, width: Int) -> Bool {
+  require 1 <= width <= max_band_width
+
   columns = @columns.totals[..]
-  room = 2 * band_cells + @passed.size
-  start = @band_start
-  end = min(start + @band_width, exhausted)
+  room = if width == 1 { Size.largest() } else { 2 * band_cells + @passed.size }
   @band.clear()
-  @heap.replace_below(end, (leaf, first_total) => {
+  @heap.replace_below(min(start + width, exhausted), (leaf, first_total) => {
+    if @band.size > room { return exhausted }
     var column = Int(@passed[leaf])
-    base = first_total - columns[column]
-    while column < columns.size and @band.size <= room {
-      total = base + columns[column]
-      if total >= end {
+    base = first_total - start - columns[column]
+    tag = leaf << leaf_shift
+    while column < columns.size {
+      offset = base + columns[column]
+      if offset >= width {
         @passed[leaf] = u16(column)
-        return total
+        return start + offset
       }
 
-      @band.push(((total - start) << total_shift) | (leaf << leaf_shift) | column)
+      @band.push((offset << total_shift) | tag | column)
       column += 1
     }
 
@@ -125,23 +147,38 @@ fn Stream.fill_band(edit self) -> Bool {
   @band.size <= room
 }
 
+// Returns the key of the first cell that hasn't been in a band.
+pub fn Stream.next_key(self) -> Int { @heap.smallest() }
+
+pub fn Stream.is_heap_empty(self) -> Bool { @next_key() == exhausted }
+
+// Returns how far into its band a packed cell is.
+pub inline fn offset_of(packed: Int) -> Int { packed >> total_shift }
+
+// Returns a packed cell's row and column.
+inline fn Stream.unpack(self, packed: Int) -> (u16, u16) {
+  passed = Int(u16.wrap(packed))
+  row = @passed.size - 1 - u16.wrap(packed >> leaf_shift)
+  (u16(row), u16(if @direction is :rising { passed } else { @columns.totals.size - 1 - passed }))
+}
+
+// Returns the one set of a packed cell, in an unmerged stream.
+pub inline fn Stream.only_set(self, packed: Int) -> Selection {
+  (row, column) = @unpack(packed)
+  @rows.common(row) | @columns.common(column)
+}
+
 pub inline fn Stream.is_finished(self) -> Bool { @band.is_empty() }
 
 // Returns the total of the cell that's next. The stream mustn't have finished.
 pub inline fn Stream.next_total(self) -> Int {
-  (@band_start + (@band[@taken] >> total_shift)) * @direction.sign
+  (@band_start + offset_of(@band[@taken])) * @direction.sign
 }
 
 // The stream mustn't have finished.
 pub inline fn Stream.next_cell(edit self) -> Cell {
-  packed = @band[@taken]
-  passed = Int(u16.wrap(packed))
-  cell = Cell {
-    total: @next_total(),
-    row: u16(@passed.size - 1 - u16.wrap(packed >> leaf_shift)),
-    column: u16(if @direction is :rising { passed } else { @columns.totals.size - 1 - passed }),
-  }
-
+  (row, column) = @unpack(@band[@taken])
+  cell = Cell { total: @next_total(), row, column }
   @move_to(@taken + 1)
   cell
 }
@@ -172,6 +209,7 @@ pub inline fn Stream.count(self, cell: Cell) -> Size {
 
 // Returns one of the sets that a cell stands for.
 pub inline fn Stream.set(self, cell: Cell, number: Size) -> Selection {
+  if number == 0 { return @rows.set(cell.row, 0) | @columns.set(cell.column, 0) }
   in_column = @columns.count(cell.column)
   @rows.set(cell.row, number / in_column) | @columns.set(cell.column, number % in_column)
 }
@@ -184,7 +222,7 @@ pub fn skip_misses(edit rising: Stream, edit falling: Stream, lowest: Int, highe
   high = low + (highest - lowest)
   var left = rising.taken, right = falling.taken, is_match = false
   while left < rising.band.size and right < falling.band.size {
-    total = (rising.band[left] >> total_shift) - (falling.band[right] >> total_shift)
+    total = offset_of(rising.band[left]) - offset_of(falling.band[right])
     (is_low, is_high) = (Int(total < low), Int(total > high))
     if is_low + is_high == 0 {
       is_match = true
