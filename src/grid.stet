@@ -1,0 +1,150 @@
+// Two tables whose combined totals are streamed through a heap, for counting and nothing else.
+//
+// This is a Stream without the sets. The heap gives the rows that have cells in a band, and each of
+// those gives a run of hundreds of cells, which is added to the band or looked up in it.
+import masks
+import cpu/simd
+import ./tournament { Tournament }
+import ./group
+
+// A band's counts have to fit in the processor's fastest cache.
+pub const band_size = 8192
+
+pub const max_total = (1 << 30) - 1 - band_size
+
+type Width = Int where 1 <= it <= band_size
+
+// A band has a count for each of its totals, and a spare one.
+pub type Band = [u32; band_size + 1]
+
+const lanes = 16
+const exhausted = 1 << 62
+
+type Column = i32 where 0 <= it < 1 << 30
+
+// What to add to a column, for its cell's place in the band.
+type Offset = i32 where -(1 << 30) < it < band_size
+
+data Row { total: u32, weight: u32 }  // The weight is how many sets have that total.
+
+pub type Grid {
+  rows: List<Row>,
+
+  // A total for each set, and then a vector's worth that are beyond any band that a row reaches.
+  columns: List<Column>,
+}
+
+// The amounts can't be negative, and those for the columns come to no more than `max_total`.
+pub fn Grid.new(row_amounts: [Int], column_amounts: [Int]) -> Grid {
+  var rows = List<Row>()
+  for total in group.sorted_sums(row_amounts.map(amount => u32(amount))) {
+    if edit rows.last() is some(row) and row.total == total {
+      row.weight += 1
+    } else {
+      rows.push(Row { total, weight: 1 })
+    }
+  }
+
+  var columns = group.sorted_sums(column_amounts.map(amount => i32(amount))).map(it => Column(it))
+  columns.grow_by(lanes, Column(column_amounts.sum() + band_size))
+  Grid { rows, columns }
+}
+
+fn Grid.column_count(self) -> Size { @columns.size - lanes }
+
+// A place in a grid's stream of totals. Each core has its own.
+pub type Cursor {
+  heap: Tournament,   // the total of each row's next cell
+  passed: List<u32>,  // how many columns each row has passed
+  total: Int,         // where the next band starts
+}
+
+// Returns a cursor that skips the totals below this one.
+pub fn Grid.cursor(self, total: Int) -> Cursor {
+  var heap = Tournament.filled(@rows.size, exhausted), passed = List.filled(@rows.size, u32(0))
+  var column = @column_count()
+  heap.refill(row => {
+    needed = total - @rows[row].total
+    while column >= lanes and @columns[column - lanes] >= needed { column -= lanes }
+    while column > 0 and @columns[column - 1] >= needed { column -= 1 }
+    passed[row] = u32(column)
+    @key(row, column)
+  })
+
+  Cursor { heap, passed, total }
+}
+
+inline fn Grid.key(self, row: Size, column: Size) -> Int {
+  if column == @column_count() { exhausted } else { Int(@rows[row].total) + @columns[column] }
+}
+
+// Moves the cursor over a band. `take_run` gets a row's weight, offset and next column, and returns
+// its first column beyond the band.
+inline fn Grid.each_run(
+  self,
+  edit cursor: Cursor,
+  width: Width,
+  take_run: fn(u32, Offset, Size) -> Size,
+) {
+  start = cursor.total
+  edit passed = cursor.passed[..]
+  cursor.heap.replace_below(start + width, (row, _) => {
+    column = take_run(@rows[row].weight, Offset(Int(@rows[row].total) - start), passed[row])
+    passed[row] = u32(column)
+    @key(row, column)
+  })
+
+  cursor.total += width
+}
+
+// Adds each set of the next band to the count for its total.
+pub fn Grid.tally(self, edit cursor: Cursor, width: Width, edit band: Band) {
+  columns = @columns[..]
+  @each_run(edit cursor, width, (weight, offset, first) => {
+    var at = first
+    while Int(columns[at + 7]) + offset < width {
+      for column in columns[at..at + 8] { band[Int(column) + offset] += weight }
+      at += 8
+    }
+
+    while Int(columns[at]) + offset < width {
+      band[Int(columns[at]) + offset] += weight
+      at += 1
+    }
+
+    at
+  })
+}
+
+// Returns the sum, over each set of the next band, of the count for its total.
+pub simd fn Grid.look_up(self, edit cursor: Cursor, width: Width, band: Band) -> u64 {
+  require band[width] == 0
+
+  simd.enable_gathers()
+  columns = @columns[..]
+  var sum = u64(0)
+  @each_run(edit cursor, width, (weight, offset, first) => {
+    var at = first, sums = [u64(0); lanes]
+    loop {
+      // The lanes that are past the band's end all read the zero there.
+      vector = columns[at..at + lanes]
+      var places = [u32(0); lanes], counts = [u32(0); lanes]
+      for k in 0..lanes { places[k] = min(u32(vector[k] + offset), u32(width)) }
+      for k in 0..lanes { counts[k] = band[Int(places[k])] }
+      for k in 0..lanes { sums[k] += counts[k] }
+      if vector[lanes - 1] + offset >= width {
+        at += masks.bitmask_x16(k => places[k] < u32(width)).count_ones()
+        break
+      }
+
+      at += lanes
+    }
+
+    var run_sum = u64(0)
+    for k in 0..lanes { run_sum += sums[k] }
+    sum += run_sum * weight
+    at
+  })
+
+  sum
+}

@@ -1,0 +1,197 @@
+// Counts the matching sets many times faster than a Search, where totals are only cents apart.
+//
+// It's the same method, with four sorted tables and two heaps, but it moves a band at a time. The
+// left half's totals rise, and are tallied by the cent. The right half's fall, and each looks up
+// how many left ones it matches. They're streamed as what each set leaves out, since that rises.
+//
+// Only the lower half of the left totals is streamed. Each stands for its mirror image too, which
+// is the total of the left invoices that it leaves out.
+import parallel
+import ./deadline { Deadline }
+import ./grid { Band, Grid, band_size }
+import ./group { max_group_size, max_invoices }
+
+// Each core keeps a count for each cent of the fee, so a Search takes over beyond this.
+const max_fee = 1 << 20
+
+// The left totals are cut into stretches, which the cores count apart. Those near the middle take
+// longest, so there have to be several for each core.
+const stretches_per_round = 24
+
+// The clock is read between rounds, each of which takes about this long on one core.
+const round_ns = 200_000_000
+
+// The four groups. No amount is zero or negative.
+data Groups {
+  left_rows: List<Int>,
+  left_columns: List<Int>,
+  right_rows: List<Int>,
+  right_columns: List<Int>,
+}
+
+pub type Tally {
+  groups: Groups,
+  zeros: Size,  // how many invoices are for nothing
+  fee: Int,
+
+  // A right set that leaves out x matches the left totals from `fee` below x + `shift` up to that.
+  // It does the same with `mirror_gap` more. One of those is for the mirror images.
+  shift: Int,
+  mirror_gap: Int,
+}
+
+// Plans to count the sets that come to anything from `lowest` to `highest`.
+pub fn Tally.new(amounts: [Int], lowest: Int, highest: Int) -> Tally {
+  require amounts.size <= max_invoices, lowest <= highest
+
+  // To leave a credit note out of a set is to add an invoice of its size, so all totals move up.
+  sizes = amounts.filter(amount => amount != 0).map(amount => amount.abs())
+  credit = amounts.sum(amount => max(-amount, 0))
+  (direct, mirrored) = (highest + credit, sizes.sum() - lowest - credit)
+
+  groups = split(sizes)
+  Tally {
+    zeros: amounts.size - sizes.size,
+    fee: highest - lowest,
+    shift: min(direct, mirrored) - groups.right_total(),
+    mirror_gap: (direct - mirrored).abs(),
+    groups,
+  }
+}
+
+// Small amounts make the best columns, as their totals are close together and give long runs.
+// Repeated amounts make the best rows, where equal totals are merged.
+fn split(amounts: [Int]) -> Groups {
+  ordered = amounts.sorted_by(amount => (amounts.count(other => other == amount), amount))
+  in_columns = min(2 * min(amounts.size / 4 + 2, max_group_size), amounts.size)
+  var columns = [List<Int>(), List<Int>()], rows = [List<Int>(), List<Int>()]
+  for at in 0..in_columns { columns[at % 2].push(ordered[at]) }
+
+  var side = 0
+  for amount in reverse ordered[in_columns..] {
+    if not rows[side].has(amount) { side = Int(count_totals(rows[1]) <= count_totals(rows[0])) }
+    if rows[side].size == max_group_size { side = 1 - side }
+    rows[side].push(amount)
+  }
+
+  Groups {
+    left_rows: rows[0],
+    left_columns: columns[0],
+    right_rows: rows[1],
+    right_columns: columns[1],
+  }
+}
+
+// Returns how many totals the amounts make, if only repeated amounts lead to ties.
+fn count_totals(amounts: [Int]) -> Int {
+  var count = 1
+  for at, amount in amounts {
+    earlier = amounts[..at].count(other => other == amount)
+    count = count / (earlier + 1) * (earlier + 2)
+  }
+
+  count
+}
+
+fn Groups.left_total(self) -> Int { @left_rows.sum() + @left_columns.sum() }
+
+fn Groups.right_total(self) -> Int { @right_rows.sum() + @right_columns.sum() }
+
+// Returns the first and last of the left totals below the middle that could match.
+fn Tally.span(self) -> (Int, Int) {
+  below_middle = (@groups.left_total() - 1).floor_div(2)
+  last_shift = if @shift + @mirror_gap - @fee > below_middle {
+    @shift
+  } else {
+    @shift + @mirror_gap
+  }
+
+  (max(@shift - @fee, 0), min(last_shift + @groups.right_total(), below_middle))
+}
+
+// Returns about how many nanoseconds the count would take on one core, or none if it can't be done.
+pub fn Tally.cost(self) -> Int? {
+  total = @groups.left_total() + @groups.right_total()
+  if total > grid.max_total or @mirror_gap > grid.max_total or @fee > max_fee { return none }
+
+  (first, last) = @span()
+  cents = max(last - first, 0)
+  rows = count_totals(@groups.left_rows) + 2 * count_totals(@groups.right_rows)
+  cells = rows << @groups.left_columns.size
+  cents + cells / 4 + 10 * min(cells, rows * (cents / band_size))
+}
+
+pub data Count { sets: u64, is_finished: Bool }
+
+pub fn Tally.count(self, deadline: Deadline) -> Count {
+  cost = @cost() else panic("these amounts can't be tallied")
+  (left, right) = parallel.both_complete(
+    () => Grid.new(@groups.left_rows, @groups.left_columns),
+    () => Grid.new(@groups.right_rows + [@mirror_gap], @groups.right_columns),
+  )
+
+  // A stretch has to look up a fee's worth of right totals past its end, so it's at least that
+  // wide.
+  (first, last) = @span()
+  rounds = cost / round_ns + 1
+  width = max((last + 1 - first).ceil_div(rounds * stretches_per_round), max(@fee, band_size))
+  stretches = max((last + 1 - first).ceil_div(width), 0)
+
+  // The middle total is its own mirror image, so each of its sets is found twice.
+  var sets = u64(0)
+  middle = @groups.left_total() / 2
+  if @groups.left_total() % 2 == 0 { sets = @count_stretch(left, right, middle, middle) / 2 }
+
+  for round in 0..rounds {
+    if deadline.is_past() { return Count { sets: sets << @zeros, is_finished: false } }
+    ends = List<Int>.filled_by(
+      (stretches - round).ceil_div(rounds),
+      at => last - (round + at * rounds) * width,
+    )
+    sets += parallel
+      .map(ends, end => @count_stretch(left, right, max(end + 1 - width, first), end))
+      .sum()
+  }
+
+  Count { sets: sets << @zeros, is_finished: true }
+}
+
+// Counts the sets whose left totals are from `first` to `last`, or are the mirror images of those.
+fn Tally.count_stretch(self, left: Grid, right: Grid, first: Int, last: Int) -> u64 {
+  var rising = left.cursor(first), falling = right.cursor(first - @shift)
+  var window = Window { recent: List.filled(@fee + 1, u32(0)) }
+  var band: Band = [0; band_size + 1], sets = u64(0)
+  for start in first..=last + @fee by band_size {
+    width = min(last + @fee + 1 - start, band_size)
+    band.fill(0)
+    if start <= last {
+      left.tally(edit rising, min(last + 1 - start, band_size), edit band)
+    }
+
+    if @fee > 0 { window.slide_over(edit band[..width]) }
+    sets += right.look_up(edit falling, width, band)
+  }
+
+  sets
+}
+
+// The counts of the last few totals, in a ring. A stretch has at most 2^31 left sets, so they fit.
+type Window { recent: List<u32>, oldest: Size = 0, sum: u32 = 0 }
+
+// Replaces each count with the sum of the window that ends there.
+fn Window.slide_over(edit self, edit counts: [u32]) {
+  var done: Size = 0, sum = @sum
+  while done < counts.size {
+    size = min(counts.size - done, @recent.size - @oldest)
+    edit recent = @recent[@oldest..@oldest + size]
+    for at, edit count in counts[done..done + size] {
+      sum = sum - replace(edit recent[at], count) + count
+      count = sum
+    }
+
+    done += size
+    @oldest = if @oldest + size == @recent.size { 0 } else { @oldest + size }
+  }
+
+  @sum = sum
+}

@@ -1,0 +1,52 @@
+import random
+import ./plain
+import ./money
+
+fn count(amounts: [Int], lowest: Int, highest: Int) -> u64 {
+  counted = Tally.new(amounts, lowest, highest).count(Deadline.new(none))
+  expect counted.is_finished
+  counted.sets
+}
+
+test "a tally agrees with trying every set" (seed: u64) {
+  var rng = random.new(seed)
+
+  // The larger spreads take several bands and stretches, and a fee may be wider than a band.
+  spread = [4, 40, 3000, 20_000][rng.below(4)]
+  amounts = List.filled_by(rng.below(13), _ => rng.below(spread) - spread / 4)
+  lowest = amounts.filter(_ => rng.below(2) == 0).sum() - rng.below(2) * rng.below(spread)
+  fee = [0, rng.below(4), rng.below(spread)][rng.below(3)]
+  expect count(amounts, lowest, lowest + fee) == u64(plain.matching_sets(amounts, lowest, fee).size)
+}
+
+test "a tally agrees on every small case" {
+  var amounts = List<Int>()
+  for _ in 0..each(0..4) { amounts.push(each(-1, 0, 1, 2)) }
+  for lowest in -2..=5 {
+    fee = lowest.abs() % 3
+    expect count(amounts, lowest, lowest + fee)
+      == u64(plain.matching_sets(amounts, lowest, fee).size)
+  }
+}
+
+test "a tally of many invoices agrees with counting by total" {
+  var rng = random.new(each(u64(1), u64(2)))
+  amounts = List.filled_by(27, _ => 100 + rng.below(6000)) + [500, 500, 500, 1250, 1250]
+  lowest = amounts.sum() * each(1, 5, 8) / 10
+  fee = each(0, 250)
+  expect count(amounts, lowest, lowest + fee) == u64(plain.count_sets(amounts, lowest, fee))
+}
+
+test "every invoice is in one group, and no group is too large" (drawn: List<u8>, size: u8) {
+  amounts = List.filled_by(Int(size) % 65, at => 1 + Int(drawn.get(at) else 7) % 40)
+  groups = split(amounts)
+  all = [groups.left_rows, groups.left_columns, groups.right_rows, groups.right_columns]
+  expect all.flatten().sorted() == amounts.sorted()
+  expect all.all(it => it.size <= max_group_size)
+}
+
+test "amounts and fees that are too large to tally are left to a search" {
+  expect Tally.new([grid.max_total, 1], 1, 1).cost() is none
+  expect Tally.new([5, 6], 1, 2 + max_fee).cost() is none
+  expect Tally.new([5, 6], money.max_cents, money.max_cents).cost() is none
+}
