@@ -3,6 +3,7 @@ import ./listing { Listing }
 import ./money { Cents }
 import ./plain
 import ./search { Search }
+import ./verdict { Verdict }
 
 test "a join lists sets in order, and a search can take over wherever it stops" (seed: u64) {
   var rng = random.new(seed)
@@ -29,7 +30,7 @@ test "a join lists sets in order, and a search can take over wherever it stops" 
   var search = Search.new(halves, payment, join.progress())
   while not search.is_finished() { search.step() }
   expect search.count == u64(sets.size)
-  expect search.certainly_paid().map(it => Int(it)) == plain.in_every_set(sets)
+  expect Verdict.of(search).certainly_paid().map(it => Int(it)) == plain.in_every_set(sets)
 }
 
 fn all_sets<T: Lister>(take lister: T) -> List<Selection> {

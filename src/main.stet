@@ -10,15 +10,12 @@ import ./money { Amount }
 import ./output { Printed }
 import ./payment { Payment }
 import ./report
-import ./search { Search }
+import ./verdict
 
 const exit_matched = 0
 const exit_no_match = 1
 const exit_bad_input = 2
 const exit_unfinished = 3
-
-// Reading the clock takes about as long as a step of the search.
-const steps_between_clock_reads = 64
 
 type Received = Amount where it.cents > 0, "must be more than 0"
 type Fee = Amount where it.cents >= 0, "can't be negative"
@@ -52,16 +49,13 @@ fn match_payment(open: [Invoice], options: Options) -> u8 {
   wanted = if options.all { Size.largest() } else { options.show }
   Printed { count: shown, halves, progress } =
     take output.print_sets(open, payment, wanted, deadline)
-  var search = Search.new(halves, payment, progress)
-  loop {
-    for _ in 0..steps_between_clock_reads { search.step() }
-    if search.is_finished() or deadline.is_past() { break }
-  }
+  amounts = open.map(invoice => invoice.amount)
+  outcome = verdict.reach(amounts, payment, halves, progress, deadline)
 
   if shown > 0 { Console.print("") }
-  for line in report.summary(search, shown, open) { Console.print(line) }
-  if not search.is_finished() { return exit_unfinished }
-  if search.count > 0 { exit_matched } else { exit_no_match }
+  for line in report.summary(outcome, payment, shown, open) { Console.print(line) }
+  if not outcome.is_finished { return exit_unfinished }
+  if outcome.count > 0 { exit_matched } else { exit_no_match }
 }
 
 fn refuse(message: Str) -> u8 {

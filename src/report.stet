@@ -3,28 +3,28 @@ import unicode
 import ./invoices { Invoice }
 import ./money
 import ./payment { Payment }
-import ./search { Search }
+import ./verdict { Verdict }
 
 // Returns the lines that follow the sets, of which `shown` were printed.
-pub fn summary(search: Search, shown: Size, open: [Invoice]) -> List<Text> {
-  payment = describe(search.payment)
-  count = "{max(search.count, u64(shown))}".with_commas()
-  if not search.is_finished() {
+pub fn summary(outcome: Verdict, received: Payment, shown: Size, open: [Invoice]) -> List<Text> {
+  payment = describe(received)
+  count = "{max(outcome.count, u64(shown))}".with_commas()
+  if not outcome.is_finished {
     return [
       "Time ran out. Sets found so far for {payment}: {count}.",
       "There may be others, so no invoice is certainly paid.",
     ]
   }
 
-  if search.count == 0 { return ["No set of invoices matches {payment}."] }
+  if outcome.count == 0 { return ["No set of invoices matches {payment}."] }
 
-  sets_match = if search.count == 1 { "set matches" } else { "sets match" }
+  sets_match = if outcome.count == 1 { "set matches" } else { "sets match" }
   var lines: List<Text> = ["{count} {sets_match} {payment}."]
-  if u64(shown) < search.count {
+  if u64(shown) < outcome.count {
     lines.push("Sets shown: {shown}. To see every one, use --all with no time limit.")
   }
 
-  lines + paid_lines(search.certainly_paid(), open)
+  lines + paid_lines(outcome.certainly_paid(), open)
 }
 
 fn paid_lines(paid: [Size], open: [Invoice]) -> List<Text> {

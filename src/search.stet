@@ -3,7 +3,7 @@
 // With a fee, one left total can match a run of right totals, and the next one can match some of
 // them again, so that run is kept in a window. It has at most one entry for each cent of the fee,
 // and one more.
-import ./group { Bucket, Selection, everything, max_invoices }
+import ./group { Bucket, Selection, everything }
 import ./halves { Halves }
 import ./payment { Payment }
 
@@ -16,7 +16,7 @@ pub data Progress {
 }
 
 pub type Search {
-  pub readonly payment: Payment,
+  payment: Payment,
   halves: Halves,
   window: Deque<Bucket> = Deque(),
   sets_in_window: u64 = 0,
@@ -40,21 +40,8 @@ pub fn Search.is_finished(self) -> Bool {
   @halves.rising.is_finished() or (@halves.falling.is_finished() and @window.is_empty())
 }
 
-// Returns the positions of the invoices that are known to be in every matching set.
-pub fn Search.certainly_paid(self) -> List<Size> {
-  // Nothing is certain if there may be more sets to find, or if no set explains the payment.
-  claim if not @is_finished() or @count == 0 { result.is_empty() }
-
-  // Otherwise it's just the invoices that the search found in every set.
-  claim if @is_finished() and @count > 0 {
-    every position in 0..max_invoices {
-      result.has(position) == group.has(@left_common | @right_common, position)
-    }
-  }
-
-  if not @is_finished() or @count == 0 { return [] }
-  group.positions(@left_common | @right_common)
-}
+// Once the search is finished, these are the invoices that are in every matching set.
+pub fn Search.common(self) -> Selection { @left_common | @right_common }
 
 // Moves the streams on by a total that matches, or past a band of those that don't. Once the search
 // is finished, it finds nothing more.

@@ -2,6 +2,7 @@ import random
 import ./listing { Listing }
 import ./money { Cents }
 import ./plain
+import ./verdict { Verdict }
 
 type Small = Int where -3 <= it <= 9  // With so few amounts, totals are often equal.
 type SmallPayment = Int where 1 <= it <= 30
@@ -22,7 +23,9 @@ fn finish(amounts: [Int], amount: Int, max_fee: Int = 0) -> Search {
   search
 }
 
-fn Search.verdict(self) -> (u64, List<Int>) { (@count, @certainly_paid().map(it => Int(it))) }
+fn Search.verdict(self) -> (u64, List<Int>) {
+  (@count, Verdict.of(self).certainly_paid().map(it => Int(it)))
+}
 
 fn expect_plain_result(amounts: [Int], amount: Int, max_fee: Int) {
   sets = plain.matching_sets(amounts, amount, max_fee)
@@ -41,7 +44,7 @@ fn expect_plain_result(amounts: [Int], amount: Int, max_fee: Int) {
 
     var search = take_over(listing, amount, max_fee)
     while not search.is_finished() {
-      expect search.certainly_paid().is_empty()
+      expect Verdict.of(search).certainly_paid().is_empty()
       expect search.window.size <= max_fee + 1
       search.step()
     }

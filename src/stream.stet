@@ -63,9 +63,11 @@ pub fn Stream.unmerged(self) -> Stream {
   Stream.new(@rows.unmerged(true), @columns.unmerged(@direction is :falling), @direction)
 }
 
+pub fn Stream.cell_count(self) -> Size { @rows.totals.size * @columns.totals.size }
+
 // Returns how many sets a cell stands for, on average and rounded down.
 pub fn Stream.sets_per_cell(self) -> Size {
-  @rows.set_count() * @columns.set_count() / (@rows.totals.size * @columns.totals.size)
+  @rows.set_count() * @columns.set_count() / @cell_count()
 }
 
 // Starts again, and skips the totals that come before `from`.

@@ -28,11 +28,22 @@ test "$(grep -c ' = ' out)" = 20
 expect_line '845 sets match a payment of 20,000.00.'
 test "$(grep ' = 20,000.00$' out | cut -d ' ' -f 2- | sort -u | wc -l)" -eq 845
 
-# The time limit ends a search that would take minutes, and a listing that would take years.
 make_invoices 64 > most.csv
-for listing in --show=1 --all; do
+"$PROGRAM" most.csv 72000 --fee 25 > out
+expect_line '10,379,675,807,466,361 sets match a payment of 72,000.00 with a fee of up to 25.00.'
+
+expect_time_out() {
   code=0
-  "$PROGRAM" most.csv 72000 --fee 25 --time-limit 500ms $listing > out || code=$?
+  "$PROGRAM" "$@" > out || code=$?
   test $code = 3
   expect_line 'There may be others, so no invoice is certainly paid.'
-done
+}
+
+# The time limit ends a tally, and a listing that would take years.
+expect_time_out most.csv 72000 --fee 25 --show=1 --time-limit 20ms
+expect_time_out most.csv 72000 --fee 25 --all --time-limit 500ms
+expect_time_out most.csv 72000 --all --time-limit 500ms
+
+# It also ends a search that would take minutes, as these amounts are too far apart to tally.
+sed 's/\.\(..\)$/\1\1.\1/' most.csv > wide.csv
+expect_time_out wide.csv 720000000 --fee 25 --show=1 --time-limit 500ms

@@ -1,0 +1,139 @@
+// Works out how many sets match, and which invoices are in them all, by whichever way is quicker.
+import ./deadline { Deadline }
+import ./group { Selection, max_invoices }
+import ./halves { Halves }
+import ./money { Cents }
+import ./payment { Payment }
+import ./search { Progress, Search }
+import ./tally { Tally }
+
+// Reading the clock takes about as long as a step of the search.
+const steps_between_clock_reads = 64
+
+// A search takes about this many nanoseconds for each cell.
+const ns_per_cell = 15
+
+// A tally takes this long to set up, and may have to be repeated to settle what's certain.
+const tally_setup_ns = 200_000
+const tally_repeats = 4
+
+const sample_steps = 128
+
+pub type Verdict {
+  pub readonly is_finished: Bool,
+  pub readonly count: u64,  // how many sets match, or have so far
+  common: Selection,        // the invoices that are in all of those
+}
+
+// Returns the positions of the invoices that are known to be in every matching set.
+pub fn Verdict.certainly_paid(self) -> List<Size> {
+  // Nothing is certain if there may be more sets to find, or if no set explains the payment.
+  claim if not @is_finished or @count == 0 { result.is_empty() }
+
+  // Otherwise it's just the invoices that were found to be in every set.
+  claim if @is_finished and @count > 0 {
+    every position in 0..max_invoices { result.has(position) == group.has(@common, position) }
+  }
+
+  if not @is_finished or @count == 0 { return [] }
+  group.positions(@common)
+}
+
+pub fn Verdict.of(search: Search) -> Verdict {
+  claim result.is_finished == search.is_finished() and result.count == search.count
+
+  Verdict { is_finished: search.is_finished(), count: search.count, common: search.common() }
+}
+
+// Goes on from where the listing stopped.
+pub fn reach(
+  amounts: [Cents],
+  payment: Payment,
+  take halves: Halves,
+  progress: Progress,
+  deadline: Deadline,
+) -> Verdict {
+  is_all_listed = progress.left_total > halves.rising.highest()
+  if not is_all_listed and is_tally_quicker(amounts, payment, halves) {
+    candidates = sample_common(halves, payment, progress.common)
+    return by_tally(amounts, payment, candidates, deadline)
+  }
+
+  var search = Search.new(halves, payment, progress)
+  loop {
+    for _ in 0..steps_between_clock_reads { search.step() }
+    if search.is_finished() or deadline.is_past() { return Verdict.of(search) }
+  }
+}
+
+fn is_tally_quicker(amounts: [Cents], payment: Payment, halves: Halves) -> Bool {
+  search_ns = (halves.rising.cell_count() + halves.falling.cell_count()) * ns_per_cell
+  search_ns > tally_setup_ns * tally_repeats
+    and tally_with(0, amounts, payment).cost() is some(cost)
+    and search_ns > (tally_setup_ns + cost) * tally_repeats
+}
+
+// Drops from `common` each invoice that's missing from some match in a quick sample. The listing's
+// sets are all much alike, so this looks where matches should be most varied: where both halves are
+// equally far into their ranges.
+fn sample_common(take halves: Halves, payment: Payment, take common: Selection) -> Selection {
+  if common == 0 { return 0 }
+
+  (rising, falling) = (halves.rising, halves.falling)
+  left_range = rising.highest() - rising.lowest()
+  both_ranges = left_range + falling.highest() - falling.lowest()
+  above_lowest = payment.amount - rising.lowest() - falling.lowest()
+  halves.seek(payment, rising.lowest() + above_lowest * left_range / max(both_ranges, 1))
+  for _ in 0..sample_steps {
+    if common == 0 or halves.rising.is_finished() or halves.falling.is_finished() { break }
+    if halves.skip_misses(payment) {
+      common &= halves.rising.next_bucket().common | halves.falling.next_bucket().common
+    }
+  }
+
+  common
+}
+
+// A tally doesn't see which invoices a set has. But some invoices are in every set just if there
+// are as many sets with them as there are in all. Any invoice that's certain has to be a candidate.
+fn by_tally(
+  amounts: [Cents],
+  payment: Payment,
+  candidates: Selection,
+  deadline: Deadline,
+) -> Verdict {
+  all = tally_with(0, amounts, payment).count(deadline)
+  unfinished = Verdict { is_finished: false, count: all.sets, common: 0 }
+  if not all.is_finished { return unfinished }
+
+  var common = Selection(0), undecided = List<List<Size>>()
+  if all.sets > 0 {
+    undecided.push(group.positions(candidates).filter(at => at < amounts.size))
+  }
+
+  while undecided.pop() is some(positions) {
+    if positions.is_empty() { continue }
+
+    chosen = positions.sum(position => u64(1) << position)
+    with_chosen = tally_with(chosen, amounts, payment).count(deadline)
+    if not with_chosen.is_finished { return unfinished }
+    if with_chosen.sets == all.sets {
+      common |= chosen
+    } else if positions.size > 1 {
+      undecided.push(positions[..positions.size / 2])
+      undecided.push(positions[positions.size / 2..])
+    }
+  }
+
+  Verdict { is_finished: true, count: all.sets, common }
+}
+
+// Plans to count the matching sets that have all of the chosen invoices.
+fn tally_with(chosen: Selection, amounts: [Cents], payment: Payment) -> Tally {
+  var others = List<Int>(), chosen_total = 0
+  for position, amount in amounts {
+    if (chosen >> position) & 1 == 1 { chosen_total += amount } else { others.push(amount) }
+  }
+
+  Tally.new(others, payment.lowest_total() - chosen_total, payment.highest_total() - chosen_total)
+}
