@@ -17,6 +17,7 @@ type Width = Int where 1 <= it <= band_size
 // A band has a count for each of its totals, and a spare one.
 pub type Band = [u32; band_size + 1]
 
+const max_columns = 1 << group.max_group_size
 const lanes = 16
 const exhausted = 1 << 62
 
@@ -118,33 +119,47 @@ pub fn Grid.tally(self, edit cursor: Cursor, width: Width, edit band: Band) {
 
 // Returns the sum, over each set of the next band, of the count for its total.
 pub simd fn Grid.look_up(self, edit cursor: Cursor, width: Width, band: Band) -> u64 {
-  require band[width] == 0
+  require band[band_size] == 0
 
   simd.enable_gathers()
-  columns = @columns[..]
   var sum = u64(0)
   @each_run(edit cursor, width, (weight, offset, first) => {
-    var at = first, sums = [u64(0); lanes]
-    loop {
-      // The lanes that are past the band's end all read the zero there.
-      vector = columns[at..at + lanes]
-      var places = [u32(0); lanes], counts = [u32(0); lanes]
-      for k in 0..lanes { places[k] = min(u32(vector[k] + offset), u32(width)) }
-      for k in 0..lanes { counts[k] = band[Int(places[k])] }
-      for k in 0..lanes { sums[k] += counts[k] }
-      if vector[lanes - 1] + offset >= width {
-        at += masks.bitmask_x16(k => places[k] < u32(width)).count_ones()
-        break
-      }
-
-      at += lanes
-    }
-
-    var run_sum = u64(0)
-    for k in 0..lanes { run_sum += sums[k] }
+    (run_sum, end) = look_up_run(@columns, first, offset, width, band)
     sum += run_sum * weight
-    at
+    end
   })
 
   sum
+}
+
+// Returns the sum of the counts, and the first column beyond the band.
+inline fn look_up_run(columns: [Column], first: Size, offset: Offset, width: Width, band: Band) -> (u64, Size) {
+  require columns.size <= max_columns + lanes
+
+  var at = first, sums = [u64(0); lanes], inside: Size = 0
+  loop {
+    invariant first <= at <= first + max_columns + lanes
+    invariant every k in 0..lanes { sums[k] <= (at - first) * (1 << 32) }
+
+    // A cell that's outside the band reads the zero in the spare place.
+    vector = columns[at..at + lanes]
+    var places = [u32(0); lanes], counts = [u32(0); lanes]
+    for k in 0..lanes {
+      place = vector[k] + offset
+      places[k] = if 0 <= place and place < i32(width) { u32(place) } else { band_size }
+    }
+
+    for k in 0..lanes { counts[k] = band[Int(places[k])] }
+    for k in 0..lanes { sums[k] += counts[k] }
+    if vector[lanes - 1] + offset >= width {
+      inside = masks.bitmask_x16(k => places[k] < band_size).count_ones()
+      break
+    }
+
+    at += lanes
+  }
+
+  var sum = u64(0)
+  for k in 0..lanes { sum += sums[k] }
+  (sum, at + inside)
 }
