@@ -12,7 +12,7 @@ pub const band_size = 8192
 
 pub const max_total = (1 << 30) - 1 - band_size
 
-type Width = Int where 1 <= it <= band_size
+pub type Width = Int where 1 <= it <= band_size
 
 // A band has a count for each of its totals, and a spare one.
 pub type Band = [u32; band_size + 1]
@@ -26,7 +26,7 @@ type Column = i32 where 0 <= it < 1 << 30
 // What to add to a column, for its cell's place in the band.
 type Offset = i32 where -(1 << 30) < it < band_size
 
-data Row { total: u32, weight: u32 }  // The weight is how many sets have that total.
+pub data Row { total: u32, weight: u32 }  // The weight is how many sets have that total.
 
 pub type Grid {
   rows: List<Row>,
@@ -35,20 +35,30 @@ pub type Grid {
   columns: List<Column>,
 }
 
-// The amounts can't be negative, and those for the columns come to no more than `max_total`.
-pub fn Grid.new(row_amounts: [Int], column_amounts: [Int]) -> Grid {
+// Returns the totals of a group of amounts that aren't negative, with equal ones merged.
+pub fn rows_of(amounts: [Int]) -> List<Row> {
   var rows = List<Row>()
-  for total in group.sorted_sums(row_amounts.map(amount => u32(amount))) {
-    if edit rows.last() is some(row) and row.total == total {
+  for total in columns_of(amounts) {
+    if edit rows.last() is some(row) and row.total == u32(total) {
       row.weight += 1
     } else {
-      rows.push(Row { total, weight: 1 })
+      rows.push(Row { total: u32(total), weight: 1 })
     }
   }
 
-  var columns = group.sorted_sums(column_amounts.map(amount => i32(amount))).map(it => Column(it))
-  columns.grow_by(lanes, Column(column_amounts.sum() + band_size))
-  Grid { rows, columns }
+  rows
+}
+
+// Returns the total of each set of a group of amounts, in order.
+pub fn columns_of(amounts: [Int]) -> List<i32> { group.sorted_sums(amounts.map(it => i32(it))) }
+
+// The columns are in order, from 0 to `max_total`.
+pub fn Grid.new(take rows: List<Row>, totals: [i32]) -> Grid {
+  beyond = (totals.last() else 0) + band_size
+  Grid {
+    rows,
+    columns: List.filled_by(totals.size + lanes, at => Column(totals.get(at) else beyond)),
+  }
 }
 
 fn Grid.column_count(self) -> Size { @columns.size - lanes }
@@ -133,7 +143,13 @@ pub simd fn Grid.look_up(self, edit cursor: Cursor, width: Width, band: Band) ->
 }
 
 // Returns the sum of the counts, and the first column beyond the band.
-inline fn look_up_run(columns: [Column], first: Size, offset: Offset, width: Width, band: Band) -> (u64, Size) {
+inline fn look_up_run(
+  columns: [Column],
+  first: Size,
+  offset: Offset,
+  width: Width,
+  band: Band,
+) -> (u64, Size) {
   require columns.size <= max_columns + lanes
 
   var at = first, sums = [u64(0); lanes], inside: Size = 0

@@ -9,6 +9,7 @@
 import parallel
 import ./deadline { Deadline }
 import ./grid { Band, Grid, band_size }
+import ./packed { Packed }
 import ./group { max_group_size, max_invoices }
 
 // Each core keeps a count for each cent of the fee, so a Search takes over beyond this.
@@ -59,28 +60,43 @@ pub fn Tally.new(amounts: [Int], lowest: Int, highest: Int) -> Tally {
   }
 }
 
-// Small amounts make the best columns, as their totals are close together and give long runs.
-// Repeated amounts make the best rows, where equal totals are merged.
+// Small amounts make the best columns, as their totals are close together. Repeated amounts make
+// the best rows, where equal totals are merged.
 fn split(amounts: [Int]) -> Groups {
   ordered = amounts.sorted_by(amount => (amounts.count(other => other == amount), amount))
-  in_columns = min(2 * min(amounts.size / 4 + 2, max_group_size), amounts.size)
-  var columns = [List<Int>(), List<Int>()], rows = [List<Int>(), List<Int>()]
-  for at in 0..in_columns { columns[at % 2].push(ordered[at]) }
+  size = min(min(amounts.size / 4 + 3, max_group_size), amounts.size / 2)
+  (left_columns, right_columns) = (ordered[..size], ordered[size..2 * size])
 
-  var side = 0
-  for amount in reverse ordered[in_columns..] {
-    if not rows[side].has(amount) { side = Int(count_totals(rows[1]) <= count_totals(rows[0])) }
+  // The rows are shared out so that the two halves take about as long.
+  left_ns = left_row_ns(left_columns)
+  right_ns = right_row_ns(right_columns)
+  var rows = [List<Int>(), List<Int>()], side = 0
+  for amount in reverse ordered[2 * size..] {
+    if not rows[side].has(amount) {
+      side = Int(count_totals(rows[1]) * right_ns <= count_totals(rows[0]) * left_ns)
+    }
+
     if rows[side].size == max_group_size { side = 1 - side }
     rows[side].push(amount)
   }
 
-  Groups {
-    left_rows: rows[0],
-    left_columns: columns[0],
-    right_rows: rows[1],
-    right_columns: columns[1],
+  Groups { left_rows: rows[0], left_columns, right_rows: rows[1], right_columns }
+}
+
+// Returns about how many nanoseconds it takes to tally a row. On average, half of it is streamed.
+fn left_row_ns(columns: [Int]) -> Int {
+  (sets, cents) = (1 << columns.size, columns.sum())
+  if packed.is_crowded(sets, cents * 2 / 3) {
+    cents / 300
+  } else {
+    sets / 2 + visits_ns(columns) / 2
   }
 }
+
+fn right_row_ns(columns: [Int]) -> Int { (1 << columns.size) / 3 + visits_ns(columns) }
+
+// A row comes out of the heap once for each band that it has a cell in.
+fn visits_ns(columns: [Int]) -> Int { 25 * min(1 << columns.size, columns.sum() / band_size + 1) }
 
 // Returns how many totals the amounts make, if only repeated amounts lead to ties.
 fn count_totals(amounts: [Int]) -> Int {
@@ -115,10 +131,19 @@ pub fn Tally.cost(self) -> Int? {
   if total > grid.max_total or @mirror_gap > grid.max_total or @fee > max_fee { return none }
 
   (first, last) = @span()
-  cents = max(last - first, 0)
-  rows = count_totals(@groups.left_rows) + 2 * count_totals(@groups.right_rows)
-  cells = rows << @groups.left_columns.size
-  cents + cells / 4 + 10 * min(cells, rows * (cents / band_size))
+  max(last - first, 0)
+    + count_totals(@groups.left_rows) * left_row_ns(@groups.left_columns)
+    + count_totals(@groups.right_rows) * right_row_ns(@groups.right_columns)
+}
+
+// The left half's columns are shared between a packed table and a plain one.
+type Left { middle: Packed, rest: Grid }
+
+fn Left.new(groups: Groups) -> Left {
+  rows = grid.rows_of(groups.left_rows)
+  var columns = grid.columns_of(groups.left_columns)
+  middle = Packed.new(rows, edit columns)
+  Left { middle, rest: Grid.new(rows, columns) }
 }
 
 pub data Count { sets: u64, is_finished: Bool }
@@ -126,8 +151,11 @@ pub data Count { sets: u64, is_finished: Bool }
 pub fn Tally.count(self, deadline: Deadline) -> Count {
   cost = @cost() else panic("these amounts can't be tallied")
   (left, right) = parallel.both_complete(
-    () => Grid.new(@groups.left_rows, @groups.left_columns),
-    () => Grid.new(@groups.right_rows + [@mirror_gap], @groups.right_columns),
+    () => Left.new(@groups),
+    () => Grid.new(
+      grid.rows_of(@groups.right_rows + [@mirror_gap]),
+      grid.columns_of(@groups.right_columns),
+    ),
   )
 
   // A stretch has to look up a fee's worth of right totals past its end, so it's at least that
@@ -157,15 +185,18 @@ pub fn Tally.count(self, deadline: Deadline) -> Count {
 }
 
 // Counts the sets whose left totals are from `first` to `last`, or are the mirror images of those.
-fn Tally.count_stretch(self, left: Grid, right: Grid, first: Int, last: Int) -> u64 {
-  var rising = left.cursor(first), falling = right.cursor(first - @shift)
+fn Tally.count_stretch(self, left: Left, right: Grid, first: Int, last: Int) -> u64 {
+  var rising = (left.middle.cursor(first), left.rest.cursor(first))
+  var falling = right.cursor(first - @shift)
   var window = Window { recent: List.filled(@fee + 1, u32(0)) }
   var band: Band = [0; band_size + 1], sets = u64(0)
   for start in first..=last + @fee by band_size {
     width = min(last + @fee + 1 - start, band_size)
     band.fill(0)
     if start <= last {
-      left.tally(edit rising, min(last + 1 - start, band_size), edit band)
+      left_width = min(last + 1 - start, band_size)
+      left.middle.tally(edit rising.0, left_width, edit band)
+      left.rest.tally(edit rising.1, left_width, edit band)
     }
 
     if @fee > 0 { window.slide_over(edit band[..width]) }
