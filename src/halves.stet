@@ -2,10 +2,14 @@
 //
 // The invoices are split into a left half and a right half, of two groups each. The left half's
 // totals are streamed upward and the right half's downward, so that they meet at the payment.
+import parallel
 import ./group { Group, max_invoices }
 import ./money { Cents }
 import ./payment { Payment }
-import ./stream { Stream }
+import ./stream { Direction, Stream }
+
+// With fewer, the tables take less time than starting threads does.
+const min_invoices_for_threads = 48
 
 pub data Halves { rising: Stream, falling: Stream }
 
@@ -13,10 +17,18 @@ pub data Halves { rising: Stream, falling: Stream }
 pub fn Halves.new(amounts: [Cents]) -> Halves {
   require amounts.size <= max_invoices
 
-  Halves {
-    rising: Stream.new(quarter(amounts, 0), quarter(amounts, 1), :rising),
-    falling: Stream.new(quarter(amounts, 2), quarter(amounts, 3), :falling),
+  if amounts.size < min_invoices_for_threads {
+    return Halves { rising: half(amounts, :rising), falling: half(amounts, :falling) }
   }
+
+  (rising, falling) =
+    parallel.both_complete(() => half(amounts, :rising), () => half(amounts, :falling))
+  Halves { rising, falling }
+}
+
+fn half(amounts: [Cents], direction: Direction) -> Stream {
+  first = if direction is :rising { 0 } else { 2 }
+  Stream.new(quarter(amounts, first), quarter(amounts, first + 1), direction)
 }
 
 fn quarter(amounts: [Cents], index: Size) -> Group {

@@ -49,6 +49,9 @@ pub fn Packed.new(rows: [Row], edit columns: List<i32>) -> Packed {
 
   var counts = List.filled(highest - lowest + 1 + band_size + half_band, TwoCounts(0))
   var rest = List<i32>()
+
+  // A new page that's read before it's written faults twice, and interrupts the other cores.
+  counts.fill(0)
   for column in columns {
     at = column - lowest + band_size
     if lowest <= column <= highest and counts[at] & 15 < max_count {

@@ -67,20 +67,21 @@ fn split(amounts: [Int]) -> Groups {
   size = min(min(amounts.size / 4 + 3, max_group_size), amounts.size / 2)
   (left_columns, right_columns) = (ordered[..size], ordered[size..2 * size])
 
-  // The rows are shared out so that the two halves take about as long.
-  left_ns = left_row_ns(left_columns)
-  right_ns = right_row_ns(right_columns)
-  var rows = [List<Int>(), List<Int>()], side = 0
-  for amount in reverse ordered[2 * size..] {
-    if not rows[side].has(amount) {
-      side = Int(count_totals(rows[1]) * right_ns <= count_totals(rows[0]) * left_ns)
+  // The right half takes rows until the two would take about as long. It starts with the repeated
+  // amounts, since rows of unequal weights cost it nothing extra.
+  rows = ordered[2 * size..]
+  balance = 2 * count_totals(rows) * left_row_ns(left_columns) / (right_row_ns(right_columns) + 1)
+  var left_rows = List<Int>(), right_rows = List<Int>()
+  for amount in reverse rows {
+    suits_right = count_totals(copy right_rows + [amount]).pow(2) <= balance
+    if left_rows.size == max_group_size or (suits_right and right_rows.size < max_group_size) {
+      right_rows.push(amount)
+    } else {
+      left_rows.push(amount)
     }
-
-    if rows[side].size == max_group_size { side = 1 - side }
-    rows[side].push(amount)
   }
 
-  Groups { left_rows: rows[0], left_columns, right_rows: rows[1], right_columns }
+  Groups { left_rows, left_columns, right_rows, right_columns }
 }
 
 // Returns about how many nanoseconds it takes to tally a row. On average, half of it is streamed.
@@ -158,34 +159,43 @@ pub fn Tally.count(self, deadline: Deadline) -> Count {
     ),
   )
 
-  // A stretch has to look up a fee's worth of right totals past its end, so it's at least that
-  // wide.
-  (first, last) = @span()
   rounds = cost / round_ns + 1
-  width = max((last + 1 - first).ceil_div(rounds * stretches_per_round), max(@fee, band_size))
-  stretches = max((last + 1 - first).ceil_div(width), 0)
-
-  // The middle total is its own mirror image, so each of its sets is found twice.
+  stretches = @stretches(rounds * stretches_per_round)
   var sets = u64(0)
-  middle = @groups.left_total() / 2
-  if @groups.left_total() % 2 == 0 { sets = @count_stretch(left, right, middle, middle) / 2 }
-
   for round in 0..rounds {
     if deadline.is_past() { return Count { sets: sets << @zeros, is_finished: false } }
-    ends = List<Int>.filled_by(
-      (stretches - round).ceil_div(rounds),
-      at => last - (round + at * rounds) * width,
-    )
-    sets += parallel
-      .map(ends, end => @count_stretch(left, right, max(end + 1 - width, first), end))
-      .sum()
+
+    var chosen = List<Stretch>()
+    for at in round..stretches.size by rounds { chosen.push(stretches[at]) }
+    sets += parallel.map(chosen, stretch => @count_stretch(left, right, stretch)).sum()
   }
 
   Count { sets: sets << @zeros, is_finished: true }
 }
 
-// Counts the sets whose left totals are from `first` to `last`, or are the mirror images of those.
-fn Tally.count_stretch(self, left: Left, right: Grid, first: Int, last: Int) -> u64 {
+data Stretch { first: Int, last: Int }
+
+// Cuts the left totals that could match into about this many stretches, from the middle down.
+fn Tally.stretches(self, wanted: Int) -> List<Stretch> {
+  // A stretch has to look up a fee's worth of right totals past its end, so it's at least that
+  // wide.
+  (first, last) = @span()
+  width = max((last + 1 - first).ceil_div(wanted), @fee + 1).round_up(band_size)
+  var stretches = List<Stretch>(), end = last
+  while end >= first {
+    stretches.push(Stretch { first: max(end + 1 - width, first), last: end })
+    end -= width
+  }
+
+  // The middle total has one to itself, as it's its own mirror image.
+  middle = @groups.left_total() / 2
+  if @groups.left_total() % 2 == 0 { stretches.push(Stretch { first: middle, last: middle }) }
+  stretches
+}
+
+// Counts the sets whose left totals are in the stretch, or are the mirror images of those.
+fn Tally.count_stretch(self, left: Left, right: Grid, stretch: Stretch) -> u64 {
+  (first, last) = (stretch.first, stretch.last)
   var rising = (left.middle.cursor(first), left.rest.cursor(first))
   var falling = right.cursor(first - @shift)
   var window = Window { recent: List.filled(@fee + 1, u32(0)) }
@@ -203,7 +213,8 @@ fn Tally.count_stretch(self, left: Left, right: Grid, first: Int, last: Int) -> 
     sets += right.look_up(edit falling, width, band)
   }
 
-  sets
+  // A set whose left total is its own mirror image was found twice.
+  if 2 * first == @groups.left_total() { sets / 2 } else { sets }
 }
 
 // The counts of the last few totals, in a ring. A stretch has at most 2^31 left sets, so they fit.
