@@ -11,7 +11,7 @@ import ./join { Join }
 import ./search { Progress }
 
 // The most that a batch of lines can come to. They're usually about half as long.
-const batch_bytes = 1024 * 1024
+const batch_bytes = 2 * 1024 * 1024
 
 // How many cores may make a batch's lines.
 const shares = 2
