@@ -17,7 +17,10 @@ pub type Width = Int where 1 <= it <= band_size
 // A band has a count for each of its totals, and a spare one.
 pub type Band = [u32; band_size + 1]
 
-const max_columns = 1 << group.max_group_size
+// The columns' group has this many more than a quarter of the invoices, which makes the runs long.
+pub const extra_column_invoices = 3
+
+const max_columns = 1 << (group.max_group_size + extra_column_invoices)
 const lanes = 16
 const exhausted = 1 << 62
 

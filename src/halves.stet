@@ -41,6 +41,13 @@ pub fn Halves.seek(edit self, payment: Payment, from: Int) {
   @falling.seek(payment.highest_total() - from)
 }
 
+// Returns about how many cells a whole search would go through.
+pub fn Halves.cells_to_search(self, payment: Payment) -> Int {
+  (lowest, highest) = (payment.lowest_total(), payment.highest_total())
+  @rising.cells_between(lowest - @falling.highest(), highest - @falling.lowest())
+    + @falling.cells_between(lowest - @rising.highest(), highest - @rising.lowest())
+}
+
 // Returns true if the streams' next cells match the payment, and false if it should be called
 // again.
 pub inline fn Halves.skip_misses(edit self, payment: Payment) -> Bool {

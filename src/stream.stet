@@ -63,11 +63,23 @@ pub fn Stream.unmerged(self) -> Stream {
   Stream.new(@rows.unmerged(true), @columns.unmerged(@direction is :falling), @direction)
 }
 
-pub fn Stream.cell_count(self) -> Size { @rows.totals.size * @columns.totals.size }
+// Returns about how many cells have totals from `lowest` to `highest`, going by a sample of the
+// rows.
+pub fn Stream.cells_between(self, lowest: Int, highest: Int) -> Int {
+  stride = @rows.totals.size.ceil_div(64)
+  var cells = 0
+  for row in 0..@rows.totals.size by stride {
+    total = @rows.totals[row]
+    cells += @columns.totals.partition_point(column => total + column <= highest)
+      - @columns.totals.partition_point(column => total + column < lowest)
+  }
+
+  cells * stride
+}
 
 // Returns how many sets a cell stands for, on average and rounded down.
 pub fn Stream.sets_per_cell(self) -> Size {
-  @rows.set_count() * @columns.set_count() / @cell_count()
+  @rows.set_count() * @columns.set_count() / (@rows.totals.size * @columns.totals.size)
 }
 
 // Starts again, and skips the totals that come before `from`.

@@ -10,7 +10,7 @@ import parallel
 import ./deadline { Deadline }
 import ./grid { Band, Grid, band_size }
 import ./packed { Packed }
-import ./group { max_group_size, max_invoices }
+import ./group { max_invoices }
 
 // Each core keeps a count for each cent of the fee, so a Search takes over beyond this.
 const max_fee = 1 << 20
@@ -21,6 +21,8 @@ const stretches_per_round = 24
 
 // The clock is read between rounds, each of which takes about this long on one core.
 const round_ns = 200_000_000
+
+const table_ns_per_set = 20
 
 // The four groups. No amount is zero or negative.
 data Groups {
@@ -64,17 +66,18 @@ pub fn Tally.new(amounts: [Int], lowest: Int, highest: Int) -> Tally {
 // the best rows, where equal totals are merged.
 fn split(amounts: [Int]) -> Groups {
   ordered = amounts.sorted_by(amount => (amounts.count(other => other == amount), amount))
-  size = min(min(amounts.size / 4 + 3, max_group_size), amounts.size / 2)
+  size = min(amounts.size / 4 + grid.extra_column_invoices, amounts.size / 2)
   (left_columns, right_columns) = (ordered[..size], ordered[size..2 * size])
 
   // The right half takes rows until the two would take about as long. It starts with the repeated
   // amounts, since rows of unequal weights cost it nothing extra.
   rows = ordered[2 * size..]
   balance = 2 * count_totals(rows) * left_row_ns(left_columns) / (right_row_ns(right_columns) + 1)
+  most = min(size, max_invoices / 2 - size)
   var left_rows = List<Int>(), right_rows = List<Int>()
   for amount in reverse rows {
     suits_right = count_totals(copy right_rows + [amount]).pow(2) <= balance
-    if left_rows.size == max_group_size or (suits_right and right_rows.size < max_group_size) {
+    if left_rows.size == most or (suits_right and right_rows.size < most) {
       right_rows.push(amount)
     } else {
       left_rows.push(amount)
@@ -99,7 +102,7 @@ fn right_row_ns(columns: [Int]) -> Int { (1 << columns.size) / 3 + visits_ns(col
 // A row comes out of the heap once for each band that it has a cell in.
 fn visits_ns(columns: [Int]) -> Int { 25 * min(1 << columns.size, columns.sum() / band_size + 1) }
 
-// Returns how many totals the amounts make, if only repeated amounts lead to ties.
+// Returns the most totals that the amounts could make, given which of them are repeated.
 fn count_totals(amounts: [Int]) -> Int {
   var count = 1
   for at, amount in amounts {
@@ -107,7 +110,7 @@ fn count_totals(amounts: [Int]) -> Int {
     count = count / (earlier + 1) * (earlier + 2)
   }
 
-  count
+  min(count, amounts.sum() + 1)
 }
 
 fn Groups.left_total(self) -> Int { @left_rows.sum() + @left_columns.sum() }
@@ -133,6 +136,7 @@ pub fn Tally.cost(self) -> Int? {
 
   (first, last) = @span()
   max(last - first, 0)
+    + (table_ns_per_set << @groups.left_columns.size)
     + count_totals(@groups.left_rows) * left_row_ns(@groups.left_columns)
     + count_totals(@groups.right_rows) * right_row_ns(@groups.right_columns)
 }

@@ -42,7 +42,8 @@ test "every invoice is in one group, and no group is too large" (drawn: List<u8>
   groups = split(amounts)
   all = [groups.left_rows, groups.left_columns, groups.right_rows, groups.right_columns]
   expect all.flatten().sorted() == amounts.sorted()
-  expect all.all(it => it.size <= max_group_size)
+  expect all.all(it => it.size <= amounts.size / 4 + grid.extra_column_invoices)
+  expect groups.left_rows.size + groups.left_columns.size <= max_invoices / 2
 }
 
 test "amounts and fees that are too large to tally are left to a search" {

@@ -67,7 +67,7 @@ pub fn reach(
 }
 
 fn is_tally_quicker(amounts: [Cents], payment: Payment, halves: Halves) -> Bool {
-  search_ns = (halves.rising.cell_count() + halves.falling.cell_count()) * ns_per_cell
+  search_ns = halves.cells_to_search(payment) * ns_per_cell
   search_ns > tally_setup_ns * tally_repeats
     and tally_with(0, amounts, payment).cost() is some(cost)
     and search_ns > (tally_setup_ns + cost) * tally_repeats
