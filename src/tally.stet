@@ -17,9 +17,9 @@ const max_fee = 1 << 20
 
 // The left totals are cut into stretches, which the cores count apart. Those near the middle take
 // longest, so there have to be several for each core.
-const stretches_per_round = 24
+const shares_per_round = 24
 
-// The clock is read between rounds, each of which takes about this long on one core.
+// The clock is read between rounds, which take about this long on one core, on average.
 const round_ns = 200_000_000
 
 const table_ns_per_set = 20
@@ -163,62 +163,98 @@ pub fn Tally.count(self, deadline: Deadline) -> Count {
     ),
   )
 
-  rounds = cost / round_ns + 1
-  stretches = @stretches(rounds * stretches_per_round)
-  var sets = u64(0)
-  for round in 0..rounds {
-    if deadline.is_past() { return Count { sets: sets << @zeros, is_finished: false } }
+  (first, last) = @span()
+  shares = (cost / round_ns + 1) * shares_per_round
+  bands_per_share = max((last + 1 - first).ceil_div(shares * band_size), 1)
 
-    var chosen = List<Stretch>()
-    for at in round..stretches.size by rounds { chosen.push(stretches[at]) }
-    sets += parallel.map(chosen, stretch => @count_stretch(left, right, stretch)).sum()
+  // A stretch looks up a fee's worth of right totals past its end, so it's at least that wide. Only
+  // one that's been made wider for that takes more than a round.
+  var stretches = @stretches(max(bands_per_share * band_size, @fee.round_up(band_size)))
+  var sets = u64(0)
+  while not stretches.is_empty() and not deadline.is_past() {
+    stretches.first_items(shares_per_round + 1).parallel_each((_, edit stretch) => {
+      @advance(left, right, edit stretch, 2 * bands_per_share)
+    })
+
+    for stretch in stretches {
+      if stretch.is_counted { sets += stretch.sets }
+    }
+
+    stretches.retain(stretch => not stretch.is_counted)
   }
 
-  Count { sets: sets << @zeros, is_finished: true }
+  Count { sets: sets << @zeros, is_finished: stretches.is_empty() }
 }
 
-data Stretch { first: Int, last: Int }
+// Stands for the sets whose left totals are from `first` to `last`, or are mirror images of those.
+type Stretch {
+  first: Int,
+  last: Int,
+  sets: u64 = 0,
+  is_counted: Bool = false,
+  paused: Walk? = none,
+}
 
-// Cuts the left totals that could match into about this many stretches, from the middle down.
-fn Tally.stretches(self, wanted: Int) -> List<Stretch> {
-  // A stretch has to look up a fee's worth of right totals past its end, so it's at least that
-  // wide.
-  (first, last) = @span()
-  width = max((last + 1 - first).ceil_div(wanted), @fee + 1).round_up(band_size)
-  var stretches = List<Stretch>(), end = last
-  while end >= first {
-    stretches.push(Stretch { first: max(end + 1 - width, first), last: end })
-    end -= width
-  }
+// How far the count of a stretch has got.
+type Walk {
+  next_total: Int,
+  rising_middle: packed.Cursor,
+  rising_rest: grid.Cursor,
+  falling: grid.Cursor,
+  window: Window,
+}
+
+// Cuts up the left totals that could match, from the middle down.
+fn Tally.stretches(self, width: Int) -> List<Stretch> {
+  var stretches = List<Stretch>()
 
   // The middle total has one to itself, as it's its own mirror image.
   middle = @groups.left_total() / 2
   if @groups.left_total() % 2 == 0 { stretches.push(Stretch { first: middle, last: middle }) }
+
+  (first, last) = @span()
+  for done in 0..last + 1 - first by width {
+    stretches.push(Stretch { first: max(last + 1 - done - width, first), last: last - done })
+  }
+
   stretches
 }
 
-// Counts the sets whose left totals are in the stretch, or are the mirror images of those.
-fn Tally.count_stretch(self, left: Left, right: Grid, stretch: Stretch) -> u64 {
-  (first, last) = (stretch.first, stretch.last)
-  var rising = (left.middle.cursor(first), left.rest.cursor(first))
-  var falling = right.cursor(first - @shift)
-  var window = Window { recent: List.filled(@fee + 1, u32(0)) }
-  var band: Band = [0; band_size + 1], sets = u64(0)
-  for start in first..=last + @fee by band_size {
-    width = min(last + @fee + 1 - start, band_size)
+// Counts up to this many more bands of a stretch.
+fn Tally.advance(self, left: Left, right: Grid, edit stretch: Stretch, bands: Size) {
+  var walk = stretch.paused.take() else Walk {
+    next_total: stretch.first,
+    rising_middle: left.middle.cursor(stretch.first),
+    rising_rest: left.rest.cursor(stretch.first),
+    falling: right.cursor(stretch.first - @shift),
+    window: Window { recent: List.filled(@fee + 1, u32(0)) },
+  }
+
+  end = stretch.last + @fee + 1
+  var band: Band = [0; band_size + 1], sets = stretch.sets
+  for _ in 0..min(bands, (end - walk.next_total).ceil_div(band_size)) {
     band.fill(0)
-    if start <= last {
-      left_width = min(last + 1 - start, band_size)
-      left.middle.tally(edit rising.0, left_width, edit band)
-      left.rest.tally(edit rising.1, left_width, edit band)
+    if walk.next_total <= stretch.last {
+      left_width = min(stretch.last + 1 - walk.next_total, band_size)
+      left.middle.tally(edit walk.rising_middle, left_width, edit band)
+      left.rest.tally(edit walk.rising_rest, left_width, edit band)
     }
 
-    if @fee > 0 { window.slide_over(edit band[..width]) }
-    sets += right.look_up(edit falling, width, band)
+    width = min(end - walk.next_total, band_size)
+    if @fee > 0 { walk.window.slide_over(edit band[..width]) }
+    sets += right.look_up(edit walk.falling, width, band)
+    walk.next_total += width
+  }
+
+  stretch.sets = sets
+  if walk.next_total < end {
+    stretch.paused = walk
+    return
   }
 
   // A set whose left total is its own mirror image was found twice.
-  if 2 * first == @groups.left_total() { sets / 2 } else { sets }
+  if 2 * stretch.first == @groups.left_total() { stretch.sets /= 2 }
+  stretch.is_counted = true
 }
 
 // The counts of the last few totals, in a ring. A stretch has at most 2^31 left sets, so they fit.

@@ -37,6 +37,12 @@ test "a tally of many invoices agrees with counting by total" {
   expect count(amounts, lowest, lowest + fee) == u64(plain.count_sets(amounts, lowest, fee))
 }
 
+test "a stretch that a large fee makes wide is counted over several rounds" {
+  amounts: List<Int> = [9000, 12_345, 20_001, 30_000, 41_000, 777, -5000, each(15_000, 15_001)]
+  fee = 5 * band_size + 3
+  expect count(amounts, 40_000, 40_000 + fee) == u64(plain.matching_sets(amounts, 40_000, fee).size)
+}
+
 test "every invoice is in one group, and no group is too large" (drawn: List<u8>, size: u8) {
   amounts = List.filled_by(Int(size) % 65, at => 1 + Int(drawn.get(at) else 7) % 40)
   groups = split(amounts)

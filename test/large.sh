@@ -41,6 +41,7 @@ expect_time_out() {
 
 # The time limit ends a tally, and a listing that would take years.
 expect_time_out most.csv 72000 --fee 25 --show=1 --time-limit 20ms
+expect_time_out most.csv 72000 --fee 10000 --show=1 --time-limit 50ms
 expect_time_out most.csv 72000 --fee 25 --all --time-limit 500ms
 expect_time_out most.csv 72000 --all --time-limit 500ms
 
