@@ -18,14 +18,14 @@ pub inline fn Payment.check(self, amounts: [Cents], set: Selection) -> Answer? {
   require amounts.size <= max_invoices
 
   // An answer adds up to the payment, plus no more than the fee.
-  tested claim if result is some(answer) {
+  claim if result is some(answer) {
     is_among(amounts, answer.set)
       and answer.total == total_of(amounts, answer.set)
       and 0 <= answer.total - @amount <= @max_fee
   }
 
   // A set that adds up is never turned away.
-  tested claim if is_among(amounts, set) and 0 <= total_of(amounts, set) - @amount <= @max_fee {
+  claim if is_among(amounts, set) and 0 <= total_of(amounts, set) - @amount <= @max_fee {
     result is some(answer) and answer.set == set
   }
 

@@ -58,13 +58,25 @@ proof fn comes_from_a_leaf(heap: Tournament, node: Int) {
 
 // Replaces each key that's below the bound with `new_key(leaf, key)`, in the order of their leaves.
 pub inline fn Tournament.replace_below(edit self, bound: Int, new_key: fn(Size, Int) -> Int) {
+  // The other keys are left alone.
+  claim @leaves().size == (old self).leaves().size
+  claim every leaf, key in (old self).leaves() {
+    if key >= bound { @leaves()[leaf] == key }
+  }
+
   if @nodes[1] >= bound { return }
+  spec before = @nodes
 
   // Goes down level by level. A child is always stored, but only counted if it's below the bound.
   first_leaf = @nodes.size / 2
   var parents: Size = 0, queued: Size = 1
   @queue[0] = 1
   while parents < queued and @queue[parents] < first_leaf {
+    invariant parents <= queued <= @queue.size and @queue[0] == 1
+    invariant every at in 0..queued { 1 <= @queue[at] < @nodes.size and @nodes[@queue[at]] < bound }
+    invariant every at in 0..parents { @queue[at] < first_leaf }
+    invariant every at in 1..queued { is_queued(@queue, min(at, parents), Int(@queue[at]) / 2) }
+
     child = 2 * Int(@queue[parents])
     parents += 1
     @queue[queued] = u32(child)
@@ -74,12 +86,33 @@ pub inline fn Tournament.replace_below(edit self, bound: Int, new_key: fn(Size, 
   }
 
   for at in parents..queued {
+    invariant every other in 1..first_leaf {
+      is_queued(@queue, parents, other) or is_settled(@nodes, other)
+    }
+
+    invariant every other in first_leaf..@nodes.size {
+      before[other] < bound or @nodes[other] == before[other]
+    }
+
     node = Int(@queue[at])
     @nodes[node] = new_key(node - first_leaf, @nodes[node])
   }
 
   for at in reverse 0..parents {
+    // Only the nodes that are still to come can be out of date.
+    invariant every other in 1..first_leaf {
+      is_queued(@queue, at, other) or is_settled(@nodes, other)
+    }
+
+    invariant every other in first_leaf..@nodes.size {
+      before[other] < bound or @nodes[other] == before[other]
+    }
+
     node = Int(@queue[at])
     @nodes[node] = min(@nodes[2 * node], @nodes[2 * node + 1])
   }
+}
+
+spec fn is_queued(queue: [u32], end: Int, node: Int) -> Bool {
+  any at in 0..min(end, queue.size) { queue[at] == node }
 }
