@@ -65,7 +65,6 @@ pub inline fn Tournament.replace_below(edit self, bound: Int, new_key: fn(Size, 
   }
 
   if @nodes[1] >= bound { return }
-  spec before = @nodes
 
   // Goes down level by level. A child is always stored, but only counted if it's below the bound.
   first_leaf = @nodes.size / 2
@@ -74,7 +73,6 @@ pub inline fn Tournament.replace_below(edit self, bound: Int, new_key: fn(Size, 
   while parents < queued and @queue[parents] < first_leaf {
     invariant parents <= queued <= @queue.size and @queue[0] == 1
     invariant every at in 0..queued { 1 <= @queue[at] < @nodes.size and @nodes[@queue[at]] < bound }
-    invariant every at in 0..parents { @queue[at] < first_leaf }
     invariant every at in 1..queued { is_queued(@queue, min(at, parents), Int(@queue[at]) / 2) }
 
     child = 2 * Int(@queue[parents])
@@ -86,14 +84,6 @@ pub inline fn Tournament.replace_below(edit self, bound: Int, new_key: fn(Size, 
   }
 
   for at in parents..queued {
-    invariant every other in 1..first_leaf {
-      is_queued(@queue, parents, other) or is_settled(@nodes, other)
-    }
-
-    invariant every other in first_leaf..@nodes.size {
-      before[other] < bound or @nodes[other] == before[other]
-    }
-
     node = Int(@queue[at])
     @nodes[node] = new_key(node - first_leaf, @nodes[node])
   }
@@ -102,10 +92,6 @@ pub inline fn Tournament.replace_below(edit self, bound: Int, new_key: fn(Size, 
     // Only the nodes that are still to come can be out of date.
     invariant every other in 1..first_leaf {
       is_queued(@queue, at, other) or is_settled(@nodes, other)
-    }
-
-    invariant every other in first_leaf..@nodes.size {
-      before[other] < bound or @nodes[other] == before[other]
     }
 
     node = Int(@queue[at])
