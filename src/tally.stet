@@ -35,7 +35,8 @@ data Groups {
 pub type Tally {
   groups: Groups,
   zeros: Size,  // how many invoices are for nothing
-  fee: Int,
+  is_in_reach: Bool,
+  fee: Int,  // as much of it as a set could need
 
   // A right set that leaves out x matches the left totals from `fee` below x + `shift` up to that.
   // It does the same with `mirror_gap` more. One of those is for the mirror images.
@@ -50,12 +51,14 @@ pub fn Tally.new(amounts: [Int], lowest: Int, highest: Int) -> Tally {
   // To leave a credit note out of a set is to add an invoice of its size, so all totals move up.
   sizes = amounts.filter(amount => amount != 0).map(amount => amount.abs())
   credit = amounts.sum(amount => max(-amount, 0))
-  (direct, mirrored) = (highest + credit, sizes.sum() - lowest - credit)
+  (low, high) = (max(lowest + credit, 0), min(highest + credit, sizes.sum()))
+  (direct, mirrored) = (high, sizes.sum() - low)
 
   groups = split(sizes)
   Tally {
     zeros: amounts.size - sizes.size,
-    fee: highest - lowest,
+    is_in_reach: low <= high,
+    fee: high - low,
     shift: min(direct, mirrored) - groups.right_total(),
     mirror_gap: (direct - mirrored).abs(),
     groups,
@@ -130,9 +133,10 @@ fn Tally.span(self) -> (Int, Int) {
 }
 
 // Returns about how many nanoseconds the count would take on one core, or none if it can't be done.
+// If it can, so can a count of just the sets that have some chosen invoices.
 pub fn Tally.cost(self) -> Int? {
-  total = @groups.left_total() + @groups.right_total()
-  if total > grid.max_total or @mirror_gap > grid.max_total or @fee > max_fee { return none }
+  if not @is_in_reach { return 0 }
+  if @groups.left_total() + @groups.right_total() > grid.max_total or @fee > max_fee { return none }
 
   (first, last) = @span()
   max(last - first, 0)
@@ -154,6 +158,8 @@ fn Left.new(groups: Groups) -> Left {
 pub data Count { sets: u64, is_finished: Bool }
 
 pub fn Tally.count(self, deadline: Deadline) -> Count {
+  if not @is_in_reach { return Count { sets: 0, is_finished: true } }
+
   cost = @cost() else panic("these amounts can't be tallied")
   (left, right) = parallel.both_complete(
     () => Left.new(@groups),

@@ -54,6 +54,10 @@ test "every invoice is in one group, and no group is too large" (drawn: List<u8>
 
 test "amounts and fees that are too large to tally are left to a search" {
   expect Tally.new([grid.max_total, 1], 1, 1).cost() is none
-  expect Tally.new([5, 6], 1, 2 + max_fee).cost() is none
-  expect Tally.new([5, 6], money.max_cents, money.max_cents).cost() is none
+  expect Tally.new([max_fee, 6], 1, 2 + max_fee).cost() is none
+}
+
+test "a payment or a fee may be far more than the invoices come to" {
+  expect count([5, 6], money.max_cents, money.max_cents) == 0
+  expect count([5, 6], 1, money.max_cents) == 3
 }

@@ -43,3 +43,9 @@ test "with enough invoices for a tally, it agrees with counting by total" {
   stopped = reach(amounts, payment, halves, progress, Deadline.new(0s))
   expect not stopped.is_finished and stopped.count < count and stopped.certainly_paid().is_empty()
 }
+
+test "a recount copes with candidates that come to far more than the payment" {
+  amounts: List<Cents> = [500_000_000, 400_000_000, 1]
+  verdict = by_tally(amounts, Payment { amount: 1 }, everything, Deadline.new(none))
+  expect verdict.summary() == (true, 1, [2])
+}
