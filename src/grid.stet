@@ -4,8 +4,8 @@
 // those gives a run of hundreds of cells, which is added to the band or looked up in it.
 import masks
 import cpu/simd
-import ./tournament { Tournament }
 import ./group
+import ./tournament { Tournament }
 
 // A band's counts have to fit in the processor's fastest cache.
 pub const band_size = 8192

@@ -3,7 +3,6 @@
 // With no fee, a left cell only matches right cells that are just as far into their band. So the
 // two streams take their bands in step, and the right one's cells go in a hash table. Only the left
 // cells that find something there have to be sorted.
-import hint
 import sorted/numbers
 import ./group { Selection, everything }
 import ./halves { Halves }
@@ -83,7 +82,6 @@ pub Join is Lister {
 }
 
 fn Join.load_bands(edit self) {
-  hint.no_inline()
   edit rising = @halves.rising
   edit falling = @halves.falling
   start = min(rising.next_key(), falling.next_key() + @total)
@@ -126,7 +124,6 @@ inline fn slot_of(packed: Int) -> Size {
 
 // Stops when the list is full, or at the end of the band.
 fn Join.pair_up(edit self, edit sets: List<Selection>, size: Size) {
-  hint.no_inline()
   var link = @link
   for index in @candidate_index..@candidates.size {
     left = @candidates[index]

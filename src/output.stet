@@ -4,10 +4,10 @@ import ./deadline { Deadline }
 import ./group { Selection }
 import ./halves { Halves }
 import ./invoices { Invoice }
+import ./join { Join }
 import ./listing { Lister, Listing }
 import ./payment { Payment }
 import ./printer { Lines, Printer }
-import ./join { Join }
 import ./search { Progress }
 
 // The most that a batch of lines can come to. They're usually about half as long.

@@ -8,7 +8,6 @@
 // A table is symmetric, since each set has another that's made of the invoices that it leaves out.
 // So the gaps between its totals are the same from either end, and a falling stream steps through
 // them just as a rising one does. It only negates its totals, and counts columns from the far end.
-import hint
 import sorted/numbers
 import ./group { Bucket, Group, Selection, everything, max_group_size }
 import ./tournament { Tournament }
@@ -110,7 +109,6 @@ pub fn Stream.reset_heap(edit self, start: Int) {
 
 // Replaces the band with the next one, which is empty only if the stream has ended.
 fn Stream.load_band(edit self) {
-  hint.no_inline()
   @taken = 0
   @band_start = @next_key()
   while not @fill_band(@band_start, @band_width) {

@@ -9,8 +9,8 @@
 import parallel
 import ./deadline { Deadline }
 import ./grid { Band, Grid, band_size }
-import ./packed { Packed }
 import ./group { max_invoices }
+import ./packed { Packed }
 
 // Each core keeps a count for each cent of the fee, so a Search takes over beyond this.
 const max_fee = 1 << 20

@@ -1,6 +1,6 @@
 import random
-import ./plain
 import ./money
+import ./plain
 
 fn count(amounts: [Int], lowest: Int, highest: Int) -> u64 {
   counted = Tally.new(amounts, lowest, highest).count(Deadline.new(none))
