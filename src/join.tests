@@ -51,4 +51,5 @@ test "a join agrees with a listing where there are many bands" {
   listed = all_sets(Listing.new(halves, payment))
   expect listed.size > 50
   expect all_sets(Join.new(halves, payment.amount)) == listed
+  expect all_sets(Join { ..Join.new(halves, payment.amount), band_width: 1 << 30 }) == listed
 }

@@ -33,14 +33,14 @@ test "a stream matches one table of all the invoices" (drawn: List<Small>, from:
   expect drain(amounts, :falling, from) == all.filter(it => it.total <= from).reversed()
 }
 
-// A band grows wide while it crosses the sparse totals, and then runs into the dense ones.
-test "a stream keeps its order where the totals suddenly get dense" {
+test "a stream keeps its order after a band that's far too wide" {
   small = List.filled_by(16, i => Cents(1 << i))
   amounts = small[..8] + [Cents(-40_000_000)] + small[8..] + [Cents(each(7, 900_000_000_000))]
   first = Group.new(amounts, 0, 9)
   second = Group.new(amounts, 9, 18)
   var stream = Stream.new(first, second, :rising), totals = List<Int>()
   stream.seek(-40_000_000 + 65_500)
+  stream.band_width = max_band_width
   while not stream.is_finished() {
     expect stream.band.size <= 2 * band_cells + first.totals.size
     cell = stream.next_cell()

@@ -28,6 +28,16 @@ test "$(grep -c ' = ' out)" = 20
 expect_line '845 sets match a payment of 20,000.00.'
 test "$(grep ' = 20,000.00$' out | cut -d ' ' -f 2- | sort -u | wc -l)" -eq 845
 
+# A long listing is made on several cores, and still has each set once, with its number in order.
+"$PROGRAM" forty.csv 46000 --all > out
+expect_line '401,992 sets match a payment of 46,000.00.'
+test "$(grep ' = 46,000.00$' out | cut -d ' ' -f 2- | LC_ALL=C sort -u | wc -l)" -eq 401992
+awk '/ = / && $1 != NR "." { exit 1 }' out
+
+make_invoices 56 > many.csv
+"$PROGRAM" many.csv 63000 > out
+expect_line '18,319,062,074 sets match a payment of 63,000.00.'
+
 make_invoices 64 > most.csv
 "$PROGRAM" most.csv 72000 --fee 25 > out
 expect_line '10,379,675,807,466,361 sets match a payment of 72,000.00 with a fee of up to 25.00.'
