@@ -2,7 +2,8 @@
 
 ## Open questions about the spec
 - **Which way does the fee go?** The spec says "within the allowed fee". We take a fee to be kept back from the payment, so a set matches if its total is from the payment up to the payment plus the fee. A set that comes to less than the payment never matches. If payers may also add a fee, more sets would match, and fewer invoices would be certain.
-- **How much input must it take?** The spec speaks of forty invoices and gives no limit. We refuse more than 64, since a set is one 64-bit word and the work doubles with every two invoices. We refuse an amount of ten billion or more, since a total shares a word with its place in the heap.
+- **How much input must it take?** The spec speaks of forty invoices and gives no limit. We refuse more than 64, since a set is one 64-bit word and the work doubles with every two invoices. We refuse an amount of ten billion or more, since a total shares a word with its set while a table is sorted.
+- **How closely must it follow the method?** It keeps four sorted tables, two heaps and a rising and a falling stream, and never stores a half's full list. For speed, a heap gives a band of totals at a time, and not one. When it only counts, it doesn't sort within a band, its groups are unequal (17, 17 and about 11 each, of 56), and one table is mostly kept as a count for each cent. Larger tables would be faster still, but we took "small tables" to rule those out.
 
 ## Rules that must always hold
 1. Every set that I'm shown adds up, in whole cents, to my payment plus no more than the fee that I allowed.
@@ -18,5 +19,5 @@
 - The file has to be UTF-8. Its headings may be in any case and order. Other columns, empty rows and spaces around a cell are ignored.
 - A row with no invoice name, a bad amount or a name that's already been used stops the run. Names that differ only in case count as the same.
 - Sets are printed in the order that they're found, which says nothing about how likely they are. Within a set, invoices are in the file's order.
-- The time limit also cuts the listing short. If the search still finishes, its count and its certain invoices stand.
+- The time limit also cuts the listing short, though sets that were already found are still printed, which can be a few megabytes. If the search still finishes, its count and its certain invoices stand.
 - Control characters in a name are printed as U+FFFD.

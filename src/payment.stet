@@ -19,7 +19,8 @@ pub inline fn Payment.check(self, amounts: [Cents], set: Selection) -> Answer? {
 
   // An answer adds up to the payment, plus no more than the fee.
   claim if result is some(answer) {
-    is_among(amounts, answer.set)
+    answer.set == set
+      and is_among(amounts, answer.set)
       and answer.total == total_of(amounts, answer.set)
       and 0 <= answer.total - @amount <= @max_fee
   }
