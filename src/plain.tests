@@ -1,4 +1,5 @@
 // The plain version of the search, which tries every set. It shares no code with the real one.
+import random
 
 // Returns the positions of the invoices in each set that matches, in sorted order.
 pub fn matching_sets(amounts: [Int], payment: Int, max_fee: Int) -> List<List<Int>> {
@@ -30,14 +31,49 @@ pub fn in_every_set(sets: [List<Int>]) -> List<Int> {
   first.filter(position => sets.all(set => set.has(position)))
 }
 
-// A second plain version, for too many invoices to try every set. It keeps a count for every total,
-// so the amounts have to be small and positive.
-pub fn count_sets(amounts: [Int], payment: Int, max_fee: Int) -> Int {
-  var ways = List.filled(payment + max_fee + 1, 0)
-  ways[0] = 1
-  for amount in amounts {
-    for total in reverse amount..ways.size { ways[total] += ways[total - amount] }
+// How many sets have some total, and a bit for each invoice that's in all of them.
+data Ways { count: u64 = 0, shared: u64 = ~u64(0) }
+
+fn Ways.and_also(self, other: Ways) -> Ways {
+  Ways { count: @count + other.count, shared: @shared & other.shared }
+}
+
+// A second plain version, for too many invoices to try every set. It keeps an entry for every
+// total, so the amounts have to be small. Returns how many sets match, and what's in all of them.
+pub fn by_total(amounts: [Int], payment: Int, max_fee: Int) -> (u64, List<Int>) {
+  lowest = amounts.filter(amount => amount < 0).sum()
+  var ways = List.filled(amounts.sum(amount => amount.abs()) + 1, Ways {})
+  ways[-lowest] = Ways { count: 1, shared: 0 }
+  for position, amount in amounts {
+    before = copy ways
+    for at, without in before {
+      if without.count == 0 { continue }
+      added = Ways { count: without.count, shared: without.shared | (u64(1) << position) }
+      ways[at + amount] = ways[at + amount].and_also(added)
+    }
   }
 
-  ways[payment..].sum()
+  var all = Ways {}
+  for at, entry in ways {
+    if 0 <= lowest + at - payment <= max_fee { all = all.and_also(entry) }
+  }
+
+  positions = List.filled_by(amounts.size, at => Int(at))
+  (all.count, positions.filter(at => all.count > 0 and (all.shared >> at) & 1 == 1))
+}
+
+pub fn count_sets(amounts: [Int], payment: Int, max_fee: Int) -> u64 {
+  by_total(amounts, payment, max_fee).0
+}
+
+// Returns invoices of up to this size, among which are repeats, credit notes and zeros.
+pub fn mixed_amounts(edit rng: random.Rng, size: Size, largest: Int) -> List<Int> {
+  flat_rate = 1 + rng.below(largest)
+  List.filled_by(size, _ => match rng.below(16) {
+    0 => 0
+    1 | 2 => -1 - rng.below(largest)
+    3 => flat_rate
+    4 => -flat_rate
+    else => 1 + rng.below(largest)
+  })
 }

@@ -114,14 +114,29 @@ test "forty invoices agree with counting by total" {
   amounts = List.filled_by(40, _ => 100 + rng.below(3000))
   amount = amounts.sum() / each(2, 9)
   max_fee = each(0, 25)
-  expect finish(amounts, amount, max_fee).count == u64(plain.count_sets(amounts, amount, max_fee))
+  expect finish(amounts, amount, max_fee).count == plain.count_sets(amounts, amount, max_fee)
+}
+
+test "a long list with credit notes and zeros agrees with counting by total" (seed: u64) {
+  var rng = random.new(seed)
+  amounts = plain.mixed_amounts(edit rng, 13 + rng.below(32), 300)
+  highest = amounts.sum(amount => max(amount, 0))
+  amount = max(highest - rng.below([300, highest + 1][rng.below(2)]), 1)
+  max_fee = [0, rng.below(30)][rng.below(2)]
+  expect finish(amounts, amount, max_fee).verdict() == plain.by_total(amounts, amount, max_fee)
+}
+
+test "the two plain versions agree" (drawn: List<Small>, amount: SmallPayment, fee: SmallFee) {
+  amounts = drawn.first_items(8).map(it => Int(it))
+  sets = plain.matching_sets(amounts, amount, fee)
+  expect plain.by_total(amounts, amount, fee) == (u64(sets.size), plain.in_every_set(sets))
 }
 
 test "the one odd invoice of forty is certain, wherever it is" {
   var amounts = List.filled_by(40, i => 200 + 2 * (i * i % 97))
   odd_one = each(0, 9, 10, 19, 20, 29, 30, 39)
   amounts[odd_one] += 1
-  expect finish(amounts, 5001).verdict() == (u64(plain.count_sets(amounts, 5001, 0)), [odd_one])
+  expect finish(amounts, 5001).verdict() == (plain.count_sets(amounts, 5001, 0), [odd_one])
 }
 
 test "the last row of the largest tables is reached" {

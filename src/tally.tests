@@ -34,7 +34,26 @@ test "a tally of many invoices agrees with counting by total" {
   amounts = List.filled_by(27, _ => 100 + rng.below(6000)) + [500, 500, 500, 1250, 1250]
   lowest = amounts.sum() * each(1, 5, 8) / 10
   fee = each(0, 250)
-  expect count(amounts, lowest, lowest + fee) == u64(plain.count_sets(amounts, lowest, fee))
+  expect count(amounts, lowest, lowest + fee) == plain.count_sets(amounts, lowest, fee)
+}
+
+test "a tally of many invoices, credit notes and zeros agrees with counting by total" (seed: u64) {
+  var rng = random.new(seed)
+  amounts = plain.mixed_amounts(edit rng, 13 + rng.below(32), [20, 1500][rng.below(2)])
+
+  // A recount may ask for totals that are below zero.
+  lowest = amounts.filter(_ => rng.below(2) == 0).sum() - rng.below(2) * rng.below(5000)
+  fee = [0, rng.below(30), rng.below(2 * band_size)][rng.below(3)]
+  expect count(amounts, lowest, lowest + fee) == plain.count_sets(amounts, lowest, fee)
+}
+
+test "the longest lists, with credit notes and zeros, agree with counting by total" {
+  var rng = random.new(1)
+  amounts = plain.mixed_amounts(edit rng, each(56, 64), 2000)
+  expect amounts.count(amount => amount < 0) > 2 and amounts.count(amount => amount == 0) > 1
+
+  (lowest, fee) = (amounts.sum() / 2 + 700, each(0, 25))
+  expect count(amounts, lowest, lowest + fee) == plain.count_sets(amounts, lowest, fee)
 }
 
 test "a stretch that a large fee makes wide is counted over several rounds" {

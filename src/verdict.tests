@@ -35,7 +35,7 @@ test "with enough invoices for a tally, it agrees with counting by total" {
   halves = listing.into_halves()
   expect is_tally_quicker(amounts, payment, halves)
 
-  count = u64(plain.count_sets(drawn, payment.amount, 0))
+  count = plain.count_sets(drawn, payment.amount, 0)
   expect reach(amounts, payment, halves, progress, Deadline.new(none)).summary()
     == (true, count, [odd_one, large_one].sorted().list())
 
