@@ -1,3 +1,4 @@
+import clock { FakeClock }
 import random
 import ./group { everything }
 import ./listing { Listing }
@@ -42,6 +43,107 @@ test "with enough invoices for a tally, it agrees with counting by total" {
   // A tally that runs out of time calls nothing certain.
   stopped = reach(amounts, payment, halves, progress, Deadline.new(0s))
   expect not stopped.is_finished and stopped.count < count and stopped.certainly_paid().is_empty()
+}
+
+// Lists up to this many sets, and then goes on as main does.
+fn list_and_reach(drawn: [Int], payment: Payment, wanted: Size, deadline: Deadline) -> Verdict {
+  amounts = drawn.map(it => Cents(it))
+  var listing = Listing.new(Halves.new(amounts), payment), sets = List<Selection>()
+  listing.add_sets(edit sets, wanted)
+  progress = listing.progress()
+  reach(amounts, payment, listing.into_halves(), progress, deadline)
+}
+
+fn takes_a_tally(drawn: [Int], payment: Payment) -> Bool {
+  amounts = drawn.map(it => Cents(it))
+  is_tally_quicker(amounts, payment, Halves.new(amounts))
+}
+
+// Returns a list in which all but some invoices are for nothing, which keeps its tallies quick.
+fn scattered(edit rng: random.Rng, size: Size, some_size: Size, largest: Int) -> List<Int> {
+  var amounts = plain.mixed_amounts(edit rng, some_size, largest)
+  amounts.grow_to(size, 0)
+  rng.shuffle(edit amounts)
+  amounts
+}
+
+test "a tally finds a certain invoice at every position of the longest list" {
+  var rng = random.new(1)
+  var drawn = scattered(edit rng, 64, 46, 300).map(amount => 16 * amount)
+
+  // Four odd invoices are in every set, as it takes them all to make the last 15 cents of 16.
+  first = each(0..16)
+  certain = List.filled_by(4, quarter => 16 * quarter + first)
+  for quarter, position in certain { drawn[position] += 1 << quarter }
+
+  payment = Payment { amount: drawn.sum() / 32 * 16 + 15 }
+  (count, in_all) = plain.by_total(drawn, payment.amount, 0)
+  expect in_all == certain and takes_a_tally(drawn, payment)
+  expect list_and_reach(drawn, payment, 20, Deadline.new(none)).summary() == (true, count, certain)
+}
+
+test "tallies of long lists find the same certain invoices as counting by total" (seed: u64) {
+  var rng = random.new(seed)
+  var drawn = scattered(edit rng, 37 + rng.below(28), 8 + rng.below(16), 60)
+
+  // The payment may need some large invoices, or nearly all of them.
+  for _ in 0..rng.below(5) { drawn[rng.below(drawn.size)] = 500 + rng.below(2000) }
+  highest = drawn.sum(amount => max(amount, 0))
+  amount = max(highest - rng.below([60, 2000][rng.below(2)]), 1)
+  payment = Payment { amount, max_fee: [0, rng.below(30)][rng.below(2)] }
+  (count, certain) = plain.by_total(drawn, amount, payment.max_fee)
+
+  verdict = by_tally(drawn.map(it => Cents(it)), payment, everything, Deadline.new(none))
+  expect verdict.summary() == (true, count, certain)
+  expect list_and_reach(drawn, payment, rng.below(21), Deadline.new(none)).summary()
+    == (true, count, certain)
+}
+
+// Returns what `run` gives if its time runs out at each reading of the clock in turn, and lastly if
+// it doesn't run out.
+fn at_every_time_limit(run: fn(Deadline) -> Verdict) -> List<Verdict> {
+  var verdicts = List<Verdict>()
+  loop {
+    deadline = Deadline.new(Duration.from_ms(verdicts.size + 1))
+    verdicts.push(run(deadline))
+    if not deadline.is_past() { return verdicts }
+  }
+}
+
+test "a time limit that runs out in any recount leaves it unfinished" with Clock = ticking_clock() {
+  drawn: List<Int> = [40, 1000, 6, 22, -8, 31, 0, 14]
+  (amounts, payment) = (drawn.map(it => Cents(it)), Payment { amount: 1051 })
+  (count, certain) = plain.by_total(drawn, payment.amount, 0)
+  expect certain == [1, 2, 5]
+
+  verdicts = at_every_time_limit(deadline => by_tally(amounts, payment, everything, deadline))
+  expect_right_or_unfinished(verdicts, count, certain)
+
+  // These had counted every set, so they stopped in a recount.
+  expect verdicts.count(it => not it.is_finished and it.count == count) > 5
+}
+
+test "a time limit that runs out anywhere gives no wrong answer" with Clock = ticking_clock() {
+  var drawn = List.filled_by(each(24, 36), i => 200 + 2 * (i * i * i % 997))
+  drawn[17] += 1
+  payment = Payment { amount: drawn.sum() / 4 * 2 + 1 }
+  expect takes_a_tally(drawn, payment) == (drawn.size == 36)
+
+  verdicts = at_every_time_limit(deadline => list_and_reach(drawn, payment, 0, deadline))
+  expect_right_or_unfinished(verdicts, plain.count_sets(drawn, payment.amount, 0), [17])
+}
+
+// It moves on a millisecond each time that it's read.
+fn ticking_clock() -> FakeClock { FakeClock { step: 1, frozen: true } }
+
+fn expect_right_or_unfinished(verdicts: [Verdict], count: u64, certain: List<Int>) {
+  first_finished = verdicts.find_where(it => it.is_finished) else panic("the last had time enough")
+  expect first_finished > 0
+  for verdict in verdicts[..first_finished] {
+    expect verdict.count <= count and verdict.certainly_paid().is_empty()
+  }
+
+  for verdict in verdicts[first_finished..] { expect verdict.summary() == (true, count, certain) }
 }
 
 test "a recount copes with candidates that come to far more than the payment" {

@@ -42,6 +42,18 @@ make_invoices 64 > most.csv
 "$PROGRAM" most.csv 72000 --fee 25 > out
 expect_line '10,379,675,807,466,361 sets match a payment of 72,000.00 with a fee of up to 25.00.'
 
+# Every set needs the large invoice at the end, and the only one that isn't in whole dollars. Both
+# are settled by tallies, with a credit note and a zero in the list.
+{
+  make_invoices 60 | sed 's/\...$/.00/'
+  printf 'Credit,-250\nNothing,0\nOdd,812.37\nLarge,200000\n'
+} > certain.csv
+"$PROGRAM" certain.csv 270000.37 > out
+expect_line '111,345,382,351,540 sets match a payment of 270,000.37.'
+test "$(tail -n 3 out)" = 'Certainly paid (in every set):
+  Odd        812.37
+  Large  200,000.00'
+
 expect_time_out() {
   code=0
   "$PROGRAM" "$@" > out || code=$?
