@@ -29,9 +29,27 @@ pub fn Tournament.filled(size: Size, key: Int) -> Tournament {
 
 // Replaces every key. It asks for the new ones in the order of their leaves.
 pub inline fn Tournament.refill(edit self, key_of: fn(Size) -> Int) {
+  claim @leaves().size == (old self).leaves().size
+  claim every leaf, key in @leaves() {
+    any ask_for(asked, _) returned answer { asked == leaf and key == answer }
+  }
+
   size = @nodes.size / 2
-  for leaf in 0..size { @nodes[size + leaf] = key_of(leaf) }
-  for node in reverse 1..size { @nodes[node] = min(@nodes[2 * node], @nodes[2 * node + 1]) }
+  for leaf in 0..size {
+    invariant @nodes.size == 2 * size
+    invariant every done in 0..leaf {
+      any ask_for(asked, _) returned answer { asked == done and @nodes[size + done] == answer }
+    }
+
+    @nodes[size + leaf] = ask_for(leaf, key_of)
+  }
+
+  spec filled = @nodes
+  for node in reverse 1..size {
+    invariant every leaf in size..2 * size { @nodes[leaf] == filled[leaf] }
+
+    @nodes[node] = min(@nodes[2 * node], @nodes[2 * node + 1])
+  }
 }
 
 pub inline fn Tournament.smallest(self) -> Int {
@@ -64,41 +82,115 @@ pub inline fn Tournament.replace_below(edit self, bound: Int, new_key: fn(Size, 
     if key >= bound { @leaves()[leaf] == key }
   }
 
-  if @nodes[1] >= bound { return }
+  // Each of those keys is asked about, and its leaf gets the answer.
+  claim every leaf, key in (old self).leaves() {
+    if key < bound {
+      any ask(asked, old_key, _) returned answer {
+        asked == leaf and old_key == key and @leaves()[leaf] == answer
+      }
+    }
+  }
 
-  // Goes down level by level. A child is always stored, but only counted if it's below the bound.
+  if @nodes[1] >= bound {
+    prove every node in 1..@nodes.size { @nodes[1] <= @nodes[node] }
+    return
+  }
+
   first_leaf = @nodes.size / 2
-  var parents: Size = 0, queued: Size = 1
-  @queue[0] = 1
-  while parents < queued and @queue[parents] < first_leaf {
-    invariant parents <= queued <= @queue.size and @queue[0] == 1
-    invariant every at in 0..queued { 1 <= @queue[at] < @nodes.size and @nodes[@queue[at]] < bound }
-    invariant every at in 1..queued { is_queued(@queue, min(at, parents), Int(@queue[at]) / 2) }
-
-    child = 2 * Int(@queue[parents])
-    parents += 1
-    @queue[queued] = u32(child)
-    queued += Int(@nodes[child] < bound)
-    @queue[queued] = u32(child + 1)
-    queued += Int(@nodes[child + 1] < bound)
-  }
-
+  (parents, queued) = queue_below(@nodes, bound, edit @queue)
+  spec before = @nodes
   for at in parents..queued {
+    invariant @nodes.size == before.size
+    invariant every node in 1..@nodes.size {
+      @nodes[node] == before[node]
+        or (first_leaf <= node and before[node] < bound and at > 0 and node <= @queue[at - 1])
+    }
+
+    invariant every done in parents..at {
+      any ask(asked, old_key, _) returned answer {
+        asked == @queue[done] - first_leaf
+          and old_key == before[@queue[done]]
+          and @nodes[@queue[done]] == answer
+      }
+    }
+
     node = Int(@queue[at])
-    @nodes[node] = new_key(node - first_leaf, @nodes[node])
+    @nodes[node] = ask(node - first_leaf, @nodes[node], new_key)
   }
 
+  spec replaced = @nodes
   for at in reverse 0..parents {
     // Only the nodes that are still to come can be out of date.
     invariant every other in 1..first_leaf {
       is_queued(@queue, at, other) or is_settled(@nodes, other)
     }
 
+    invariant @nodes.size == before.size
+    invariant every node in first_leaf..@nodes.size { @nodes[node] == replaced[node] }
+
     node = Int(@queue[at])
     @nodes[node] = min(@nodes[2 * node], @nodes[2 * node + 1])
   }
 }
 
+// A claim can't name the calls of a closure, so they go through these.
+inline fn ask_for(leaf: Size, key_of: fn(Size) -> Int) -> Int { key_of(leaf) }
+
+inline fn ask(leaf: Size, key: Int, new_key: fn(Size, Int) -> Int) -> Int { new_key(leaf, key) }
+
+// Lists the nodes that are below the bound, in order. Returns how many of them have children, and
+// how many there are in all.
+inline fn queue_below(nodes: [Int], bound: Int, edit queue: [u32]) -> (Size, Size) {
+  proved require nodes.size >= 2 and nodes.size % 2 == 0 and nodes[1] < bound
+  proved require every node in 1..nodes.size / 2 { is_settled(nodes, node) }
+  claim result.0 <= result.1 <= queue.size
+  claim every at in 0..result.1 { 1 <= queue[at] < nodes.size and nodes[queue[at]] < bound }
+  claim every at in 0..result.1 { (queue[at] < nodes.size / 2) == (at < result.0) }
+  claim is_rising(queue, result.1)
+  claim every node in 1..nodes.size {
+    if nodes[node] < bound { is_queued(queue, result.1, node) }
+  }
+
+  // Goes down level by level. A child is always stored, but only counted if it's below the bound.
+  first_leaf = nodes.size / 2
+  var parents: Size = 0, queued: Size = 1
+  queue[0] = 1
+  while parents < queued and queue[parents] < first_leaf {
+    invariant parents <= queued <= queue.size and queue[0] == 1 and queued >= 1
+    invariant every at in 0..queued { 1 <= queue[at] < nodes.size and nodes[queue[at]] < bound }
+    invariant every at in 0..parents { queue[at] < first_leaf }
+    invariant is_rising(queue, queued)
+    invariant if parents < queued { queue[queued - 1] < 2 * queue[parents] }
+    invariant every node in 2..nodes.size {
+      if nodes[node] < bound and is_queued(queue, parents, node / 2) {
+        is_queued(queue, queued, node)
+      }
+    }
+
+    child = 2 * Int(queue[parents])
+    parents += 1
+    queue[queued] = u32(child)
+    queued += Int(nodes[child] < bound)
+    queue[queued] = u32(child + 1)
+    queued += Int(nodes[child + 1] < bound)
+  }
+
+  prove every at in parents..queued { queue[at] >= first_leaf }
+
+  // By induction from the root, since a node's parent is below the bound if it is.
+  prove every node in 1..nodes.size {
+    if nodes[node] < bound { is_queued(queue, queued, node) }
+  }
+
+  (parents, queued)
+}
+
 spec fn is_queued(queue: [u32], end: Int, node: Int) -> Bool {
   any at in 0..min(end, queue.size) { queue[at] == node }
+}
+
+spec fn is_rising(queue: [u32], end: Int) -> Bool {
+  every later in 0..min(end, queue.size) {
+    every earlier in 0..later { queue[earlier] < queue[later] }
+  }
 }
