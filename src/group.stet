@@ -32,6 +32,17 @@ pub spec fn has(set: Selection, position: Int) -> Bool {
   0 <= position < max_invoices and (set >> position) & 1 == 1
 }
 
+// The set has no invoice that isn't in the list.
+pub spec fn is_among(amounts: [Int], set: Selection) -> Bool {
+  every position in amounts.size..max_invoices { not has(set, position) }
+}
+
+pub spec fn total_of(amounts: [Int], set: Selection) -> Int {
+  range_list(0, amounts.size).sum(position => {
+    if has(set, position) { amounts.get(position) else 0 } else { 0 }
+  })
+}
+
 // Stands for all of the sets that have one total. The search handles them as one, so equal totals
 // make it faster, and it can still count them and say what they share.
 pub data Bucket {

@@ -1,5 +1,5 @@
 // What it means for a set of invoices to match a payment.
-import ./group { Selection, max_invoices }
+import ./group { Selection, is_among, max_invoices, total_of }
 import ./money { Cents }
 
 // The fee is kept back from the payment, so the invoices may come to that much more.
@@ -38,14 +38,4 @@ pub inline fn Payment.check(self, amounts: [Cents], set: Selection) -> Answer? {
 
   if not @lowest_total() <= total <= @highest_total() { return none }
   Answer { set, total }
-}
-
-spec fn is_among(amounts: [Cents], set: Selection) -> Bool {
-  every position in amounts.size..max_invoices { not group.has(set, position) }
-}
-
-spec fn total_of(amounts: [Cents], set: Selection) -> Int {
-  range_list(0, amounts.size).sum(position => {
-    if group.has(set, position) { amounts.get(position) else 0 } else { 0 }
-  })
 }
