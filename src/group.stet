@@ -1,5 +1,8 @@
 // One of the four small tables: every total that a group of invoices can make, in rising order.
+part proofs/group
+
 import ./money { Cents }
+import ./subsets { all_totals, has, is_rising, is_symmetric, raised }
 
 pub const max_invoices = 64
 pub const max_group_size = max_invoices / 4
@@ -26,21 +29,6 @@ pub fn positions(set: Selection) -> List<Size> {
   }
 
   found
-}
-
-pub spec fn has(set: Selection, position: Int) -> Bool {
-  0 <= position < max_invoices and (set >> position) & 1 == 1
-}
-
-// The set has no invoice that isn't in the list.
-pub spec fn is_among(amounts: [Int], set: Selection) -> Bool {
-  every position in amounts.size..max_invoices { not has(set, position) }
-}
-
-pub spec fn total_of(amounts: [Int], set: Selection) -> Int {
-  range_list(0, amounts.size).sum(position => {
-    if has(set, position) { amounts.get(position) else 0 } else { 0 }
-  })
 }
 
 // Stands for all of the sets that have one total. The search handles them as one, so equal totals
@@ -85,26 +73,64 @@ pub fn Group.new(amounts: [Cents], start: Size, end: Size) -> Group {
   Group { totals: keys, first_position: start, commons, starts, sets }
 }
 
+// Lets a claim read either kind of sum as an Int.
+pub trait Whole { value(self) -> Int }
+
+pub Int is Whole {
+  fn value(self) -> Int { self }
+}
+
+pub i32 is Whole {
+  fn value(self) -> Int { self }
+}
+
+pub spec fn values<T: Whole>(sums: [T]) -> [Int] { sums.map(sum => sum.value()) }
+
 // Returns the sum of every subset of the steps, in rising order.
-pub fn sorted_sums<T: Addable + Ordered + Plain>(steps: [T]) -> List<T> {
+pub fn sorted_sums<T: Whole + Addable + Ordered + Plain>(steps: [T]) -> List<T> {
+  claim is_permutation(values(result), all_totals(values(steps))) and is_rising(values(result))
+  claim result.size == 1 << steps.size
+
   zero = steps[..0].sum()
   var sums = List.filled(1 << steps.size, zero), whole = zero
+  spec var so_far: [Int] = [0]
   for done, step in steps {
+    invariant sums.size == 1 << steps.size and so_far.size == 1 << done and so_far.size <= sums.size
+    invariant every i, sum in so_far { sums[i].value() == sum }
+    invariant is_permutation(so_far, all_totals(values(steps)[..done]))
+    invariant is_rising(so_far) and is_symmetric(so_far, whole.value())
+
     // Merges the sums so far with those that also have this step, but only their upper half.
     size = 1 << done
     var without = size - 1, within = size - 1
+    spec var upper: [Int] = []
     for at in reverse size..2 * size {
+      invariant is_merged(so_far, step.value(), without, within, upper)
+        and upper.size == 2 * size - at
+      invariant every i, sum in so_far { sums[i].value() == sum }
+      invariant every i in at..2 * size { sums[i].value() == upper[i - at] }
+
+      proof merges_one(so_far, step.value(), without, within, upper)
       (plain, stepped) = (sums[without], sums[within] + step)
       sums[at] = max(plain, stepped)
       without -= Int(plain >= stepped)
       within -= Int(plain < stepped)
+      spec upper = [sums[at].value()] + upper
     }
 
     // Each sum in the lower half is what one in the upper half leaves out.
+    proof mirror_completes(so_far, whole.value(), step.value(), without, within, upper)
+    proof one_more_step(so_far, values(steps), done)
     whole += step
-    for at in 0..size { sums[at] = whole - sums[2 * size - 1 - at] }
+    spec so_far = mirrored(upper, whole.value()) + upper
+    for at in 0..size {
+      invariant every i in 0..2 * size { at <= i < size or sums[i].value() == so_far[i] }
+
+      sums[at] = whole - sums[2 * size - 1 - at]
+    }
   }
 
+  prove values(sums) == so_far
   sums
 }
 

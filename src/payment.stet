@@ -1,6 +1,7 @@
 // What it means for a set of invoices to match a payment.
-import ./group { Selection, is_among, max_invoices, total_of }
+import ./group { Selection, max_invoices }
 import ./money { Cents }
+import ./subsets { is_among, total_of }
 
 // The fee is kept back from the payment, so the invoices may come to that much more.
 pub data Payment { amount: Cents, max_fee: Cents = 0 } where amount > 0, max_fee >= 0

@@ -5,10 +5,11 @@
 part proofs/printer
 
 import printf
-import ./group { Selection, has, max_invoices, total_of }
+import ./group { Selection, max_invoices }
 import ./invoices { Invoice }
 import ./money { Cents }
 import ./payment { Payment }
+import ./subsets { has, total_of }
 
 const run_size = 4
 const pieces_per_run = 1 << run_size

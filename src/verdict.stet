@@ -5,6 +5,7 @@ import ./halves { Halves }
 import ./money { Cents }
 import ./payment { Payment }
 import ./search { Progress, Search }
+import ./subsets { has }
 import ./tally { Tally }
 
 // Reading the clock takes about as long as a step of the search.
@@ -32,7 +33,7 @@ pub fn Verdict.certainly_paid(self) -> List<Size> {
 
   // Otherwise it's just the invoices that were found to be in every set.
   claim if @is_finished and @count > 0 {
-    every position in 0..max_invoices { result.has(position) == group.has(@common, position) }
+    every position in 0..max_invoices { result.has(position) == has(@common, position) }
   }
 
   if not @is_finished or @count == 0 { return [] }
