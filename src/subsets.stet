@@ -10,8 +10,15 @@ pub spec fn is_among(amounts: [Int], set: Selection) -> Bool {
   every position in amounts.size..max_invoices { not has(set, position) }
 }
 
+pub spec fn is_within(part: Selection, set: Selection) -> Bool { part & set == part }
+
 pub spec fn total_of(amounts: [Int], set: Selection) -> Int {
-  range_list(0, amounts.size).sum(position => {
+  total_between(amounts, set, 0, amounts.size)
+}
+
+// What a set's invoices come to, from position `start` up to `end`.
+pub spec fn total_between(amounts: [Int], set: Selection, start: Int, end: Int) -> Int {
+  range_list(start, end).sum(position => {
     if has(set, position) { amounts.get(position) else 0 } else { 0 }
   })
 }
@@ -36,4 +43,25 @@ pub spec fn is_rising(totals: [Int]) -> Bool {
 // Each total, with the one that's as far from the other end, makes the whole.
 pub spec fn is_symmetric(totals: [Int], whole: Int) -> Bool {
   every at, total in totals { total + totals[totals.size - 1 - at] == whole }
+}
+
+// A set's bits, read as a number, say where its total is.
+pub proof fn total_is_listed(amounts: [Int], set: Selection) {
+  require amounts.size <= max_invoices
+  claim all_totals(amounts)[Int(set) % (1 << amounts.size)] == total_of(amounts, set)
+
+  if amounts.size > 0 {
+    last = amounts.size - 1
+    total_is_listed(amounts[..last], set)
+    low_bits(set, last)
+    prove total_of(amounts[..last], set) == total_between(amounts, set, 0, last)
+  }
+}
+
+proof fn low_bits(set: Selection, position: Int) {
+  require 0 <= position < max_invoices
+  claim Int(set) % (1 << (position + 1))
+      == Int(set) % (1 << position) + if has(set, position) { 1 << position } else { 0 } by {
+    cases position
+  }
 }

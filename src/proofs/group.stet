@@ -64,3 +64,103 @@ proof fn one_more_step(sums: [Int], steps: [Int], done: Int) {
 
   permutation_map(sums, all_totals(steps[..done]), total => total + steps[done])
 }
+
+// A set of a group's invoices is in the entry that has this total and these invoices in common.
+spec fn belongs(amounts: [Int], local: u16, total: Int, common: u16) -> Bool {
+  all_totals(amounts).get(local) == total and common & local == common
+}
+
+spec fn local_part(set: Selection, first: Int, size: Int) -> u16 {
+  if not (0 <= first < max_invoices and 0 <= size <= max_group_size) { return 0 }
+  u16.wrap((set >> first) & ((u64(1) <<% size) -% 1))
+}
+
+proof fn local_bits(set: Selection, first: Int, size: Int) {
+  spec local = u64(local_part(set, first, size))
+
+  require 0 <= first <= max_invoices - max_group_size, 0 <= size <= max_group_size
+
+  claim local < 1 << size and is_within(local <<% first, set)
+  claim every bit in 0..max_invoices { has(local, bit) == (bit < size and has(set, first + bit)) }
+  claim every position in 0..max_invoices {
+    has(local <<% first, position) == (first <= position < first + size and has(set, position))
+  }
+}
+
+spec fn index_of_part(group: Group, set: Selection) -> Int {
+  local = local_part(set, group.first_position, group.amounts.size)
+  place = group.sets.find_where(other => other == local) else 0
+  (group.starts.find_where(start => start > place) else 0) - 1
+}
+
+proof fn is_listed(group: Group, set: Selection) {
+  spec index = index_of_part(group, set)
+  claim 0 <= index < group.totals.size and group.totals[index] == group.share_of(set)
+  claim group.sets_at(index).has(group.part_of(set)) and is_within(group.common_at(index), set)
+
+  local = local_part(set, group.first_position, group.amounts.size)
+  local_bits(set, group.first_position, group.amounts.size)
+  prove group.sets.has(local)
+  place = group.sets.find_where(other => other == local) else 0
+  prove 0 <= index < group.totals.size and group.starts[index] <= place < group.starts[index + 1]
+  prove belongs(group.amounts, local, group.totals[index], group.commons[index])
+  subsets.total_is_listed(group.amounts, u64(local))
+  prove group.sets_at(index)[place - group.starts[index]] == group.part_of(set)
+}
+
+proof fn part_has_its_own(group: Group, set: Selection) {
+  spec first = group.first_position
+  claim every position in 0..max_invoices {
+    has(group.part_of(set), position)
+      == (first <= position < first + group.amounts.size and has(set, position))
+  }
+
+  local_bits(set, first, group.amounts.size)
+}
+
+proof fn shares_add_up(group: Group, amounts: [Int], set: Selection) {
+  spec start = group.first_position
+  spec end = start + group.amounts.size
+
+  require end <= amounts.size, group.amounts == amounts[start..end]
+
+  claim group.share_of(set) == total_between(amounts, set, start, end)
+
+  local = u64(local_part(set, start, end - start))
+  local_bits(set, start, end - start)
+  prove every size in 0..=end - start {
+    total_between(group.amounts, local, 0, size) == total_between(amounts, set, start, start + size)
+  }
+}
+
+proof fn keys_add_up(amounts: [Int], steps: [Int]) {
+  require steps.size == amounts.size
+  require every i, amount in amounts { steps[i] == amount * (1 << max_group_size) + (1 << i) }
+  claim every local, total in all_totals(amounts) {
+    all_totals(steps)[local] == total * (1 << max_group_size) + local
+  }
+
+  if amounts.size > 0 {
+    keys_add_up(amounts[..amounts.size - 1], steps[..steps.size - 1])
+  }
+}
+
+// Each key has a set and its total, and each set has a key.
+proof fn keys_are_sets(amounts: [Int], steps: [Int], keys: [Int]) {
+  require steps.size == amounts.size,
+    amounts.size <= max_group_size,
+    is_permutation(keys, all_totals(steps))
+  require every i, amount in amounts { steps[i] == amount * (1 << max_group_size) + (1 << i) }
+  claim every key in keys {
+    all_totals(amounts).get(u16.wrap(key)) == key >> max_group_size
+  }
+
+  claim every local in 0..1 << amounts.size {
+    any key in keys { u16.wrap(key) == local }
+  }
+
+  keys_add_up(amounts, steps)
+  prove every local in 0..1 << amounts.size {
+    keys.has(all_totals(steps)[local]) and u16.wrap(all_totals(steps)[local]) == local
+  }
+}
