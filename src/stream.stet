@@ -8,8 +8,11 @@
 // A table is symmetric, since each set has another that's made of the invoices that it leaves out.
 // So the gaps between its totals are the same from either end, and a falling stream steps through
 // them just as a rising one does. It only negates its totals, and counts columns from the far end.
+part proofs/stream
+
 import sorted/numbers
 import ./group { Bucket, Group, Selection, everything, max_group_size }
+import ./subsets { is_rising, is_within }
 import ./tournament { Tournament }
 
 // A cell's key is its total, which a falling stream negates. The heap has the key of each row's
@@ -37,13 +40,42 @@ pub data Cell { total: Int, row: u16, column: u16 }
 pub type Stream {
   pub readonly rows: Group,
   pub readonly columns: Group,
-  direction: Direction,
+  pub readonly direction: Direction,
   heap: Tournament,
   passed: List<u16>,  // how many columns each leaf's row has passed
   pub readonly band: List<Int> = [],
   band_start: Int = 0,
   band_width: Int = 1,
   taken: Size = 0,  // how many of the band's cells have come out
+}
+  claim @heap.leaves().size == @rows.totals.size and @passed.size == @rows.totals.size
+  claim every leaf, key in @heap.leaves() { @is_next_key(leaf, key) }
+
+// The claims follow any one set of invoices, by the part of it that's in this stream's groups.
+pub spec fn Stream.part_of(self, set: Selection) -> Selection {
+  @rows.part_of(set) | @columns.part_of(set)
+}
+
+pub spec fn Stream.share_of(self, set: Selection) -> Int {
+  @rows.share_of(set) + @columns.share_of(set)
+}
+
+pub spec fn Stream.key_of(self, set: Selection) -> Int {
+  if @direction is :rising { @share_of(set) } else { -@share_of(set) }
+}
+
+// A set's cell, as it is in a band that starts here.
+pub spec fn Stream.packed_of(self, set: Selection, start: Int) -> Int {
+  pack(@key_of(set) - start, @leaf_of(set), @step_of(set))
+}
+
+pub spec fn Stream.is_in_heap(self, set: Selection) -> Bool {
+  @holds_cell(@leaf_of(set), @step_of(set))
+}
+
+// The cells that have gone from the heap to the band are those from `start`, over this width.
+pub spec fn Stream.took_band(self, before: Stream, start: Int, width: Int) -> Bool {
+  every leaf in 0..@rows.totals.size { @took_row(before, leaf, start, width) }
 }
 
 // The stream is empty until `seek` says where it starts.
@@ -90,6 +122,12 @@ pub fn Stream.seek(edit self, from: Int) {
 
 // Moves each row to its first cell whose key is at least `start`.
 pub fn Stream.reset_heap(edit self, start: Int) {
+  claim every leaf in 0..@rows.totals.size {
+    every step in 0..@columns.totals.size {
+      if @key_at(leaf, step) >= start { @holds_cell(leaf, step) }
+    }
+  }
+
   sign = @direction.sign
   rows = @rows.totals[..]
   columns = @columns.totals[..]
@@ -98,6 +136,15 @@ pub fn Stream.reset_heap(edit self, start: Int) {
   // Each row starts near where the one before it did.
   var column = 0
   @heap.refill(leaf => {
+    invariant 0 <= column <= columns.size
+      and @passed.size == rows.size
+      and @heap.leaves().size == rows.size
+    invariant every done in 0..leaf {
+      @is_next_key(done, @heap.leaves()[done]) and every step in 0..columns.size {
+        if @key_at(done, step) >= start { @holds_cell(done, step) }
+      }
+    }
+
     base = sign * rows[rows.size - 1 - leaf] - shift
     while column > 0 and base + columns[column - 1] >= start { column -= 1 }
     while column < columns.size and base + columns[column] < start { column += 1 }
@@ -133,16 +180,39 @@ pub fn next_width(width: Int, cells: Size) -> Int {
 // that's one cent wide can't be made narrower, so that always fits.
 pub fn Stream.fill_band(edit self, start: Int, width: Int) -> Bool {
   require 1 <= width <= max_band_width
+  claim if result { @took_band(old self, start, width) }
+  claim every packed in @band { offset_of(packed) < width }
 
   columns = @columns.totals[..]
   room = if width == 1 { Size.largest() } else { 2 * band_cells + @passed.size }
+  spec was = self
   @band.clear()
   @heap.replace_below(min(start + width, exhausted), (leaf, first_total) => {
+    invariant @passed.size == was.passed.size and @heap.leaves().size == @passed.size
+    invariant every packed in @band { offset_of(packed) < width }
+    invariant every other, key in was.heap.leaves() {
+      if other < @heap.reached and key < min(start + width, exhausted) {
+        @is_next_key(other, @heap.leaves()[other])
+          and (@band.size > room or @took_row(was, other, start, width))
+      } else {
+        @heap.leaves()[other] == key and @passed[other] == was.passed[other]
+      }
+    }
+
     if @band.size > room { return exhausted }
     var column = Int(@passed[leaf])
     base = first_total - start - columns[column]
     tag = leaf << leaf_shift
+    spec earlier = @band
     while column < columns.size {
+      invariant was.passed[leaf] <= column and earlier.is_prefix_of(@band)
+      invariant every packed in @band { offset_of(packed) < width }
+      invariant every step in Int(was.passed[leaf])..column {
+        step < columns.size
+          and base + columns[step] < width
+          and @band.has(pack(base + columns[step], leaf, step))
+      }
+
       offset = base + columns[column]
       if offset >= width {
         @passed[leaf] = u16(column)
@@ -150,6 +220,7 @@ pub fn Stream.fill_band(edit self, start: Int, width: Int) -> Bool {
       }
 
       @band.push((offset << total_shift) | tag | column)
+      proof packs(offset, leaf, column)
       column += 1
     }
 

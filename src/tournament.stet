@@ -9,6 +9,9 @@
 pub type Tournament {
   nodes: List<Int>,
   queue: List<u32>,  // scratch space for `replace_below`
+
+  // How many leaves `replace_below` has gone by, so that its closure's invariants can say that.
+  pub readonly reached: ProofOnly<Int> = proof_only(0),
 } where nodes.size >= 2, nodes.size % 2 == 0
   claim every node in 1..@nodes.size / 2 { is_settled(@nodes, node) }
 
@@ -28,7 +31,7 @@ pub fn Tournament.filled(size: Size, key: Int) -> Tournament {
 }
 
 // Replaces every key. It asks for the new ones in the order of their leaves.
-pub inline fn Tournament.refill(edit self, key_of: fn(Size) -> Int) {
+pub inline fn Tournament.refill(edit self, key_of: fn(Int) -> Int) {
   claim @leaves().size == (old self).leaves().size
   claim every leaf, key in @leaves() {
     any ask_for(asked, _) returned answer { asked == leaf and key == answer }
@@ -75,7 +78,7 @@ proof fn comes_from_a_leaf(heap: Tournament, node: Int) {
 }
 
 // Replaces each key that's below the bound with `new_key(leaf, key)`, in the order of their leaves.
-pub inline fn Tournament.replace_below(edit self, bound: Int, new_key: fn(Size, Int) -> Int) {
+pub inline fn Tournament.replace_below(edit self, bound: Int, new_key: fn(Int, Int) -> Int) {
   // The other keys are left alone.
   claim @leaves().size == (old self).leaves().size
   claim every leaf, key in (old self).leaves() {
@@ -91,6 +94,10 @@ pub inline fn Tournament.replace_below(edit self, bound: Int, new_key: fn(Size, 
     }
   }
 
+  claim 0 <= @reached <= @leaves().size
+  claim every leaf, key in (old self).leaves() { leaf < @reached or key >= bound }
+
+  @reached = proof_only(0)
   if @nodes[1] >= bound {
     prove every node in 1..@nodes.size { @nodes[1] <= @nodes[node] }
     return
@@ -106,6 +113,7 @@ pub inline fn Tournament.replace_below(edit self, bound: Int, new_key: fn(Size, 
         or (first_leaf <= node and before[node] < bound and at > 0 and node <= @queue[at - 1])
     }
 
+    invariant @reached == if at == parents { 0 } else { @queue[at - 1] - first_leaf + 1 }
     invariant every done in parents..at {
       any ask(asked, old_key, _) returned answer {
         asked == @queue[done] - first_leaf
@@ -115,7 +123,10 @@ pub inline fn Tournament.replace_below(edit self, bound: Int, new_key: fn(Size, 
     }
 
     node = Int(@queue[at])
+    prove first_leaf + @reached <= node and @nodes[node] == before[node]
+    prove every skipped in first_leaf + @reached..node { before[skipped] >= bound }
     @nodes[node] = ask(node - first_leaf, @nodes[node], new_key)
+    @reached = proof_only(node - first_leaf + 1)
   }
 
   spec replaced = @nodes
@@ -134,9 +145,9 @@ pub inline fn Tournament.replace_below(edit self, bound: Int, new_key: fn(Size, 
 }
 
 // A claim can't name the calls of a closure, so they go through these.
-inline fn ask_for(leaf: Size, key_of: fn(Size) -> Int) -> Int { key_of(leaf) }
+inline fn ask_for(leaf: Int, key_of: fn(Int) -> Int) -> Int { key_of(leaf) }
 
-inline fn ask(leaf: Size, key: Int, new_key: fn(Size, Int) -> Int) -> Int { new_key(leaf, key) }
+inline fn ask(leaf: Int, key: Int, new_key: fn(Int, Int) -> Int) -> Int { new_key(leaf, key) }
 
 // Lists the nodes that are below the bound, in order. Returns how many of them have children, and
 // how many there are in all.
