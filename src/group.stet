@@ -287,9 +287,21 @@ pub fn Group.unmerged(self, is_read_backward: Bool) -> Group {
 
 pub fn Group.set_count(self) -> Size { @sets.size }
 
-pub fn Group.lowest(self) -> Int { @totals[0] }
+pub fn Group.lowest(self) -> Int {
+  claim every set: Selection { result <= @share_of(set) } by {
+    prove result <= @totals[@index_of(set)]
+  }
 
-pub fn Group.highest(self) -> Int { @totals[@totals.size - 1] }
+  @totals[0]
+}
+
+pub fn Group.highest(self) -> Int {
+  claim every set: Selection { @share_of(set) <= result } by {
+    prove @totals[@index_of(set)] <= result
+  }
+
+  @totals[@totals.size - 1]
+}
 
 // Returns how many sets have the total at this index.
 pub inline fn Group.count(self, index: Size) -> Size {

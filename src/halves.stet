@@ -12,6 +12,9 @@ import ./stream { Direction, Stream }
 const min_invoices_for_threads = 48
 
 pub data Halves { rising: Stream, falling: Stream }
+  where rising.direction is :rising, falling.direction is :falling
+
+pub spec fn Halves.is_ready(self) -> Bool { @rising.is_ready() and @falling.is_ready() }
 
 // The streams are empty until `seek` says where they start.
 pub fn Halves.new(amounts: [Cents]) -> Halves {
@@ -37,6 +40,8 @@ fn quarter(amounts: [Cents], index: Size) -> Group {
 
 // Skips the left totals below `from`, and whatever the other half couldn't bring to the payment.
 pub fn Halves.seek(edit self, payment: Payment, from: Int) {
+  claim @is_ready()
+
   @rising.seek(max(from, payment.lowest_total() - @falling.highest()))
   @falling.seek(payment.highest_total() - from)
 }
@@ -51,6 +56,9 @@ pub fn Halves.cells_to_search(self, payment: Payment) -> Int {
 // Returns true if the streams' next cells match the payment, and false if it should be called
 // again.
 pub inline fn Halves.skip_misses(edit self, payment: Payment) -> Bool {
+  proved require @is_ready()
+  claim @is_ready()
+
   stream.skip_misses(edit @rising, edit @falling, payment.lowest_total(), payment.highest_total())
 }
 

@@ -40,6 +40,7 @@ pub type Listing {
   count_below_left: Size = 0,  // how many of them have a lower left total
   common: Selection = everything,
 }
+  claim @halves.is_ready()
 
 pub fn Listing.new(take halves: Halves, payment: Payment) -> Listing {
   lowest = halves.rising.lowest()

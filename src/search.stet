@@ -28,6 +28,7 @@ pub type Search {
   left_common: Selection,
   right_common: Selection,
 }
+  claim @halves.is_ready()
 
 pub fn Search.new(take halves: Halves, payment: Payment, progress: Progress) -> Search {
   halves.seek(payment, progress.left_total)

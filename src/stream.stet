@@ -78,6 +78,39 @@ pub spec fn Stream.took_band(self, before: Stream, start: Int, width: Int) -> Bo
   every leaf in 0..@rows.totals.size { @took_row(before, leaf, start, width) }
 }
 
+// The set's cell has still to come out.
+pub spec fn Stream.is_ahead(self, set: Selection) -> Bool {
+  opaque
+  @is_in_heap(set) or @is_in_band(set, @taken)
+}
+
+pub spec fn Stream.is_in_cell(self, set: Selection, cell: Cell) -> Bool {
+  cell.total == @share_of(set)
+    and cell.row == @rows.index_of(set)
+    and cell.column == @columns.index_of(set)
+}
+
+// Which of its cell's sets this is.
+pub spec fn Stream.number_of(self, set: Selection) -> Int {
+  opaque
+
+  claim result >= 0
+
+  number_in(@rows, set) * @columns.sets_at(@columns.index_of(set)).size + number_in(@columns, set)
+}
+
+pub spec fn Stream.is_in_bucket(self, set: Selection, bucket: Bucket) -> Bool {
+  bucket.total == @share_of(set) and bucket.count > 0 and is_within(bucket.common, set)
+}
+
+// Its cells will come out in order. That's so from when it's told where to start.
+pub spec fn Stream.is_ready(self) -> Bool {
+  opaque
+  @is_in_order()
+    and (@taken < @band.size
+      or (@band.is_empty() and @taken == 0 and @heap.leaves().all(key => key == exhausted)))
+}
+
 // The stream is empty until `seek` says where it starts.
 pub fn Stream.new(take rows: Group, take columns: Group, direction: Direction) -> Stream {
   size = rows.totals.size
@@ -85,9 +118,17 @@ pub fn Stream.new(take rows: Group, take columns: Group, direction: Direction) -
   Stream { rows, columns, direction, passed: List.filled(size, u16(0)), heap }
 }
 
-pub fn Stream.lowest(self) -> Int { @rows.lowest() + @columns.lowest() }
+pub fn Stream.lowest(self) -> Int {
+  claim every set: Selection { result <= @share_of(set) }
 
-pub fn Stream.highest(self) -> Int { @rows.highest() + @columns.highest() }
+  @rows.lowest() + @columns.lowest()
+}
+
+pub fn Stream.highest(self) -> Int {
+  claim every set: Selection { @share_of(set) <= result }
+
+  @rows.highest() + @columns.highest()
+}
 
 // Returns an empty stream of the same sets, with a cell for each. They come out in the same order.
 pub fn Stream.unmerged(self) -> Stream {
@@ -115,6 +156,11 @@ pub fn Stream.sets_per_cell(self) -> Size {
 
 // Starts again, and skips the totals that come before `from`.
 pub fn Stream.seek(edit self, from: Int) {
+  claim @is_ready()
+  claim every set: Selection {
+    if @key_of(set) >= from * @direction.sign { @is_ahead(set) }
+  }
+
   @reset_heap(from * @direction.sign)
   @band_width = 1
   @load_band()
@@ -156,14 +202,42 @@ pub fn Stream.reset_heap(edit self, start: Int) {
 
 // Replaces the band with the next one, which is empty only if the stream has ended.
 fn Stream.load_band(edit self) {
+  claim @is_ready()
+  claim every set: Selection {
+    if (old self).is_in_heap(set) { @is_ahead(set) }
+  }
+
+  spec was = self
   @taken = 0
   @band_start = @next_key()
+  proof starts_at_smallest(was, @band_start)
+  spec first_leaf = was.heap.leaves().find_where(key => key == @band_start) else 0
   while not @fill_band(@band_start, @band_width) {
+    invariant every leaf in 0..@rows.totals.size {
+      every step in 0..@columns.totals.size {
+        if was.holds_cell(leaf, step) { @holds_cell(leaf, step) }
+      }
+    }
+
     @band_width = narrower(@band_width)
     @reset_heap(@band_start)
   }
 
+  prove @band_start == exhausted or @band.has(pack(0, first_leaf, was.passed[first_leaf]))
+  spec unsorted = @band
+  prove every set: Selection {
+    if was.is_in_heap(set) {
+      @is_in_heap(set) or unsorted.has(@packed_of(set, @band_start))
+    }
+  } by {
+    has_its_cell(was, set)
+  }
+
   numbers.sort_ints(edit @band)
+  prove every packed in unsorted {
+    any at in 0..@band.size { @band[at] == packed }
+  }
+
   @band_width = next_width(@band_width, @band.size)
 }
 
@@ -231,15 +305,31 @@ pub fn Stream.fill_band(edit self, start: Int, width: Int) -> Bool {
 }
 
 // Returns the key of the first cell that hasn't been in a band.
-pub fn Stream.next_key(self) -> Int { @heap.smallest() }
+pub fn Stream.next_key(self) -> Int {
+  claim every set: Selection {
+    if @is_in_heap(set) { result <= @key_of(set) < exhausted }
+  }
 
-pub fn Stream.is_heap_empty(self) -> Bool { @next_key() == exhausted }
+  @heap.smallest()
+}
+
+pub fn Stream.is_heap_empty(self) -> Bool {
+  claim every set: Selection { not (result and @is_in_heap(set)) }
+
+  @next_key() == exhausted
+}
 
 // Returns how far into its band a packed cell is.
 pub inline fn offset_of(packed: Int) -> Int { packed >> total_shift }
 
 // Returns a packed cell's row and column.
 inline fn Stream.unpack(self, packed: Int) -> (u16, u16) {
+  claim every set: Selection {
+    if is_cell_of(self, packed, set) {
+      result.0 == @rows.index_of(set) and result.1 == @columns.index_of(set)
+    }
+  }
+
   passed = Int(u16.wrap(packed))
   row = @passed.size - 1 - u16.wrap(packed >> leaf_shift)
   (u16(row), u16(if @direction is :rising { passed } else { @columns.totals.size - 1 - passed }))
@@ -251,15 +341,31 @@ pub inline fn Stream.only_set(self, packed: Int) -> Selection {
   @rows.common(row) | @columns.common(column)
 }
 
-pub inline fn Stream.is_finished(self) -> Bool { @band.is_empty() }
+pub inline fn Stream.is_finished(self) -> Bool {
+  claim every set: Selection { not (@is_ready() and result and @is_ahead(set)) }
+
+  @band.is_empty()
+}
 
 // Returns the total of the cell that's next. The stream mustn't have finished.
 pub inline fn Stream.next_total(self) -> Int {
+  claim every set: Selection {
+    if @is_ready() and @is_ahead(set) { result * @direction.sign <= @key_of(set) }
+  } by {
+    comes_later(self, set, @taken)
+  }
+
   (@band_start + offset_of(@band[@taken])) * @direction.sign
 }
 
 // The stream mustn't have finished.
 pub inline fn Stream.next_cell(edit self) -> Cell {
+  proved require @is_ready()
+  claim @is_ready() and result.total == (old self).next_total()
+  claim every set: Selection {
+    if (old self).is_ahead(set) { @is_ahead(set) or @is_in_cell(set, result) }
+  }
+
   (row, column) = @unpack(@band[@taken])
   cell = Cell { total: @next_total(), row, column }
   @move_to(@taken + 1)
@@ -267,6 +373,12 @@ pub inline fn Stream.next_cell(edit self) -> Cell {
 }
 
 inline fn Stream.move_to(edit self, taken: Size) {
+  proved require @is_ready() and taken <= @band.size
+  claim @is_ready()
+  claim every set: Selection {
+    if (old self).is_in_heap(set) or (old self).is_in_band(set, taken) { @is_ahead(set) }
+  }
+
   @taken = taken
   if taken == @band.size { @load_band() }
 }
@@ -274,9 +386,22 @@ inline fn Stream.move_to(edit self, taken: Size) {
 // Returns the next total, with all of the cells that tie for it merged into one bucket.
 // The stream mustn't have finished.
 pub inline fn Stream.next_bucket(edit self) -> Bucket {
+  proved require @is_ready()
+  claim @is_ready() and result.total == (old self).next_total()
+  claim every set: Selection {
+    if (old self).is_ahead(set) { @is_ahead(set) or @is_in_bucket(set, result) }
+  }
+
   total = @next_total()
   var count = u64(0), common = everything
   while not @is_finished() and @next_total() == total {
+    invariant @is_ready()
+    invariant every set: Selection {
+      if (old self).is_ahead(set) {
+        @is_ahead(set) or @is_in_bucket(set, Bucket { total, count, common })
+      }
+    }
+
     cell = @next_cell()
     count += u64(@count(cell))
     common &= @rows.common(cell.row) | @columns.common(cell.column)
@@ -287,11 +412,23 @@ pub inline fn Stream.next_bucket(edit self) -> Bucket {
 
 // Returns how many sets a cell stands for.
 pub inline fn Stream.count(self, cell: Cell) -> Size {
+  claim every set: Selection {
+    if @is_in_cell(set, cell) { @number_of(set) < result }
+  } by {
+    is_numbered(self, set)
+  }
+
   @rows.count(cell.row) * @columns.count(cell.column)
 }
 
 // Returns one of the sets that a cell stands for.
 pub inline fn Stream.set(self, cell: Cell, number: Size) -> Selection {
+  claim every set: Selection {
+    if @is_in_cell(set, cell) and number == @number_of(set) { result == @part_of(set) }
+  } by {
+    is_numbered(self, set)
+  }
+
   if number == 0 { return @rows.set(cell.row, 0) | @columns.set(cell.column, 0) }
   in_column = @columns.count(cell.column)
   @rows.set(cell.row, number / in_column) | @columns.set(cell.column, number % in_column)
@@ -301,10 +438,38 @@ pub inline fn Stream.set(self, cell: Cell, number: Size) -> Selection {
 // other stream has left. Returns true if the next two cells make one, and false if it stopped at
 // the end of a band. Most cells go this way, so it takes no branch that depends on their totals.
 pub fn skip_misses(edit rising: Stream, edit falling: Stream, lowest: Int, highest: Int) -> Bool {
+  proved require rising.is_ready() and rising.direction is :rising
+  proved require falling.is_ready() and falling.direction is :falling
+  claim rising.is_ready() and falling.is_ready()
+  claim every set: Selection {
+    if lowest <= rising.share_of(set) + falling.share_of(set) <= highest
+        and (old rising).is_ahead(set)
+        and (old falling).is_ahead(set) {
+      rising.is_ahead(set) and falling.is_ahead(set)
+    }
+  }
+
   low = lowest - rising.band_start + falling.band_start
   high = low + (highest - lowest)
   var left = rising.taken, right = falling.taken, is_match = false
   while left < rising.band.size and right < falling.band.size {
+    invariant left <= rising.band.size and right <= falling.band.size
+    invariant every set: Selection {
+      if lowest <= rising.share_of(set) + falling.share_of(set) <= highest
+          and rising.is_ahead(set)
+          and falling.is_ahead(set) {
+        (rising.is_in_heap(set) or rising.is_in_band(set, left))
+          and (falling.is_in_heap(set) or falling.is_in_band(set, right))
+      }
+    }
+
+    prove every set: Selection {
+      rising.is_no_earlier(set, left) and falling.is_no_earlier(set, right)
+    } by {
+      comes_later(rising, set, left)
+      comes_later(falling, set, right)
+    }
+
     total = offset_of(rising.band[left]) - offset_of(falling.band[right])
     (is_low, is_high) = (Int(total < low), Int(total > high))
     if is_low + is_high == 0 {

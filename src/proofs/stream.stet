@@ -63,3 +63,59 @@ proof fn packs(offset: Int, leaf: Int, step: Int) {
   claim (offset << total_shift) | (leaf << leaf_shift) | step == pack(offset, leaf, step)
   claim offset_of(pack(offset, leaf, step)) == offset
 }
+
+spec fn Stream.is_in_band(self, set: Selection, from: Int) -> Bool {
+  any at in max(from, 0)..@band.size { @band[at] == @packed_of(set, @band_start) }
+}
+
+spec fn is_cell_of(stream: Stream, packed: Int, set: Selection) -> Bool {
+  packed == pack(packed >> total_shift, stream.leaf_of(set), stream.step_of(set))
+}
+
+// The band is sorted, and all of it comes before what's in the heap.
+spec fn Stream.is_in_order(self) -> Bool {
+  is_rising(@band) and every packed in @band {
+    every key in @heap.leaves() {
+      key == exhausted or @band_start + (packed >> total_shift) <= key
+    }
+  }
+}
+
+// If a set's cell is at this place in the band or beyond, it stays in reach until its key comes up.
+spec fn Stream.is_no_earlier(self, set: Selection, at: Int) -> Bool {
+  if 0 <= at < @band.size and @is_in_order() and (@is_in_heap(set) or @is_in_band(set, at)) {
+    key = @band_start + (@band[at] >> total_shift)
+    key <= @key_of(set) and (key == @key_of(set) or @is_in_heap(set) or @is_in_band(set, at + 1))
+  }
+}
+
+proof fn comes_later(stream: Stream, set: Selection, at: Int) {
+  claim stream.is_no_earlier(set, at)
+
+  has_its_cell(stream, set)
+}
+
+proof fn starts_at_smallest(stream: Stream, smallest: Int) {
+  require every key in stream.heap.leaves() { smallest <= key }
+  claim every leaf in 0..stream.rows.totals.size {
+    every step in 0..stream.columns.totals.size {
+      if stream.holds_cell(leaf, step) { smallest <= stream.key_at(leaf, step) < exhausted }
+    }
+  }
+}
+
+spec fn number_in(group: Group, set: Selection) -> Int {
+  group.sets_at(group.index_of(set)).find_where(part => part == group.part_of(set)) else 0
+}
+
+proof fn is_numbered(stream: Stream, set: Selection) {
+  spec in_row = stream.rows.sets_at(stream.rows.index_of(set))
+  spec in_column = stream.columns.sets_at(stream.columns.index_of(set))
+  spec number = stream.number_of(set)
+  claim 0 <= number < in_row.size * in_column.size and in_column.size > 0
+  claim number / in_column.size < in_row.size
+  claim in_row[number / in_column.size] | in_column[number % in_column.size] == stream.part_of(set)
+
+  prove number / in_column.size == number_in(stream.rows, set)
+  prove number % in_column.size == number_in(stream.columns, set)
+}
