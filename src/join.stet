@@ -49,7 +49,7 @@ pub fn Join.new(halves: Halves, total: Int) -> Join {
   rising.reset_heap(band_start)
   falling.reset_heap(band_start - total)
   heads = List.filled(slot_count, Link(0))
-  Join { total, halves: Halves { rising, falling }, band_start, heads }
+  Join { total, halves: Halves { rising, falling, amounts: halves.amounts }, band_start, heads }
 }
 
 pub Join is Lister {

@@ -3,11 +3,14 @@
 // With a fee, one left cell can match a run of right cells, and the next one can match some of them
 // again, so that run is kept in a window. A cell only enters it when its sets are about to be
 // listed, so a huge fee costs nothing if only a few sets are wanted.
+part proofs/listing
+
 import ./group { Selection, everything }
-import ./halves { Halves }
+import ./halves { Halves, left_total_of }
 import ./payment { Payment }
 import ./search { Progress }
 import ./stream { Cell }
+import ./subsets { is_within }
 
 // Gives the matching sets in the order that they're printed in.
 pub trait Lister {
@@ -26,8 +29,8 @@ pub trait Lister {
 pub const bands_per_call = 32
 
 pub type Listing {
-  payment: Payment,
-  halves: Halves,
+  pub readonly payment: Payment,
+  pub readonly halves: Halves,
   window: Deque<Cell> = Deque(),  // It's empty if there's no left cell to list.
   left: Cell,
 
@@ -39,10 +42,40 @@ pub type Listing {
   listed: Size = 0,            // how many sets have been listed
   count_below_left: Size = 0,  // how many of them have a lower left total
   common: Selection = everything,
+  given: ProofOnly<List<Selection>> = proof_only([]),
 }
-  claim @halves.is_ready()
+  // Every matching set has been given, or is still to come.
+  claim every set: Selection {
+    if @matches(set) { @given.has(set) or @is_still_to_come(set, @right_number) }
+  }
+
+  claim @listed == @given.size and every set in @given { is_within(@common, set) }
+  claim every set: Selection {
+    if @matches(set) and @halves.rising.share_of(set) < @left.total { @count_below_left > 0 }
+  }
+  claim @halves.is_ready() and @halves.is_split()
+  claim if @window.is_empty() { @window_index == 0 and @right_number == 0 }
+  claim @window_index <= @window.size and (@window_index < @window.size or @right_number == 0)
+
+// It's for the same invoices and payment, and what it has given since is what the list has gained.
+spec fn Listing.follows(
+  self,
+  before: Listing,
+  sets_before: [Selection],
+  sets: [Selection],
+) -> Bool {
+  @payment == before.payment
+    and @halves.amounts == before.halves.amounts
+    and sets_before.is_prefix_of(sets)
+    and @given == before.given + sets[sets_before.size..]
+}
 
 pub fn Listing.new(take halves: Halves, payment: Payment) -> Listing {
+  proved require halves.is_split()
+  claim result.payment == payment
+    and result.halves.amounts == halves.amounts
+    and result.given.is_empty()
+
   lowest = halves.rising.lowest()
   halves.seek(payment, lowest)
   Listing { payment, halves, left: Cell { total: lowest, row: 0, column: 0 } }
@@ -52,17 +85,28 @@ pub Listing is Lister {
   fn count(self) -> Size { @listed }
 
   fn is_finished(self) -> Bool {
+    // No matching set is left out.
+    claim every set: Selection {
+      if result and @payment.is_met_by(@halves.amounts, set) { @given.has(set) }
+    }
+
     @window.is_empty() and (@halves.rising.is_finished() or @halves.falling.is_finished())
   }
 
   fn add_sets(edit self, edit sets: List<Selection>, size: Size) {
+    claim @follows(old self, old sets, sets)
+
     for _ in 0..bands_per_call {
+      invariant @follows(old self, old sets, sets)
+
       if sets.size >= size or @is_finished() { return }
       if not @window.is_empty() or @next_left_cell() { @add_band(edit sets, size) }
     }
   }
 
   fn progress(self) -> Progress {
+    claim result.is_true_of(@halves.amounts, @payment)
+
     if @is_finished() {
       Progress { left_total: @halves.rising.highest() + 1, count: u64(@listed), common: @common }
     } else {
@@ -73,11 +117,27 @@ pub Listing is Lister {
 
 // Stops when the list is full, or when a band ends with no match in hand.
 fn Listing.add_band(edit self, edit sets: List<Selection>, size: Size) {
+  proved require not @window.is_empty()
+  claim @follows(old self, old sets, sets)
+
   loop {
+    invariant not @window.is_empty() and @follows(old self, old sets, sets)
+
     left_set = @halves.rising.set(@left, @left_number)
     while @window_index < @window.size or @admit_right_cell() {
+      invariant not @window.is_empty() and @follows(old self, old sets, sets)
+      invariant every set: Selection {
+        if @is_at_left(set) { left_set == @halves.rising.part_of(set) }
+      }
+
       right = @window[@window_index]
       for number in @right_number..@halves.falling.count(right) {
+        invariant @follows(old self, old sets, sets)
+        invariant @listed == @given.size and every set in @given { is_within(@common, set) }
+        invariant every set: Selection {
+          if @matches(set) { @given.has(set) or @is_still_to_come(set, number) }
+        }
+
         if sets.size == size {
           @right_number = number
           return
@@ -87,6 +147,7 @@ fn Listing.add_band(edit self, edit sets: List<Selection>, size: Size) {
         sets.push(set)
         @listed += 1
         @common &= set
+        @given = proof_only(@given + [set])
       }
 
       @right_number = 0
@@ -101,6 +162,15 @@ fn Listing.add_band(edit self, edit sets: List<Selection>, size: Size) {
 
 // The right totals only fall, so one that comes after those in the window isn't too high.
 inline fn Listing.admit_right_cell(edit self) -> Bool {
+  proved require not @window.is_empty()
+  claim @halves.amounts == old @halves.amounts and @window.size == old @window.size + Int(result)
+  claim identical(@halves.rising, old @halves.rising)
+  claim every set: Selection {
+    if not result and @matches(set) and @halves.rising.share_of(set) == @left.total {
+      not @halves.falling.is_ahead(set)
+    }
+  }
+
   if not @halves.reaches(@payment, @left.total) { return false }
   @window.push_back(@halves.falling.next_cell())
   true
@@ -108,6 +178,13 @@ inline fn Listing.admit_right_cell(edit self) -> Bool {
 
 // Moves to the next left cell that matches. If it gives up first, it leaves the window empty.
 inline fn Listing.next_left_cell(edit self) -> Bool {
+  proved require @window_index == 0 and @right_number == 0
+  proved require @window.is_empty() or every set: Selection {
+    if @halves.rising.is_in_cell(set, @left) { @halves.rising.number_of(set) < @left_number }
+  }
+
+  claim @halves.amounts == old @halves.amounts and result != @window.is_empty()
+
   if @halves.rising.is_finished() {
     @window.clear()
     return false
@@ -115,7 +192,13 @@ inline fn Listing.next_left_cell(edit self) -> Bool {
 
   // The left totals only rise, so a right total that's too high now will never match again.
   ceiling = @payment.highest_total() - @halves.rising.next_total()
-  while @window.first() is some(oldest) and oldest.total > ceiling { @window.pop_front() }
+  while @window.first() is some(oldest) and oldest.total > ceiling {
+    invariant every cell in (old @window).items() {
+      cell.total > ceiling or @window.items().has(cell)
+    }
+
+    @window.pop_front()
+  }
 
   if @window.is_empty() {
     if not @halves.skip_misses(@payment) { return false }
@@ -129,4 +212,8 @@ inline fn Listing.next_left_cell(edit self) -> Bool {
   true
 }
 
-pub fn Listing.into_halves(take self) -> Halves { take @halves }
+pub fn Listing.into_halves(take self) -> Halves {
+  claim result.is_split() and result.amounts == @halves.amounts
+
+  take @halves
+}

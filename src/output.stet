@@ -23,6 +23,8 @@ const min_invoices_for_threads = 16
 pub data Printed { count: Size, progress: Progress, halves: Halves }
 
 pub fn print_sets(open: [Invoice], payment: Payment, wanted: Size, deadline: Deadline) -> Printed {
+  claim result.halves.is_split()
+
   halves = Halves.new(open.map(invoice => invoice.amount))
   printer = Printer.new(open, payment)
   is_short = wanted <= batch_size(printer) or open.size < min_invoices_for_threads

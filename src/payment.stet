@@ -10,6 +10,11 @@ pub fn Payment.lowest_total(self) -> Int { @amount }
 
 pub fn Payment.highest_total(self) -> Int { @amount + @max_fee }
 
+// The invoices of this set are all in the list, and come to the payment plus no more than the fee.
+pub spec fn Payment.is_met_by(self, amounts: [Int], set: Selection) -> Bool {
+  is_among(amounts, set) and 0 <= total_of(amounts, set) - @amount <= @max_fee
+}
+
 // A set of invoices that matches. Only `check` can make one. It has a bit for each invoice, so none
 // can be in it twice.
 pub type Answer { pub readonly set: Selection, pub readonly total: Int }

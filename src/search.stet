@@ -4,8 +4,9 @@
 // them again, so that run is kept in a window. It has at most one entry for each cent of the fee,
 // and one more.
 import ./group { Bucket, Selection, everything }
-import ./halves { Halves }
+import ./halves { Halves, left_total_of }
 import ./payment { Payment }
+import ./subsets { is_within }
 
 // What's already known when a search starts.
 pub data Progress {
@@ -13,6 +14,15 @@ pub data Progress {
   count: u64 = 0,   // how many sets match with a lower one
   // the invoices that are in those, and in any others that were seen
   common: Selection = everything,
+}
+
+// It has taken in every matching set that has a lower left total.
+pub spec fn Progress.is_true_of(self, amounts: [Int], payment: Payment) -> Bool {
+  every set: Selection {
+    if payment.is_met_by(amounts, set) and left_total_of(amounts, set) < @left_total {
+      @count > 0 and is_within(@common, set)
+    }
+  }
 }
 
 pub type Search {
@@ -28,9 +38,11 @@ pub type Search {
   left_common: Selection,
   right_common: Selection,
 }
-  claim @halves.is_ready()
+  claim @halves.is_ready() and @halves.is_split()
 
 pub fn Search.new(take halves: Halves, payment: Payment, progress: Progress) -> Search {
+  proved require halves.is_split()
+
   halves.seek(payment, progress.left_total)
   common = progress.common
   Search { payment, halves, count: progress.count, left_common: common, right_common: common }

@@ -103,6 +103,17 @@ pub spec fn Stream.is_in_bucket(self, set: Selection, bucket: Bucket) -> Bool {
   bucket.total == @share_of(set) and bucket.count > 0 and is_within(bucket.common, set)
 }
 
+// No cell that's ahead comes before the next one.
+pub spec fn Stream.upcoming_total(self) -> Int {
+  claim every set: Selection {
+    if @is_ready() and @is_ahead(set) { result * @direction.sign <= @key_of(set) }
+  } by {
+    comes_later(self, set, @taken)
+  }
+
+  (@band_start + ((@band.get(@taken) else 0) >> total_shift)) * @direction.sign
+}
+
 // Its cells will come out in order. That's so from when it's told where to start.
 pub spec fn Stream.is_ready(self) -> Bool {
   opaque
@@ -349,11 +360,7 @@ pub inline fn Stream.is_finished(self) -> Bool {
 
 // Returns the total of the cell that's next. The stream mustn't have finished.
 pub inline fn Stream.next_total(self) -> Int {
-  claim every set: Selection {
-    if @is_ready() and @is_ahead(set) { result * @direction.sign <= @key_of(set) }
-  } by {
-    comes_later(self, set, @taken)
-  }
+  claim result == @upcoming_total()
 
   (@band_start + offset_of(@band[@taken])) * @direction.sign
 }
@@ -361,7 +368,7 @@ pub inline fn Stream.next_total(self) -> Int {
 // The stream mustn't have finished.
 pub inline fn Stream.next_cell(edit self) -> Cell {
   proved require @is_ready()
-  claim @is_ready() and result.total == (old self).next_total()
+  claim @is_ready() and result.total == (old self).upcoming_total()
   claim every set: Selection {
     if (old self).is_ahead(set) { @is_ahead(set) or @is_in_cell(set, result) }
   }
@@ -387,7 +394,7 @@ inline fn Stream.move_to(edit self, taken: Size) {
 // The stream mustn't have finished.
 pub inline fn Stream.next_bucket(edit self) -> Bucket {
   proved require @is_ready()
-  claim @is_ready() and result.total == (old self).next_total()
+  claim @is_ready() and result.total == (old self).upcoming_total()
   claim every set: Selection {
     if (old self).is_ahead(set) { @is_ahead(set) or @is_in_bucket(set, result) }
   }

@@ -65,3 +65,11 @@ proof fn low_bits(set: Selection, position: Int) {
     cases position
   }
 }
+
+pub proof fn is_two_parts(set: Selection, left: Selection, right: Selection) {
+  claim if every position in 0..max_invoices {
+    has(set, position) == (has(left, position) or has(right, position))
+  } {
+    left | right == set
+  }
+}

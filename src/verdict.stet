@@ -54,6 +54,8 @@ pub fn reach(
   progress: Progress,
   deadline: Deadline,
 ) -> Verdict {
+  proved require halves.is_split()
+
   is_all_listed = progress.left_total > halves.rising.highest()
   if not is_all_listed and is_tally_quicker(amounts, payment, halves) {
     candidates = sample_common(halves, payment, progress.common)
@@ -78,6 +80,8 @@ fn is_tally_quicker(amounts: [Cents], payment: Payment, halves: Halves) -> Bool 
 // sets are all much alike, so this looks where matches should be most varied: where both halves are
 // equally far into their ranges.
 fn sample_common(take halves: Halves, payment: Payment, take common: Selection) -> Selection {
+  proved require halves.is_split()
+
   if common == 0 { return 0 }
 
   (rising, falling) = (halves.rising, halves.falling)
