@@ -3,6 +3,8 @@
 // With no fee, a left cell only matches right cells that are just as far into their band. So the
 // two streams take their bands in step, and the right one's cells go in a hash table. Only the left
 // cells that find something there have to be sorted.
+part proofs/join
+
 import sorted/numbers
 import ./group { Selection, everything }
 import ./halves { Halves }
@@ -10,6 +12,7 @@ import ./listing { Lister, bands_per_call }
 import ./payment { Payment }
 import ./search { Progress }
 import ./stream { offset_of }
+import ./subsets { is_among, is_within, total_of }
 
 const slot_bits = 13
 const slot_count = 1 << slot_bits
@@ -21,8 +24,8 @@ const max_sets_per_cell = 4
 type Link = u32
 
 pub type Join {
-  total: Int,
-  halves: Halves,  // unmerged
+  pub readonly total: Int,
+  pub readonly halves: Halves,  // unmerged
   band_start: Int,
   band_width: Int = 1,
   heads: List<Link>,           // the first right cell in each slot
@@ -36,6 +39,33 @@ pub type Join {
   listed: Size = 0,  // how many sets have been listed
   count_before_band: Size = 0,
   common: Selection = everything,
+  given: ProofOnly<List<Selection>> = proof_only([]),
+}
+  // Every matching set has been given, or is still to come.
+  claim every set: Selection {
+    if @matches(set) {
+      @given.has(set) or @is_still_to_come(set, @candidate_index, @link)
+    }
+  }
+
+  claim @listed == @given.size and every set in @given { is_within(@common, set) }
+  claim every set: Selection {
+    if @matches(set) and @halves.rising.share_of(set) < @band_start { @count_before_band > 0 }
+  }
+  claim @halves.is_split() and @halves.rising.is_unmerged() and @halves.falling.is_unmerged()
+  claim is_chained(@halves.falling.band, @heads, @links, 0)
+  claim @candidate_index <= @candidates.size and (@candidate_index < @candidates.size or @link == 0)
+
+spec fn Join.matches(self, set: Selection) -> Bool {
+  is_among(@halves.amounts, set) and total_of(@halves.amounts, set) == @total
+}
+
+// It's for the same invoices and payment, and what it has given since is what the list has gained.
+spec fn Join.follows(self, before: Join, sets_before: [Selection], sets: [Selection]) -> Bool {
+  @total == before.total
+    and @halves.amounts == before.halves.amounts
+    and sets_before.is_prefix_of(sets)
+    and @given == before.given + sets[sets_before.size..]
 }
 
 pub fn suits(halves: Halves, payment: Payment) -> Bool {
@@ -44,6 +74,11 @@ pub fn suits(halves: Halves, payment: Payment) -> Bool {
 }
 
 pub fn Join.new(halves: Halves, total: Int) -> Join {
+  proved require halves.is_split()
+  claim result.total == total
+    and result.halves.amounts == halves.amounts
+    and result.given.is_empty()
+
   var rising = halves.rising.unmerged(), falling = halves.falling.unmerged()
   band_start = max(rising.lowest(), total - falling.highest())
   rising.reset_heap(band_start)
@@ -56,23 +91,34 @@ pub Join is Lister {
   fn count(self) -> Size { @listed }
 
   fn is_finished(self) -> Bool {
+    // No matching set is left out.
+    claim every set: Selection {
+      if result and @matches(set) { @given.has(set) }
+    }
+
     @candidate_index == @candidates.size
       and (@halves.rising.is_heap_empty() or @halves.falling.is_heap_empty())
   }
 
   fn add_sets(edit self, edit sets: List<Selection>, size: Size) {
+    claim @follows(old self, old sets, sets)
+
     for _ in 0..bands_per_call {
+      invariant @follows(old self, old sets, sets)
+
       if sets.size >= size or @is_finished() { return }
       if @candidate_index == @candidates.size { @load_bands() }
-
-      start = sets.size
       @pair_up(edit sets, size)
-      @listed += sets.size - start
-      for set in sets[start..] { @common &= set }
     }
   }
 
   fn progress(self) -> Progress {
+    claim every payment: Payment {
+      if payment.amount == @total and payment.max_fee == 0 {
+        result.is_true_of(@halves.amounts, payment)
+      }
+    }
+
     if @is_finished() {
       Progress { left_total: @halves.rising.highest() + 1, count: u64(@listed), common: @common }
     } else {
@@ -82,38 +128,78 @@ pub Join is Lister {
 }
 
 fn Join.load_bands(edit self) {
+  proved require @candidate_index == @candidates.size
+  claim @halves.amounts == old @halves.amounts
+
+  spec was = self
   edit rising = @halves.rising
   edit falling = @halves.falling
   start = min(rising.next_key(), falling.next_key() + @total)
   while not (rising.fill_band(start, @band_width)
       and falling.fill_band(start - @total, @band_width)) {
+    invariant every set: Selection {
+      if was.matches(set) and not was.given.has(set) {
+        rising.is_in_heap(set) and falling.is_in_heap(set)
+      }
+    }
+
     @band_width = stream.narrower(@band_width)
     rising.reset_heap(start)
     falling.reset_heap(start - @total)
+  }
+
+  prove every set: Selection {
+    if was.matches(set) and not was.given.has(set) {
+      rising.share_of(set) >= start
+        and ((rising.is_in_heap(set) and falling.is_in_heap(set))
+          or (rising.band.has(rising.packed_of(set, start))
+            and falling.band.has(falling.packed_of(set, start - @total))))
+    }
   }
 
   @band_start = start
   @band_width = stream.next_width(@band_width, max(rising.band.size, falling.band.size))
   @count_before_band = @listed
   @candidate_index = 0
+  @links.grow_to(falling.band.size, 0)
+  chain(falling.band, edit @heads, edit @links)
+  find_candidates(rising.band, @heads, edit @candidates)
+}
+
+// Puts each right cell in the chain for its slot.
+inline fn chain(band: [Int], edit all_heads: [Link], edit links: [Link]) {
+  claim is_chained(band, all_heads, links, 0)
 
   // Going backward leaves each chain in the band's order.
-  edit heads = @heads[..slot_count]
+  edit heads = all_heads[..slot_count]
   heads.fill(0)
-  @links.grow_to(falling.band.size, 0)
-  for at, right in reverse falling.band {
-    @links[at] = replace(edit heads[slot_of(right)], Link(at + 1))
-  }
+  for at, right in reverse band {
+    invariant is_chained(band, heads, links, at)
 
-  @candidates.grow_to(rising.band.size, 0)
+    links[at] = replace(edit heads[slot_of(right)], Link(at + 1))
+  }
+}
+
+// Lists the left cells whose slots aren't empty, in order.
+inline fn find_candidates(band: [Int], all_heads: [Link], edit candidates: List<Int>) {
+  claim all_heads.size >= slot_count
+  claim every left in band { all_heads[slot_of(left)] == 0 or candidates.has(left) }
+
+  heads = all_heads[..slot_count]
+  candidates.grow_to(band.size, 0)
   var kept: Size = 0
-  for left in rising.band {
-    @candidates[kept] = left
+  for at, left in band {
+    invariant kept <= at and candidates.size >= band.size
+    invariant every earlier in band[..at] {
+      heads[slot_of(earlier)] == 0 or candidates[..kept].has(earlier)
+    }
+
+    candidates[kept] = left
     kept += Int(heads[slot_of(left)] != 0)
   }
 
-  @candidates.truncate(kept)
-  numbers.sort_ints(edit @candidates)
+  candidates.truncate(kept)
+  numbers.sort_ints(edit candidates)
 }
 
 // In a narrow band, no two offsets share a slot.
@@ -124,12 +210,19 @@ inline fn slot_of(packed: Int) -> Size {
 
 // Stops when the list is full, or at the end of the band.
 fn Join.pair_up(edit self, edit sets: List<Selection>, size: Size) {
+  claim @follows(old self, old sets, sets)
+
   var link = @link
   for index in @candidate_index..@candidates.size {
+    invariant @is_at(index, link) and @follows(old self, old sets, sets)
+
     left = @candidates[index]
     left_set = @halves.rising.only_set(left)
     if link == 0 { link = @heads[slot_of(left)] }
     while link != 0 {
+      invariant if link == 0 { @is_at(index + 1, 0) } else { @is_at(index, link) }
+      invariant @follows(old self, old sets, sets)
+
       if sets.size == size {
         (@candidate_index, @link) = (index, link)
         return
@@ -137,7 +230,11 @@ fn Join.pair_up(edit self, edit sets: List<Selection>, size: Size) {
 
       right = @halves.falling.band[link - 1]
       if offset_of(right) == offset_of(left) {
-        sets.push(left_set | @halves.falling.only_set(right))
+        set = left_set | @halves.falling.only_set(right)
+        sets.push(set)
+        @listed += 1
+        @common &= set
+        @given = proof_only(@given + [set])
       }
 
       link = @links[link - 1]

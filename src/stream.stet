@@ -66,7 +66,23 @@ pub spec fn Stream.key_of(self, set: Selection) -> Int {
 
 // A set's cell, as it is in a band that starts here.
 pub spec fn Stream.packed_of(self, set: Selection, start: Int) -> Int {
+  claim result >> total_shift == @key_of(set) - start and @is_packed_as(set, result) by {
+    has_its_cell(self, set)
+  }
+
   pack(@key_of(set) - start, @leaf_of(set), @step_of(set))
+}
+
+pub spec fn Stream.is_packed_as(self, set: Selection, packed: Int) -> Bool {
+  packed == pack(packed >> total_shift, @leaf_of(set), @step_of(set))
+}
+
+// Each cell stands for just one set.
+pub spec fn Stream.is_unmerged(self) -> Bool {
+  every set: Selection {
+    @rows.common_at(@rows.index_of(set)) | @columns.common_at(@columns.index_of(set))
+      == @part_of(set)
+  }
 }
 
 pub spec fn Stream.is_in_heap(self, set: Selection) -> Bool {
@@ -143,6 +159,11 @@ pub fn Stream.highest(self) -> Int {
 
 // Returns an empty stream of the same sets, with a cell for each. They come out in the same order.
 pub fn Stream.unmerged(self) -> Stream {
+  claim result.is_unmerged() and result.direction == @direction
+  claim every set: Selection {
+    result.share_of(set) == @share_of(set) and result.part_of(set) == @part_of(set)
+  }
+
   Stream.new(@rows.unmerged(true), @columns.unmerged(@direction is :falling), @direction)
 }
 
@@ -179,6 +200,10 @@ pub fn Stream.seek(edit self, from: Int) {
 
 // Moves each row to its first cell whose key is at least `start`.
 pub fn Stream.reset_heap(edit self, start: Int) {
+  claim every set: Selection {
+    if @key_of(set) >= start { @is_in_heap(set) }
+  }
+
   claim every leaf in 0..@rows.totals.size {
     every step in 0..@columns.totals.size {
       if @key_at(leaf, step) >= start { @holds_cell(leaf, step) }
@@ -266,6 +291,18 @@ pub fn next_width(width: Int, cells: Size) -> Int {
 pub fn Stream.fill_band(edit self, start: Int, width: Int) -> Bool {
   require 1 <= width <= max_band_width
   claim if result { @took_band(old self, start, width) }
+  claim every set: Selection {
+    if result and (old self).is_in_heap(set) {
+      if @key_of(set) < start + width {
+        @band.has(@packed_of(set, start))
+      } else {
+        @is_in_heap(set)
+      }
+    }
+  } by {
+    has_its_cell(self, set)
+  }
+
   claim every packed in @band { offset_of(packed) < width }
 
   columns = @columns.totals[..]
@@ -336,7 +373,7 @@ pub inline fn offset_of(packed: Int) -> Int { packed >> total_shift }
 // Returns a packed cell's row and column.
 inline fn Stream.unpack(self, packed: Int) -> (u16, u16) {
   claim every set: Selection {
-    if is_cell_of(self, packed, set) {
+    if @is_packed_as(set, packed) {
       result.0 == @rows.index_of(set) and result.1 == @columns.index_of(set)
     }
   }
@@ -348,6 +385,10 @@ inline fn Stream.unpack(self, packed: Int) -> (u16, u16) {
 
 // Returns the one set of a packed cell, in an unmerged stream.
 pub inline fn Stream.only_set(self, packed: Int) -> Selection {
+  claim every set: Selection {
+    if @is_unmerged() and @is_packed_as(set, packed) { result == @part_of(set) }
+  }
+
   (row, column) = @unpack(packed)
   @rows.common(row) | @columns.common(column)
 }

@@ -68,10 +68,6 @@ spec fn Stream.is_in_band(self, set: Selection, from: Int) -> Bool {
   any at in max(from, 0)..@band.size { @band[at] == @packed_of(set, @band_start) }
 }
 
-spec fn is_cell_of(stream: Stream, packed: Int, set: Selection) -> Bool {
-  packed == pack(packed >> total_shift, stream.leaf_of(set), stream.step_of(set))
-}
-
 // The band is sorted, and all of it comes before what's in the heap.
 spec fn Stream.is_in_order(self) -> Bool {
   is_rising(@band) and every packed in @band {
