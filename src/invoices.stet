@@ -6,6 +6,8 @@ import ./money { Cents }
 
 pub data Invoice { name: Text, amount: Cents }
 
+pub spec fn amounts_of(open: [Invoice]) -> [Int] { open.map(invoice => invoice.amount) }
+
 pub data BadLine { line: Size, problem: Problem }
 
 pub type Problem =

@@ -3,7 +3,7 @@ import parallel
 import ./deadline { Deadline }
 import ./group { Selection }
 import ./halves { Halves }
-import ./invoices { Invoice }
+import ./invoices { Invoice, amounts_of }
 import ./join { Join }
 import ./listing { Lister, Listing }
 import ./payment { Payment }
@@ -23,7 +23,8 @@ const min_invoices_for_threads = 16
 pub data Printed { count: Size, progress: Progress, halves: Halves }
 
 pub fn print_sets(open: [Invoice], payment: Payment, wanted: Size, deadline: Deadline) -> Printed {
-  claim result.halves.is_split()
+  claim result.halves.is_split() and result.halves.amounts == amounts_of(open)
+  claim result.progress.is_true_of(amounts_of(open), payment)
 
   halves = Halves.new(open.map(invoice => invoice.amount))
   printer = Printer.new(open, payment)

@@ -26,8 +26,8 @@ pub spec fn Progress.is_true_of(self, amounts: [Int], payment: Payment) -> Bool 
 }
 
 pub type Search {
-  payment: Payment,
-  halves: Halves,
+  pub readonly payment: Payment,
+  pub readonly halves: Halves,
   window: Deque<Bucket> = Deque(),
   sets_in_window: u64 = 0,
 
@@ -39,9 +39,29 @@ pub type Search {
   right_common: Selection,
 }
   claim @halves.is_ready() and @halves.is_split()
+  claim @sets_in_window == @window.items().sum(bucket => bucket.count)
+
+  // No matching set is lost along the way.
+  claim every set: Selection {
+    if @payment.is_met_by(@halves.amounts, set) { @has_taken_in(set) or @is_still_to_come(set) }
+  }
+
+spec fn Search.has_taken_in(self, set: Selection) -> Bool {
+  @count > 0 and is_within(@left_common, set) and is_within(@right_common, set)
+}
+
+// If its right part has come out, the window can't empty until its left part has too.
+spec fn Search.is_still_to_come(self, set: Selection) -> Bool {
+  is_in_window = is_within(@right_common, set) and any bucket in @window.items() {
+    bucket.count > 0 and bucket.total <= @halves.falling.share_of(set)
+  }
+
+  @halves.rising.is_ahead(set) and (@halves.falling.is_ahead(set) or is_in_window)
+}
 
 pub fn Search.new(take halves: Halves, payment: Payment, progress: Progress) -> Search {
-  proved require halves.is_split()
+  proved require halves.is_split() and progress.is_true_of(halves.amounts, payment)
+  claim result.payment == payment and result.halves.amounts == halves.amounts
 
   halves.seek(payment, progress.left_total)
   common = progress.common
@@ -54,21 +74,40 @@ pub fn Search.is_finished(self) -> Bool {
 }
 
 // Once the search is finished, these are the invoices that are in every matching set.
-pub fn Search.common(self) -> Selection { @left_common | @right_common }
+pub fn Search.common(self) -> Selection {
+  claim every set: Selection {
+    if @is_finished() and @payment.is_met_by(@halves.amounts, set) {
+      @count > 0 and is_within(result, set)
+    }
+  }
+
+  @left_common | @right_common
+}
 
 // Moves the streams on by a total that matches, or past a band of those that don't. Once the search
 // is finished, it finds nothing more.
 pub fn Search.step(edit self) {
+  claim @halves.amounts == old @halves.amounts
+
   if @is_finished() { return }
 
   // The left totals only rise, so a right total that's too high now will never match again.
   ceiling = @payment.highest_total() - @halves.rising.next_total()
   while @window.first() is some(oldest) and oldest.total > ceiling {
+    invariant @sets_in_window == @window.items().sum(bucket => bucket.count)
+    invariant every bucket in (old @window).items() {
+      bucket.total > ceiling or @window.items().has(bucket)
+    }
+
     @sets_in_window -= oldest.count
     @window.pop_front()
   }
 
   if @window.is_empty() and not @halves.skip_misses(@payment) { return }
+
+  prove every set: Selection {
+    if @payment.is_met_by(@halves.amounts, set) { @has_taken_in(set) or @is_still_to_come(set) }
+  }
 
   if @halves.reaches(@payment, @halves.rising.next_total()) {
     right = @halves.falling.next_bucket()
@@ -77,8 +116,26 @@ pub fn Search.step(edit self) {
     @right_common &= right.common
   } else {
     // The window now has exactly the right totals that match this left one.
+    prove every bucket in @window.items() { bucket.count <= @sets_in_window }
+    prove every set: Selection {
+      if @payment.is_met_by(@halves.amounts, set)
+          and @halves.rising.share_of(set) == @halves.rising.upcoming_total() {
+        not @halves.falling.is_ahead(set)
+      }
+    }
+
+    spec before = self
     left = @halves.rising.next_bucket()
     @count += left.count * @sets_in_window
+    prove left.count == 0 or @sets_in_window == 0 or @count > 0
+    prove every set: Selection {
+      if @payment.is_met_by(@halves.amounts, set)
+          and before.is_still_to_come(set)
+          and not @halves.rising.is_ahead(set) {
+        @count > 0 and is_within(left.common, set) and is_within(@right_common, set)
+      }
+    }
+
     @left_common &= left.common
   }
 }

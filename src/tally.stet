@@ -158,6 +158,8 @@ fn Left.new(groups: Groups) -> Left {
 pub data Count { sets: u64, is_finished: Bool }
 
 pub fn Tally.count(self, deadline: Deadline) -> Count {
+  claim result.is_finished or Deadline.is_past(deadline) returned true
+
   if not @is_in_reach { return Count { sets: 0, is_finished: true } }
 
   cost = @cost() else panic("these amounts can't be tallied")

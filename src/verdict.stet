@@ -5,7 +5,7 @@ import ./halves { Halves }
 import ./money { Cents }
 import ./payment { Payment }
 import ./search { Progress, Search }
-import ./subsets { has }
+import ./subsets { has, is_within }
 import ./tally { Tally }
 
 // Reading the clock takes about as long as a step of the search.
@@ -26,6 +26,13 @@ pub type Verdict {
   common: Selection,        // the invoices that are in all of those
 }
 
+// If it says that it finished, no matching set went unnoticed or lacks a certain invoice.
+pub spec fn Verdict.is_true_of(self, amounts: [Int], payment: Payment) -> Bool {
+  every set: Selection {
+    if @is_finished and payment.is_met_by(amounts, set) { @count > 0 and is_within(@common, set) }
+  }
+}
+
 // Returns the positions of the invoices that are known to be in every matching set.
 pub fn Verdict.certainly_paid(self) -> List<Size> {
   // Nothing is certain if there may be more sets to find, or if no set explains the payment.
@@ -42,6 +49,7 @@ pub fn Verdict.certainly_paid(self) -> List<Size> {
 
 pub fn Verdict.of(search: Search) -> Verdict {
   claim result.is_finished == search.is_finished() and result.count == search.count
+  claim result.is_true_of(search.halves.amounts, search.payment)
 
   Verdict { is_finished: search.is_finished(), count: search.count, common: search.common() }
 }
@@ -54,7 +62,16 @@ pub fn reach(
   progress: Progress,
   deadline: Deadline,
 ) -> Verdict {
-  proved require halves.is_split()
+  proved require halves.is_split() and halves.amounts == amounts
+  proved require progress.is_true_of(amounts, payment)
+  claim by_tally called or result.is_true_of(amounts, payment)
+
+  // It's finished only if all of its tallies are, and it gives up only when its time has run out.
+  claim if result.is_finished {
+    every Tally.count(_, _) returned counted { counted.is_finished }
+  }
+
+  claim result.is_finished or Deadline.is_past(deadline) returned true
 
   is_all_listed = progress.left_total > halves.rising.highest()
   if not is_all_listed and is_tally_quicker(amounts, payment, halves) {
@@ -107,6 +124,9 @@ fn by_tally(
   candidates: Selection,
   deadline: Deadline,
 ) -> Verdict {
+  claim result.is_finished == every Tally.count(_, _) returned counted { counted.is_finished }
+  claim result.is_finished or Deadline.is_past(deadline) returned true
+
   all = tally_with(0, amounts, payment).count(deadline)
   unfinished = Verdict { is_finished: false, count: all.sets, common: 0 }
   if not all.is_finished { return unfinished }
