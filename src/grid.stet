@@ -223,19 +223,18 @@ inline fn Grid.tally_run(
   weight: u32,
   edit band: Band,
 ) -> Size {
-  proved require starts_run(@columns, first, offset)
-  claim is_run(@columns, first, result, offset, width)
+  spec is_start = starts_run(@columns, first, offset)
+  claim if is_start { is_run(@columns, first, result, offset, width) }
   claim every place in 0..band_size {
-    band[place]
-      == (old band)[place]
-        + if place < width { weight * @real_columns().count_of(place - offset) } else { 0 }
+    added = if place < width { weight * @real_columns().count_of(place - offset) } else { 0 }
+    if is_start { band[place] == (old band)[place] + added }
   }
 
   columns = @columns[..]
   var at = first
   while Int(columns[at + 7]) + offset < width {
-    invariant first <= at <= columns.size - lanes
-      and (at == first or columns[at - 1] + offset < width)
+    invariant first <= at
+      and (at == first or (at <= columns.size and columns[at - 1] + offset < width))
     invariant has_added(band, old band, weight, columns, first, at, offset)
 
     for done, column in columns[at..at + 8] {
@@ -248,18 +247,18 @@ inline fn Grid.tally_run(
   }
 
   while Int(columns[at]) + offset < width {
-    invariant first <= at <= columns.size - lanes
-      and (at == first or columns[at - 1] + offset < width)
+    invariant first <= at
+      and (at == first or (at <= columns.size and columns[at - 1] + offset < width))
     invariant has_added(band, old band, weight, columns, first, at, offset)
 
     band[Int(columns[at]) + offset] += weight
     at += 1
   }
 
-  prove is_run(@columns, first, at, offset, width)
+  prove if is_start { is_run(@columns, first, at, offset, width) }
   prove every place in 0..band_size {
-    count_in_run(columns, first, at, place - offset)
-      == if place < width { @real_columns().count_of(place - offset) } else { 0 }
+    in_band = if place < width { @real_columns().count_of(place - offset) } else { 0 }
+    if is_start { count_in_run(columns, first, at, place - offset) == in_band }
   } by {
     run_has_them_all(self, first, at, offset, width, place)
   }
@@ -308,16 +307,20 @@ inline fn look_up_run(
   band: Band,
 ) -> (u64, Size) {
   require columns.size <= max_columns + lanes
-  proved require starts_run(columns, first, offset) and band[band_size] == 0
-  claim is_run(columns, first, result.1, offset, width)
-  claim result.0 == run_sum(columns, first, result.1, offset, width, band)
+  spec is_start = starts_run(columns, first, offset) and band[band_size] == 0
+  claim if is_start { is_run(columns, first, result.1, offset, width) }
+  claim if is_start {
+    result.0 == run_sum(columns, first, result.1, offset, width, band)
+  }
 
   var at = first, sums = [u64(0); lanes], inside: Size = 0
   loop {
     invariant first <= at <= first + max_columns + lanes
     invariant every k in 0..lanes { sums[k] <= (at - first) * (1 << 32) }
-    invariant at <= columns.size - lanes and (at == first or columns[at - 1] + offset < width)
-    invariant sums.sum() == run_sum(columns, first, at, offset, width, band)
+    invariant at == first or (at <= columns.size and columns[at - 1] + offset < width)
+    invariant if is_start {
+      sums.sum() == run_sum(columns, first, at, offset, width, band)
+    }
 
     // A cell that's outside the band reads the zero in the spare place.
     vector = columns[at..at + lanes]
@@ -330,29 +333,26 @@ inline fn look_up_run(
     for k in 0..lanes { counts[k] = band[Int(places[k])] }
     spec before = sums
     for k in 0..lanes { sums[k] += counts[k] }
-    prove every k in 0..lanes {
-      counts[k] == count_for(columns, at + k, offset, width, band)
-        and sums[k] == before[k] + counts[k]
+    proof if is_start { adds_lanes(columns, at, offset, width, band, before, sums) }
+    prove if is_start {
+      sums.sum() == run_sum(columns, first, at + lanes, offset, width, band)
     }
 
-    prove every size in 0..=lanes {
-      sums[..size].sum()
-        == before[..size].sum() + run_sum(columns, at, at + size, offset, width, band)
-    }
-
-    prove sums.sum() == run_sum(columns, first, at + lanes, offset, width, band)
     if vector[lanes - 1] + offset >= width {
       inside = masks.bitmask_x16(k => places[k] < band_size).count_ones()
-      prove every k in 0..lanes {
-        (places[k] < band_size) == (columns[at + k] + offset < width)
+      proof if is_start {
+        prove every k in 0..lanes {
+          (places[k] < band_size) == (columns[at + k] + offset < width)
+        }
+
+        prove every k in 1..lanes {
+          if places[k] < band_size { places[k - 1] < band_size }
+        }
+
+        prove inside < lanes and every k in 0..lanes { (k < inside) == (places[k] < band_size) }
+        prove run_sum(columns, at + inside, at + lanes, offset, width, band) == 0
       }
 
-      prove every k in 1..lanes {
-        if places[k] < band_size { places[k - 1] < band_size }
-      }
-
-      prove inside < lanes and every k in 0..lanes { (k < inside) == (places[k] < band_size) }
-      prove run_sum(columns, at + inside, at + lanes, offset, width, band) == 0
       break
     }
 

@@ -207,7 +207,7 @@ pub fn Packed.tally(self, edit cursor: Cursor, width: Width, edit band: Band) {
 }
 
 fn Packed.add_batch(self, edit batch: [u32; batch_size], size: Size, weight: u32, edit band: Band) {
-  proved require size <= batch_size
+  require size <= batch_size
   claim every place in 0..band_size {
     band[place] == (old band)[place] + weight * @in_runs((old batch)[..size], place)
   }

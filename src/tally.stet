@@ -6,11 +6,15 @@
 //
 // Only the lower half of the left totals is streamed. Each stands for its mirror image too, which
 // is the total of the left invoices that it leaves out.
+part proofs/tally
+
 import parallel
+import ./counting { count_between }
 import ./deadline { Deadline }
-import ./grid { Band, Grid, band_size }
+import ./grid { Band, Grid, Row, band_size }
 import ./group { max_invoices }
 import ./packed { Packed }
+import ./subsets { all_totals, is_symmetric }
 
 // Each core keeps a count for each cent of the fee, so a Search takes over beyond this.
 const max_fee = 1 << 20
@@ -42,11 +46,29 @@ pub type Tally {
   // It does the same with `mirror_gap` more. One of those is for the mirror images.
   shift: Int,
   mirror_gap: Int,
+  lowest: ProofOnly<Int>,  // the least that the groups' amounts in a matching set come to
+}
+  claim every amount in @groups.left() + @groups.right() { amount > 0 }
+  claim if @is_in_reach {
+    direct = @lowest + @fee - @groups.right().sum()
+    mirrored = @groups.left().sum() - @lowest
+    @fee >= 0 and @shift == min(direct, mirrored) and @shift + @mirror_gap == max(direct, mirrored)
+  }
+
+// How many sets it's planning to count.
+pub spec fn Tally.sets(self) -> Int {
+  opaque
+  if @is_in_reach { @sets_of_sizes() * (1 << @zeros) } else { 0 }
+}
+
+spec fn Tally.sets_of_sizes(self) -> Int {
+  count_between(@groups.right() + @groups.left(), @lowest, @lowest + @fee)
 }
 
 // Plans to count the sets that come to anything from `lowest` to `highest`.
 pub fn Tally.new(amounts: [Int], lowest: Int, highest: Int) -> Tally {
   require amounts.size <= max_invoices, lowest <= highest
+  claim result.sets() == count_between(amounts, lowest, highest)
 
   // To leave a credit note out of a set is to add an invoice of its size, so all totals move up.
   sizes = amounts.filter(amount => amount != 0).map(amount => amount.abs())
@@ -55,12 +77,18 @@ pub fn Tally.new(amounts: [Int], lowest: Int, highest: Int) -> Tally {
   (direct, mirrored) = (high, sizes.sum() - low)
 
   groups = split(sizes)
+  prove sizes == counting.sizes_of(amounts)
+  proof counting.as_sizes(amounts, lowest, highest)
+  proof counting.clamps(sizes, lowest + credit, highest + credit)
+  proof counting.in_any_order(groups.right() + groups.left(), sizes, low, high)
+  prove (groups.right() + groups.left()).sum() == sizes.sum()
   Tally {
     zeros: amounts.size - sizes.size,
     is_in_reach: low <= high,
     fee: high - low,
     shift: min(direct, mirrored) - groups.right_total(),
     mirror_gap: (direct - mirrored).abs(),
+    lowest: proof_only(low),
     groups,
   }
 }
@@ -68,6 +96,8 @@ pub fn Tally.new(amounts: [Int], lowest: Int, highest: Int) -> Tally {
 // Small amounts make the best columns, as their totals are close together. Repeated amounts make
 // the best rows, where equal totals are merged.
 fn split(amounts: [Int]) -> Groups {
+  claim is_permutation(result.right() + result.left(), amounts)
+
   ordered = amounts.sorted_by(amount => (amounts.count(other => other == amount), amount))
   size = min(amounts.size / 4 + grid.extra_column_invoices, amounts.size / 2)
   (left_columns, right_columns) = (ordered[..size], ordered[size..2 * size])
@@ -78,7 +108,9 @@ fn split(amounts: [Int]) -> Groups {
   balance = 2 * count_totals(rows) * left_row_ns(left_columns) / (right_row_ns(right_columns) + 1)
   most = min(size, max_invoices / 2 - size)
   var left_rows = List<Int>(), right_rows = List<Int>()
-  for amount in reverse rows {
+  for done, amount in reverse rows {
+    invariant is_permutation(left_rows + right_rows, rows[done..])
+
     suits_right = count_totals(copy right_rows + [amount]).pow(2) <= balance
     if left_rows.size == most or (suits_right and right_rows.size < most) {
       right_rows.push(amount)
@@ -87,6 +119,7 @@ fn split(amounts: [Int]) -> Groups {
     }
   }
 
+  prove ordered == left_columns + right_columns + rows
   Groups { left_rows, left_columns, right_rows, right_columns }
 }
 
@@ -149,27 +182,53 @@ pub fn Tally.cost(self) -> Int? {
 type Left { middle: Packed, rest: Grid }
 
 fn Left.new(groups: Groups) -> Left {
+  claim result.is_for(groups)
+
   rows = grid.rows_of(groups.left_rows)
   var columns = grid.columns_of(groups.left_columns)
+  prove every total: Int {
+    grid.ways(rows, group.values(columns), total) == count_between(groups.left(), total, total)
+  } by {
+    crosses(rows, groups.left_rows, group.values(columns), groups.left_columns, total)
+  }
+
   middle = Packed.new(rows, edit columns)
   Left { middle, rest: Grid.new(rows, columns) }
+}
+
+fn Tally.right_grid(self) -> Grid {
+  claim every total: Int {
+    result.ways_to(total) == count_between(@doubled_right(), total, total)
+  }
+
+  rows = grid.rows_of(@groups.right_rows + [@mirror_gap])
+  columns = grid.columns_of(@groups.right_columns)
+  prove every total: Int {
+    grid.ways(rows, group.values(columns), total) == count_between(@doubled_right(), total, total)
+  } by {
+    crosses(
+      rows,
+      @groups.right_rows + [@mirror_gap],
+      group.values(columns),
+      @groups.right_columns,
+      total,
+    )
+  }
+
+  Grid.new(rows, columns)
 }
 
 pub data Count { sets: u64, is_finished: Bool }
 
 pub fn Tally.count(self, deadline: Deadline) -> Count {
+  // It says that it finished only if it counted every set, and each of them once.
+  claim if result.is_finished { result.sets == @sets() }
   claim result.is_finished or Deadline.is_past(deadline) returned true
 
   if not @is_in_reach { return Count { sets: 0, is_finished: true } }
 
   cost = @cost() else panic("these amounts can't be tallied")
-  (left, right) = parallel.both_complete(
-    () => Left.new(@groups),
-    () => Grid.new(
-      grid.rows_of(@groups.right_rows + [@mirror_gap]),
-      grid.columns_of(@groups.right_columns),
-    ),
-  )
+  (left, right) = parallel.both_complete(() => Left.new(@groups), () => @right_grid())
 
   (first, last) = @span()
   shares = (cost / round_ns + 1) * shares_per_round
@@ -180,14 +239,38 @@ pub fn Tally.count(self, deadline: Deadline) -> Count {
   var stretches = @stretches(max(bands_per_share * band_size, @fee.round_up(band_size)))
   var sets = u64(0)
   while not stretches.is_empty() and not deadline.is_past() {
-    stretches.first_items(shares_per_round + 1).parallel_each((_, edit stretch) => {
+    invariant sets + stretches.sum(stretch => @worth(stretch)) == @sets_of_sizes()
+    invariant every stretch in stretches {
+      not stretch.is_counted and @is_on_course(left, right, stretch)
+    }
+
+    spec before = stretches
+    stretches.first_items(shares_per_round + 1).parallel_each((index, edit stretch) => {
+      invariant stretches.size == before.size
+      invariant every at, other in stretches {
+        if at < index {
+          @is_on_course(left, right, other) and @worth(other) == @worth(before[at])
+        } else {
+          identical(other, before[at])
+        }
+      }
+
+      prove identical(stretch, before[index]) and @is_on_course(left, right, before[index])
       @advance(left, right, edit stretch, 2 * bands_per_share)
     })
 
-    for stretch in stretches {
+    prove stretches.sum(stretch => @worth(stretch)) == before.sum(stretch => @worth(stretch))
+    spec sets_before = sets
+    for done, stretch in stretches {
+      invariant sets
+        == sets_before
+          + stretches[..done].sum(other => if other.is_counted { @worth(other) } else { 0 })
+
       if stretch.is_counted { sets += stretch.sets }
     }
 
+    proof filter_sum(stretches, stretch => stretch.is_counted, stretch => @worth(stretch))
+    proof filter_sum(stretches, stretch => not stretch.is_counted, stretch => @worth(stretch))
     stretches.retain(stretch => not stretch.is_counted)
   }
 
@@ -214,6 +297,11 @@ type Walk {
 
 // Cuts up the left totals that could match, from the middle down.
 fn Tally.stretches(self, width: Int) -> List<Stretch> {
+  require width > 0
+  proved require @is_in_reach
+  claim result.sum(stretch => @worth(stretch)) == @sets_of_sizes()
+  claim every stretch in result { stretch.is_new() }
+
   var stretches = List<Stretch>()
 
   // The middle total has one to itself, as it's its own mirror image.
@@ -221,15 +309,37 @@ fn Tally.stretches(self, width: Int) -> List<Stretch> {
   if @groups.left_total() % 2 == 0 { stretches.push(Stretch { first: middle, last: middle }) }
 
   (first, last) = @span()
-  for done in 0..last + 1 - first by width {
-    stretches.push(Stretch { first: max(last + 1 - done - width, first), last: last - done })
+  spec at_middle = stretches.sum(stretch => @worth(stretch))
+  var next = last
+  while next >= first {
+    invariant next <= last and (next >= first - 1 or next == last)
+    invariant stretches.sum(stretch => @worth(stretch)) == at_middle + @pairs(next + 1, last)
+    invariant every stretch in stretches { stretch.is_new() }
+
+    start = max(next + 1 - width, first)
+    proof joins_stretches(self, start, next + 1, last)
+    stretches.push(Stretch { first: start, last: next })
+    next = start - 1
   }
 
+  prove every left in 0..@groups.left().sum() {
+    first <= left <= last or 2 * left >= @groups.left().sum() or @partners(left) == 0
+  } by {
+    out_of_reach(self, left)
+  }
+
+  proof covers_every_set(self, first, last)
+  prove @pairs(next + 1, last) == @pairs(first, last)
   stretches
 }
 
 // Counts up to this many more bands of a stretch.
 fn Tally.advance(self, left: Left, right: Grid, edit stretch: Stretch, bands: Size) {
+  proved require @is_in_reach and @has_tables(left, right)
+  proved require not stretch.is_counted and @is_on_course(left, right, stretch)
+  claim @is_on_course(left, right, stretch) and @worth(stretch) == @worth(old stretch)
+
+  proof starts_empty(self, stretch.first, stretch.last)
   var walk = stretch.paused.take() else Walk {
     next_total: stretch.first,
     rising_middle: left.middle.cursor(stretch.first),
@@ -241,6 +351,10 @@ fn Tally.advance(self, left: Left, right: Grid, edit stretch: Stretch, bands: Si
   end = stretch.last + @fee + 1
   var band: Band = [0; band_size + 1], sets = stretch.sets
   for _ in 0..min(bands, (end - walk.next_total).ceil_div(band_size)) {
+    invariant @is_in_step(left, right, stretch.first, stretch.last, walk)
+    invariant sets == @pairs_below(stretch.first, stretch.last, walk.next_total)
+
+    spec start = walk.next_total
     band.fill(0)
     if walk.next_total <= stretch.last {
       left_width = min(stretch.last + 1 - walk.next_total, band_size)
@@ -249,8 +363,25 @@ fn Tally.advance(self, left: Left, right: Grid, edit stretch: Stretch, bands: Si
     }
 
     width = min(end - walk.next_total, band_size)
-    if @fee > 0 { walk.window.slide_over(edit band[..width]) }
+    prove every place in 0..width {
+      band[place] == @lefts(stretch.first, stretch.last, start + place, start + place)
+    }
+
+    spec counts = @left_counts(stretch.first, stretch.last, start - @fee - 1, start + width)
+    if @fee > 0 {
+      prove width <= 0 or walk.window.counts() + ints(band[..width]) == counts
+      walk.window.slide_over(edit band[..width])
+      prove every place in 0..width {
+        band[place] == @lefts(stretch.first, stretch.last, start + place - @fee, start + place)
+      } by {
+        adds_up(self, stretch.first, stretch.last, start + place - @fee, start + place + 1)
+        prove counts[place + 1..place + @fee + 2]
+          == @left_counts(stretch.first, stretch.last, start + place - @fee, start + place + 1)
+      }
+    }
+
     sets += right.look_up(edit walk.falling, width, band)
+    proof one_more_band(self, right, stretch.first, stretch.last, start, width, band)
     walk.next_total += width
   }
 
@@ -267,14 +398,29 @@ fn Tally.advance(self, left: Left, right: Grid, edit stretch: Stretch, bands: Si
 
 // The counts of the last few totals, in a ring. A stretch has at most 2^31 left sets, so they fit.
 type Window { recent: List<u32>, oldest: Size = 0, sum: u32 = 0 }
+  claim @oldest < @recent.size and @sum == @recent.sum()
+
+// The oldest is first.
+spec fn Window.counts(self) -> [Int] { ints(@recent[@oldest..] + @recent[..@oldest]) }
 
 // Replaces each count with the sum of the window that ends there.
 fn Window.slide_over(edit self, edit counts: [u32]) {
+  spec all = (old self).counts() + ints(old counts)
+  claim @counts() == all[counts.size..]
+  claim every at, count in counts { count == all[at + 1..at + 1 + @recent.size].sum() }
+
   var done: Size = 0, sum = @sum
   while done < counts.size {
+    invariant done <= counts.size and @oldest < @recent.size and @recent.size == old @recent.size
+    invariant has_slid(all, @recent, @oldest, counts, done)
+      and sum == all[done..done + @recent.size].sum()
+
     size = min(counts.size - done, @recent.size - @oldest)
     edit recent = @recent[@oldest..@oldest + size]
     for at, edit count in counts[done..done + size] {
+      invariant has_slid(all, @recent, @oldest + at, counts, done + at)
+        and sum == all[done + at..done + at + @recent.size].sum()
+
       sum = sum - replace(edit recent[at], count) + count
       count = sum
     }
@@ -283,5 +429,6 @@ fn Window.slide_over(edit self, edit counts: [u32]) {
     @oldest = if @oldest + size == @recent.size { 0 } else { @oldest + size }
   }
 
+  prove ints(@recent[@oldest..] + @recent[..@oldest]) == all[counts.size..]
   @sum = sum
 }

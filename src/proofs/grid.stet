@@ -110,6 +110,27 @@ spec fn run_sum(
   range_list(first, end).sum(at => count_for(columns, at, offset, width, band))
 }
 
+proof fn adds_lanes(
+  columns: [Column],
+  at: Int,
+  offset: Int,
+  width: Int,
+  band: Band,
+  before: [u64; lanes],
+  sums: [u64; lanes],
+) {
+  require every k in 0..lanes {
+    sums[k] == before[k] + count_for(columns, at + k, offset, width, band)
+  }
+
+  claim sums.sum() == before.sum() + run_sum(columns, at, at + lanes, offset, width, band)
+
+  prove every size in 0..=lanes {
+    sums[..size].sum()
+      == before[..size].sum() + run_sum(columns, at, at + size, offset, width, band)
+  }
+}
+
 spec fn looked_up(rows: [Row], columns: [Int], start: Int, width: Int, band: Band) -> Int {
   range_list(0, width).sum(place => (band.get(place) else 0) * ways(rows, columns, start + place))
 }
