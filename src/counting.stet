@@ -185,3 +185,10 @@ pub proof fn recounts(
     }
   }
 }
+
+pub proof fn chooses_nothing(amounts: [Int], lowest: Int, highest: Int) {
+  claim count_with(0, amounts, lowest, highest) == count_between(amounts, lowest, highest)
+
+  prove every size in 0..=amounts.size { unchosen(0, amounts[..size]) == amounts[..size] }
+  prove total_of(amounts, 0) == 0
+}

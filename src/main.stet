@@ -5,11 +5,13 @@ import cli
 import io
 import system
 import ./deadline { Deadline }
-import ./invoices { BadLine, Invoice }
+import ./group { Selection }
+import ./invoices { BadLine, Invoice, amounts_of }
 import ./money { Amount }
 import ./output { Printed }
 import ./payment { Payment }
 import ./report
+import ./subsets { has }
 import ./verdict
 
 const exit_matched = 0
@@ -44,6 +46,22 @@ fn main() -> u8 {
 }
 
 fn match_payment(open: [Invoice], options: Options) -> u8 {
+  spec asked = Payment { amount: options.payment.cents, max_fee: options.fee?.cents else 0 }
+
+  // An invoice is reported as certainly paid only if every matching set has it.
+  claim before report.summary(outcome, reported, _, listed) {
+    reported == asked and listed == open and every set: Selection {
+      if asked.is_met_by(amounts_of(open), set) {
+        every position in outcome.certainly_paid() { has(set, position) }
+      }
+    }
+  }
+
+  // It says that no set matches only if none does.
+  claim every set: Selection {
+    not (result == exit_no_match and asked.is_met_by(amounts_of(open), set))
+  }
+
   payment = Payment { amount: options.payment.cents, max_fee: options.fee?.cents else 0 }
   deadline = Deadline.new(options.time_limit)
   wanted = if options.all { Size.largest() } else { options.show }

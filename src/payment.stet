@@ -1,4 +1,5 @@
 // What it means for a set of invoices to match a payment.
+import ./counting
 import ./group { Selection, max_invoices }
 import ./money { Cents }
 import ./subsets { is_among, total_of }
@@ -13,6 +14,11 @@ pub fn Payment.highest_total(self) -> Int { @amount + @max_fee }
 // The invoices of this set are all in the list, and come to the payment plus no more than the fee.
 pub spec fn Payment.is_met_by(self, amounts: [Int], set: Selection) -> Bool {
   is_among(amounts, set) and 0 <= total_of(amounts, set) - @amount <= @max_fee
+}
+
+// How many sets of these invoices match.
+pub spec fn Payment.sets_among(self, amounts: [Int]) -> Int {
+  counting.count_between(amounts, @amount, @amount + @max_fee)
 }
 
 // A set of invoices that matches. Only `check` can make one. It has a bit for each invoice, so none

@@ -73,3 +73,11 @@ pub proof fn is_two_parts(set: Selection, left: Selection, right: Selection) {
     left | right == set
   }
 }
+
+pub proof fn has_each(part: Selection, set: Selection) {
+  claim if every position in 0..max_invoices {
+    if has(part, position) { has(set, position) }
+  } {
+    is_within(part, set)
+  }
+}

@@ -1,4 +1,5 @@
 // Works out how many sets match, and which invoices are in them all, by whichever way is quicker.
+import ./counting { count_with }
 import ./deadline { Deadline }
 import ./group { Selection, max_invoices }
 import ./halves { Halves }
@@ -64,7 +65,8 @@ pub fn reach(
 ) -> Verdict {
   proved require halves.is_split() and halves.amounts == amounts
   proved require progress.is_true_of(amounts, payment)
-  claim by_tally called or result.is_true_of(amounts, payment)
+  claim result.is_true_of(amounts, payment)
+  claim if by_tally called and result.is_finished { result.count == payment.sets_among(amounts) }
 
   // It's finished only if all of its tallies are, and it gives up only when its time has run out.
   claim if result.is_finished {
@@ -124,9 +126,13 @@ fn by_tally(
   candidates: Selection,
   deadline: Deadline,
 ) -> Verdict {
+  claim result.is_true_of(amounts, payment)
+  claim if result.is_finished { result.count == payment.sets_among(amounts) }
   claim result.is_finished == every Tally.count(_, _) returned counted { counted.is_finished }
   claim result.is_finished or Deadline.is_past(deadline) returned true
 
+  spec (lowest, highest) = (payment.amount, payment.amount + payment.max_fee)
+  proof counting.chooses_nothing(amounts, lowest, highest)
   all = tally_with(0, amounts, payment).count(deadline)
   unfinished = Verdict { is_finished: false, count: all.sets, common: 0 }
   if not all.is_finished { return unfinished }
@@ -137,12 +143,26 @@ fn by_tally(
   }
 
   while undecided.pop() is some(positions) {
+    invariant every set: Selection {
+      if payment.is_met_by(amounts, set) { is_within(common, set) }
+    }
+
+    invariant every Tally.count(_, _) returned counted { counted.is_finished }
+    invariant every list in undecided { list.all(position => position < amounts.size) }
+
     if positions.is_empty() { continue }
 
-    chosen = positions.sum(position => u64(1) << position)
+    chosen = set_of(positions)
     with_chosen = tally_with(chosen, amounts, payment).count(deadline)
     if not with_chosen.is_finished { return unfinished }
     if with_chosen.sets == all.sets {
+      prove every set: Selection {
+        if payment.is_met_by(amounts, set) { is_within(chosen, set) }
+      } by {
+        counting.recounts(chosen, amounts, lowest, highest, set)
+        subsets.has_each(chosen, set)
+      }
+
       common |= chosen
     } else if positions.size > 1 {
       undecided.push(positions[..positions.size / 2])
@@ -150,13 +170,33 @@ fn by_tally(
     }
   }
 
+  prove every set: Selection {
+    if payment.is_met_by(amounts, set) { all.sets > 0 }
+  } by {
+    counting.recounts(0, amounts, lowest, highest, set)
+  }
+
   Verdict { is_finished: true, count: all.sets, common }
+}
+
+fn set_of(positions: [Size]) -> Selection {
+  claim every position in 0..max_invoices { has(result, position) == positions.has(position) }
+
+  var set = Selection(0)
+  for position in positions { set |= u64(1) << position }
+  set
 }
 
 // Plans to count the matching sets that have all of the chosen invoices.
 fn tally_with(chosen: Selection, amounts: [Cents], payment: Payment) -> Tally {
+  claim result.sets()
+    == count_with(chosen, amounts, payment.amount, payment.amount + payment.max_fee)
+
   var others = List<Int>(), chosen_total = 0
   for position, amount in amounts {
+    invariant others == counting.unchosen(chosen, amounts[..position])
+    invariant chosen_total == subsets.total_between(amounts, chosen, 0, position)
+
     if (chosen >> position) & 1 == 1 { chosen_total += amount } else { others.push(amount) }
   }
 
