@@ -23,3 +23,33 @@ test "an amount is printed with commas and cents" {
 }
 
 test "a printed amount reads back the same" (cents: Cents) { expect parse(format(cents)) == cents }
+
+// Reads an amount by its shape, in which each digit is a 9. It shares no code with `parse`.
+fn plain_parse(text: Str) -> Int? {
+  shape = text.bytes.map(byte => if byte.is_digit() { '9' } else { byte })
+  digits = text.bytes.filter(byte => byte.is_digit())
+  var number = 0
+  for digit in digits { number = 10 * number + (digit - '0') }
+
+  for (start, sign) in [("", 1), ("$", 1), ("-", -1), ("-$", -1)] {
+    for (end, cents) in [("", 100), (".9", 10), (".99", 1)] {
+      whole = shape.strip_prefix(start)?.strip_suffix(end) else continue
+      is_plain = not whole.is_empty() and whole.all(byte => byte == '9')
+      is_grouped = ["9,999", "99,999", "999,999", "9,999,999"].any(it => it.bytes == whole)
+        and digits[0] != '0'
+      if is_plain or is_grouped { return sign * number * cents }
+    }
+  }
+
+  none
+}
+
+test "every short text is read exactly, or refused" {
+  var texts: List<Text> = [each("", "-", "$", "-$", "$-", "7,07")]
+  for _ in 0..5 {
+    texts = texts.flat_map(text => ["0", "7", ",", ".", "-"].map(next => "{text}{next}"))
+    for text in texts {
+      expect parse(text).map(cents => Int(cents)) == plain_parse(text)
+    }
+  }
+}
