@@ -41,11 +41,6 @@ proof fn by_any(amounts: [Int], at: Int, lowest: Int, highest: Int) {
   if at < end {
     by_any(amounts[..end], at, lowest, highest)
     by_any(amounts[..end], at, lowest - amounts[end], highest - amounts[end])
-    prove others[..end - 1] == amounts[..end].without(at)
-    by_last(others, lowest, highest)
-    by_last(others, lowest - amounts[at], highest - amounts[at])
-  } else {
-    prove others == amounts[..end]
   }
 }
 
@@ -71,11 +66,8 @@ pub proof fn in_two_lists(first: [Int], second: [Int], lowest: Int, highest: Int
   if second.last() is some(last) {
     others = second[..second.size - 1]
     by_last(first + second, lowest, highest)
-    prove (first + second)[..first.size + others.size] == first + others
     in_two_lists(first, others, lowest, highest)
     in_two_lists(first, others, lowest - last, highest - last)
-  } else {
-    prove first + second == first
   }
 }
 
@@ -92,7 +84,6 @@ pub proof fn mirrors(amounts: [Int], lowest: Int, highest: Int) {
 
   if amounts.last() is some(last) {
     by_last(amounts, lowest, highest)
-    by_last(amounts, amounts.sum() - highest, amounts.sum() - lowest)
     mirrors(amounts[..amounts.size - 1], lowest, highest)
     mirrors(amounts[..amounts.size - 1], lowest - last, highest - last)
   }

@@ -101,8 +101,6 @@ pub fn Grid.new(take rows: List<Row>, totals: [i32]) -> Grid {
   proved require is_sorted_by_total(rows) and is_rising(group.values(totals))
   claim every total: Int {
     result.ways_to(total) == ways(rows, group.values(totals), total)
-  } by {
-    prove result.real_columns() == group.values(totals)
   }
 
   beyond = (totals.last() else 0) + band_size
@@ -247,8 +245,6 @@ inline fn Grid.tally_run(
   }
 
   while Int(columns[at]) + offset < width {
-    invariant first <= at
-      and (at == first or (at <= columns.size and columns[at - 1] + offset < width))
     invariant has_added(band, old band, weight, columns, first, at, offset)
 
     band[Int(columns[at]) + offset] += weight

@@ -144,9 +144,6 @@ pub fn Group.new(amounts: [Cents], start: Size, end: Size) -> Group {
   var commons = List.filled(keys.size, ~u16(0)), starts = List.filled(keys.size + 1, u32(0))
   var last: Size = 0, last_total = keys[0] >> max_group_size
   for i in 0..keys.size {
-    invariant keys.size == sorted.size
-      and commons.size == sorted.size
-      and starts.size == sorted.size + 1
     invariant last <= max(i - 1, 0) and starts[0] == 0 and starts[last + 1] == i
     invariant if i == 0 {
       last_total == sorted[0] >> max_group_size
@@ -219,9 +216,10 @@ pub fn sorted_sums<T: Whole + Addable + Ordered + Plain>(steps: [T]) -> List<T> 
   var sums = List.filled(1 << steps.size, zero), whole = zero
   spec var so_far: [Int] = [0]
   for done, step in steps {
-    invariant sums.size == 1 << steps.size and so_far.size == 1 << done and so_far.size <= sums.size
     invariant every i, sum in so_far { sums[i].value() == sum }
     invariant is_permutation(so_far, all_totals(values(steps)[..done]))
+
+    // That's why half of a merge is enough.
     invariant is_rising(so_far) and is_symmetric(so_far, whole.value())
 
     // Merges the sums so far with those that also have this step, but only their upper half.
@@ -229,9 +227,9 @@ pub fn sorted_sums<T: Whole + Addable + Ordered + Plain>(steps: [T]) -> List<T> 
     var without = size - 1, within = size - 1
     spec var upper: [Int] = []
     for at in reverse size..2 * size {
+      // What's been written is the top of the merge.
       invariant is_merged(so_far, step.value(), without, within, upper)
         and upper.size == 2 * size - at
-      invariant every i, sum in so_far { sums[i].value() == sum }
       invariant every i in at..2 * size { sums[i].value() == upper[i - at] }
 
       proof merges_one(so_far, step.value(), without, within, upper)
@@ -247,11 +245,7 @@ pub fn sorted_sums<T: Whole + Addable + Ordered + Plain>(steps: [T]) -> List<T> 
     proof one_more_step(so_far, values(steps), done)
     whole += step
     spec so_far = mirrored(upper, whole.value()) + upper
-    for at in 0..size {
-      invariant every i in 0..2 * size { at <= i < size or sums[i].value() == so_far[i] }
-
-      sums[at] = whole - sums[2 * size - 1 - at]
-    }
+    for at in 0..size { sums[at] = whole - sums[2 * size - 1 - at] }
   }
 
   prove values(sums) == so_far

@@ -104,8 +104,6 @@ pub Join is Lister {
     claim @follows(old self, old sets, sets)
 
     for _ in 0..bands_per_call {
-      invariant @follows(old self, old sets, sets)
-
       if sets.size >= size or @is_finished() { return }
       if @candidate_index == @candidates.size { @load_bands() }
       @pair_up(edit sets, size)
@@ -174,8 +172,6 @@ inline fn chain(band: [Int], edit all_heads: [Link], edit links: [Link]) {
   edit heads = all_heads[..slot_count]
   heads.fill(0)
   for at, right in reverse band {
-    invariant is_chained(band, heads, links, at)
-
     links[at] = replace(edit heads[slot_of(right)], Link(at + 1))
   }
 }
@@ -188,12 +184,7 @@ inline fn find_candidates(band: [Int], all_heads: [Link], edit candidates: List<
   heads = all_heads[..slot_count]
   candidates.grow_to(band.size, 0)
   var kept: Size = 0
-  for at, left in band {
-    invariant kept <= at and candidates.size >= band.size
-    invariant every earlier in band[..at] {
-      heads[slot_of(earlier)] == 0 or candidates[..kept].has(earlier)
-    }
-
+  for left in band {
     candidates[kept] = left
     kept += Int(heads[slot_of(left)] != 0)
   }

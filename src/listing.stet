@@ -97,8 +97,6 @@ pub Listing is Lister {
     claim @follows(old self, old sets, sets)
 
     for _ in 0..bands_per_call {
-      invariant @follows(old self, old sets, sets)
-
       if sets.size >= size or @is_finished() { return }
       if not @window.is_empty() or @next_left_cell() { @add_band(edit sets, size) }
     }
@@ -192,13 +190,7 @@ inline fn Listing.next_left_cell(edit self) -> Bool {
 
   // The left totals only rise, so a right total that's too high now will never match again.
   ceiling = @payment.highest_total() - @halves.rising.next_total()
-  while @window.first() is some(oldest) and oldest.total > ceiling {
-    invariant every cell in (old @window).items() {
-      cell.total > ceiling or @window.items().has(cell)
-    }
-
-    @window.pop_front()
-  }
+  while @window.first() is some(oldest) and oldest.total > ceiling { @window.pop_front() }
 
   if @window.is_empty() {
     if not @halves.skip_misses(@payment) { return false }

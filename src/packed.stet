@@ -71,9 +71,7 @@ pub fn Packed.new(rows: [Row], edit columns: List<i32>) -> Packed {
   counts.fill(0)
   spec var taken: [Int] = []
   for done, column in columns {
-    invariant is_packed(counts, taken, lowest) and every one in taken { lowest <= one <= highest }
     invariant is_permutation(all[..done], taken + values(rest)) and is_rising(values(rest))
-    invariant every left in rest { done > 0 and left <= all[done - 1] }
 
     at = column - lowest + band_size
     if lowest <= column <= highest and counts[at] & 15 < max_count {
@@ -118,15 +116,7 @@ pub fn Packed.cursor(self, total: Int) -> Cursor {
   claim @is_at(result) and result.total == total
 
   var heap = Tournament.filled(max(@rows.size, 1), exhausted)
-  if not @rows.is_empty() {
-    heap.refill(row => {
-      invariant heap.leaves().size == @rows.size
-      invariant every done in 0..row { @is_key_for(done, total, heap.leaves()[done]) }
-
-      @key(row, total)
-    })
-  }
-
+  if not @rows.is_empty() { heap.refill(row => @key(row, total)) }
   Cursor { heap, total }
 }
 
@@ -147,7 +137,6 @@ pub fn Packed.tally(self, edit cursor: Cursor, width: Width, edit band: Band) {
   var batch = [u32(0); batch_size], size: Size = 0, weight = u32(0)
   cursor.heap.replace_below(start + width, (row, _) => {
     invariant size <= batch_size and 0 <= cursor.heap.reached <= @rows.size
-    invariant cursor.heap.leaves().size == (old cursor).heap.leaves().size
     invariant every other in 0..@rows.size {
       key = cursor.heap.leaves()[other]
       if other < cursor.heap.reached {
@@ -180,8 +169,6 @@ pub fn Packed.tally(self, edit cursor: Cursor, width: Width, edit band: Band) {
     prove every place in 0..width {
       @in_runs(batch[..size], place)
         == @in_runs(earlier, place) + @columns.count_of(start + place - @rows[row].total)
-    } by {
-      prove batch[..size] == earlier + [batch[size - 1]]
     }
 
     @key(row, start + width)
@@ -229,9 +216,6 @@ fn Packed.add_batch(self, edit batch: [u32; batch_size], size: Size, weight: u32
   prove batch[..padded] == (old batch)[..size] + batch[size..padded]
   prove every place in 0..band_size {
     @in_runs(batch[..padded], place) == @in_runs((old batch)[..size], place)
-  } by {
-    prove @columns.count_of(place + @lowest - band_size) == 0
-    prove @in_runs(batch[size..padded], place) == 0
   }
 }
 

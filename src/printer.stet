@@ -107,11 +107,6 @@ fn add_run(edit text: List<u8>, names: [Text], first: Size) -> [Piece; pieces_pe
 
   var pieces = [Piece { start: 0, size: 0 }; pieces_per_run]
   for subset in 0..pieces_per_run {
-    invariant (old text).is_prefix_of(text)
-    invariant every done in 0..subset {
-      holds(text, pieces[done], listed(names, first, u64(done), run_size))
-    }
-
     start = text.size
     spec before = text
     for at in 0..run_size {
@@ -149,15 +144,8 @@ pub simd fn Printer.fill(self, edit lines: Lines, count_before: Size, sets: [Sel
   var ending = Block.of("")
   var ending_total = 0
   for index, set in sets {
-    invariant size <= lines.bytes.size and lines.bytes[..size] == each.flat_map(line => line)
     invariant each.size == index and label.text() == label_for(count_before + index + 1)
     invariant ending_total == 0 or ending.text() == @ending(ending_total)
-    invariant every done in 0..index {
-      total = total_of(@amounts, sets[done])
-      0 <= total - @payment.amount <= @payment.max_fee
-        and each[done]
-          == label_for(count_before + done + 1) + joined(@names, sets[done]) + @ending(total)
-    }
 
     answer = @payment.check(@amounts, set) else panic("the search found a set that doesn't add up")
 
@@ -229,7 +217,6 @@ inline fn Block.count_up(edit self, number: ProofOnly<Int>) {
   }
 
   proof carries(number, at)
-  prove @text().is_ascii()
   if at >= 0 { @bytes[at] += 1 } else { self = Block.of("1{@bytes[..@size].utf8_lossy()}") }
 }
 
@@ -241,7 +228,6 @@ inline fn Printer.put_names(self, edit out: [u8], start: Size, set: Selection) -
 
   var rest = set, at = start
   for index, run in @runs {
-    invariant out.size == (old out).size and at <= out.size
     invariant out[..at] == (old out)[..start] + listed(@names, 0, set, index * run_size)
     invariant every bit in 0..max_invoices { has(rest, bit) == has(set, index * run_size + bit) }
 
@@ -260,10 +246,6 @@ inline fn Printer.put_names(self, edit out: [u8], start: Size, set: Selection) -
     }
 
     at += piece.size
-  }
-
-  prove every count in @names.size..@names.size + run_size {
-    listed(@names, 0, set, count) == listed(@names, 0, set, @names.size)
   }
 
   at - separator.size

@@ -95,9 +95,6 @@ pub fn Search.step(edit self) {
   ceiling = @payment.highest_total() - @halves.rising.next_total()
   while @window.first() is some(oldest) and oldest.total > ceiling {
     invariant @sets_in_window == @window.items().sum(bucket => bucket.count)
-    invariant every bucket in (old @window).items() {
-      bucket.total > ceiling or @window.items().has(bucket)
-    }
 
     @sets_in_window -= oldest.count
     @window.pop_front()

@@ -311,7 +311,6 @@ pub fn Stream.fill_band(edit self, start: Int, width: Int) -> Bool {
   @band.clear()
   @heap.replace_below(min(start + width, exhausted), (leaf, first_total) => {
     invariant @passed.size == was.passed.size and @heap.leaves().size == @passed.size
-    invariant every packed in @band { offset_of(packed) < width }
     invariant every other, key in was.heap.leaves() {
       if other < @heap.reached and key < min(start + width, exhausted) {
         @is_next_key(other, @heap.leaves()[other])
@@ -325,10 +324,7 @@ pub fn Stream.fill_band(edit self, start: Int, width: Int) -> Bool {
     var column = Int(@passed[leaf])
     base = first_total - start - columns[column]
     tag = leaf << leaf_shift
-    spec earlier = @band
     while column < columns.size {
-      invariant was.passed[leaf] <= column and earlier.is_prefix_of(@band)
-      invariant every packed in @band { offset_of(packed) < width }
       invariant every step in Int(was.passed[leaf])..column {
         step < columns.size
           and base + columns[step] < width
@@ -443,7 +439,6 @@ pub inline fn Stream.next_bucket(edit self) -> Bucket {
   total = @next_total()
   var count = u64(0), common = everything
   while not @is_finished() and @next_total() == total {
-    invariant @is_ready()
     invariant every set: Selection {
       if (old self).is_ahead(set) {
         @is_ahead(set) or @is_in_bucket(set, Bucket { total, count, common })
@@ -501,7 +496,6 @@ pub fn skip_misses(edit rising: Stream, edit falling: Stream, lowest: Int, highe
   high = low + (highest - lowest)
   var left = rising.taken, right = falling.taken, is_match = false
   while left < rising.band.size and right < falling.band.size {
-    invariant left <= rising.band.size and right <= falling.band.size
     invariant every set: Selection {
       if lowest <= rising.share_of(set) + falling.share_of(set) <= highest
           and rising.is_ahead(set)
@@ -515,7 +509,6 @@ pub fn skip_misses(edit rising: Stream, edit falling: Stream, lowest: Int, highe
       rising.is_no_earlier(set, left) and falling.is_no_earlier(set, right)
     } by {
       comes_later(rising, set, left)
-      comes_later(falling, set, right)
     }
 
     total = offset_of(rising.band[left]) - offset_of(falling.band[right])

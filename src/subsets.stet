@@ -54,16 +54,13 @@ pub proof fn total_is_listed(amounts: [Int], set: Selection) {
     last = amounts.size - 1
     total_is_listed(amounts[..last], set)
     low_bits(set, last)
-    prove total_of(amounts[..last], set) == total_between(amounts, set, 0, last)
   }
 }
 
 proof fn low_bits(set: Selection, position: Int) {
   require 0 <= position < max_invoices
   claim Int(set) % (1 << (position + 1))
-      == Int(set) % (1 << position) + if has(set, position) { 1 << position } else { 0 } by {
-    cases position
-  }
+    == Int(set) % (1 << position) + if has(set, position) { 1 << position } else { 0 }
 }
 
 pub proof fn is_two_parts(set: Selection, left: Selection, right: Selection) {

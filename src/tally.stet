@@ -119,7 +119,6 @@ fn split(amounts: [Int]) -> Groups {
     }
   }
 
-  prove ordered == left_columns + right_columns + rows
   Groups { left_rows, left_columns, right_rows, right_columns }
 }
 
@@ -429,6 +428,5 @@ fn Window.slide_over(edit self, edit counts: [u32]) {
     @oldest = if @oldest + size == @recent.size { 0 } else { @oldest + size }
   }
 
-  prove ints(@recent[@oldest..] + @recent[..@oldest]) == all[counts.size..]
   @sum = sum
 }

@@ -38,21 +38,8 @@ pub inline fn Tournament.refill(edit self, key_of: fn(Int) -> Int) {
   }
 
   size = @nodes.size / 2
-  for leaf in 0..size {
-    invariant @nodes.size == 2 * size
-    invariant every done in 0..leaf {
-      any ask_for(asked, _) returned answer { asked == done and @nodes[size + done] == answer }
-    }
-
-    @nodes[size + leaf] = ask_for(leaf, key_of)
-  }
-
-  spec filled = @nodes
-  for node in reverse 1..size {
-    invariant every leaf in size..2 * size { @nodes[leaf] == filled[leaf] }
-
-    @nodes[node] = min(@nodes[2 * node], @nodes[2 * node + 1])
-  }
+  for leaf in 0..size { @nodes[size + leaf] = ask_for(leaf, key_of) }
+  for node in reverse 1..size { @nodes[node] = min(@nodes[2 * node], @nodes[2 * node + 1]) }
 }
 
 pub inline fn Tournament.smallest(self) -> Int {
@@ -124,7 +111,6 @@ pub inline fn Tournament.replace_below(edit self, bound: Int, new_key: fn(Int, I
 
     node = Int(@queue[at])
     prove first_leaf + @reached <= node and @nodes[node] == before[node]
-    prove every skipped in first_leaf + @reached..node { before[skipped] >= bound }
     @nodes[node] = ask(node - first_leaf, @nodes[node], new_key)
     @reached = proof_only(node - first_leaf + 1)
   }
@@ -136,7 +122,6 @@ pub inline fn Tournament.replace_below(edit self, bound: Int, new_key: fn(Int, I
       is_queued(@queue, at, other) or is_settled(@nodes, other)
     }
 
-    invariant @nodes.size == before.size
     invariant every node in first_leaf..@nodes.size { @nodes[node] == replaced[node] }
 
     node = Int(@queue[at])
@@ -168,8 +153,8 @@ inline fn queue_below(nodes: [Int], bound: Int, edit queue: [u32]) -> (Size, Siz
   queue[0] = 1
   while parents < queued and queue[parents] < first_leaf {
     invariant parents <= queued <= queue.size and queue[0] == 1 and queued >= 1
-    invariant every at in 0..queued { 1 <= queue[at] < nodes.size and nodes[queue[at]] < bound }
-    invariant every at in 0..parents { queue[at] < first_leaf }
+
+    // Children are queued in their parents' order, so the leaves come last.
     invariant is_rising(queue, queued)
     invariant if parents < queued { queue[queued - 1] < 2 * queue[parents] }
     invariant every node in 2..nodes.size {

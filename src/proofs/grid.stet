@@ -45,10 +45,6 @@ proof fn run_has_them_all(grid: Grid, first: Int, end: Int, offset: Int, width: 
     == if 0 <= place < width { grid.real_columns().count_of(place - offset) } else { 0 }
 
   count = grid.columns.size - lanes
-  prove every size in 0..=count {
-    count_in_run(grid.columns, 0, size, place - offset)
-      == grid.real_columns()[..size].count_of(place - offset)
-  }
 
   prove count_in_run(grid.columns, 0, count, place - offset)
     == count_in_run(grid.columns, 0, first, place - offset)
@@ -124,11 +120,6 @@ proof fn adds_lanes(
   }
 
   claim sums.sum() == before.sum() + run_sum(columns, at, at + lanes, offset, width, band)
-
-  prove every size in 0..=lanes {
-    sums[..size].sum()
-      == before[..size].sum() + run_sum(columns, at, at + size, offset, width, band)
-  }
 }
 
 spec fn looked_up(rows: [Row], columns: [Int], start: Int, width: Int, band: Band) -> Int {

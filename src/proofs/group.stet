@@ -23,7 +23,6 @@ proof fn merges_one(sums: [Int], step: Int, without: Int, within: Int, upper: [I
   }
 
   prove sums[without..] == [sums[without]] + sums[without + 1..]
-  prove raised(sums[within..], step) == [sums[within] + step] + raised(sums[within + 1..], step)
 }
 
 spec fn mirrored(sums: [Int], whole: Int) -> [Int] { sums.reversed().map(sum => whole - sum) }
@@ -54,15 +53,12 @@ proof fn mirror_completes(
   prove sums == sums[..without + 1] + sums[without + 1..]
   prove raised(sums, step) == raised(sums[..within + 1], step) + raised(sums[within + 1..], step)
   prove is_permutation(left + taken, sums + raised(sums, step))
-  prove every sum in left { sum <= upper[0] }
   prove left.has(mirrored(upper, whole + step)[upper.size - 1])
 }
 
 proof fn one_more_step(sums: [Int], steps: [Int], done: Int) {
   require 0 <= done < steps.size, is_permutation(sums, all_totals(steps[..done]))
   claim is_permutation(sums + raised(sums, steps[done]), all_totals(steps[..done + 1]))
-
-  permutation_map(sums, all_totals(steps[..done]), total => total + steps[done])
 }
 
 // A set of a group's invoices is in the entry that has this total and these invoices in common.
@@ -102,7 +98,6 @@ proof fn is_listed(group: Group, set: Selection) {
   local_bits(set, group.first_position, group.amounts.size)
   prove group.sets.has(local)
   place = group.sets.find_where(other => other == local) else 0
-  prove 0 <= index < group.totals.size and group.starts[index] <= place < group.starts[index + 1]
   prove belongs(group.amounts, local, group.totals[index], group.commons[index])
   subsets.total_is_listed(group.amounts, u64(local))
   prove group.sets_at(index)[place - group.starts[index]] == group.part_of(set)
@@ -126,11 +121,7 @@ proof fn shares_add_up(group: Group, amounts: [Int], set: Selection) {
 
   claim group.share_of(set) == total_between(amounts, set, start, end)
 
-  local = u64(local_part(set, start, end - start))
   local_bits(set, start, end - start)
-  prove every size in 0..=end - start {
-    total_between(group.amounts, local, 0, size) == total_between(amounts, set, start, start + size)
-  }
 }
 
 proof fn keys_add_up(amounts: [Int], steps: [Int]) {
@@ -160,7 +151,4 @@ proof fn keys_are_sets(amounts: [Int], steps: [Int], keys: [Int]) {
   }
 
   keys_add_up(amounts, steps)
-  prove every local in 0..1 << amounts.size {
-    keys.has(all_totals(steps)[local]) and u16.wrap(all_totals(steps)[local]) == local
-  }
 }

@@ -50,18 +50,9 @@ proof fn idle_rows(table: Packed, cursor: Cursor, width: Int, from: Int, to: Int
   require every row in from..to { cursor.heap.leaves()[row] >= cursor.total + width }
   claim ways(table.rows[..to], table.columns, total)
     == ways(table.rows[..from], table.columns, total)
-
-  prove every row in from..to { table.columns.count_of(total - table.rows[row].total) == 0 }
 }
 
 proof fn shares_columns(rows: [Row], all: [Int], taken: [Int], rest: [Int], total: Int) {
   require is_permutation(all, taken + rest)
   claim ways(rows, all, total) == ways(rows, taken, total) + ways(rows, rest, total)
-
-  prove every row in rows {
-    all.count_of(total - row.total)
-      == taken.count_of(total - row.total) + rest.count_of(total - row.total)
-  } by {
-    permutation_count_of(all, taken + rest, total - row.total)
-  }
 }

@@ -113,5 +113,4 @@ proof fn is_numbered(stream: Stream, set: Selection) {
   claim in_row[number / in_column.size] | in_column[number % in_column.size] == stream.part_of(set)
 
   prove number / in_column.size == number_in(stream.rows, set)
-  prove number % in_column.size == number_in(stream.columns, set)
 }

@@ -28,28 +28,13 @@ proof fn crosses(
   } by {
     permutation_count_of(columns, all_totals(column_amounts), total - row)
   }
-
-  permutation_sum(
-    grid.spelled_out(rows),
-    all_totals(row_amounts),
-    row => columns.count_of(total - row),
-  )
 }
 
 proof fn by_weight(rows: [Row], columns: [Int], total: Int) {
   claim grid.ways(rows, columns, total)
     == grid.spelled_out(rows).sum(row => columns.count_of(total - row))
 
-  if rows.last() is some(last) {
-    by_weight(rows[..rows.size - 1], columns, total)
-    one = columns.count_of(total - last.total)
-    sum_bounds(
-      range_list(0, last.weight).map(_ => Int(last.total)),
-      row => columns.count_of(total - row),
-      one,
-      one,
-    )
-  }
+  if rows.last() is some(last) { by_weight(rows[..rows.size - 1], columns, total) }
 }
 
 // How many right sets match with this left total, or with its mirror image.
@@ -206,9 +191,6 @@ proof fn adds_up(tally: Tally, first: Int, last: Int, start: Int, end: Int) {
     prove tally.left_counts(first, last, start, end)
       == tally.left_counts(first, last, start, end - 1)
         + [tally.lefts(first, last, end - 1, end - 1)]
-    if max(first, start) <= end - 1 <= last {
-      counting.in_two_ranges(tally.groups.left(), max(first, start), end - 2, end - 1)
-    }
   }
 }
 
@@ -226,7 +208,6 @@ proof fn has_both_images(tally: Tally, left: Int) {
   claim tally.partners(left) == tally.direct(left) + tally.direct(tally.groups.left().sum() - left)
 
   right = tally.groups.right()
-  prove tally.doubled_right()[..right.size] == right
   counting.by_last(tally.doubled_right(), left - tally.shift, left - tally.shift + tally.fee)
   counting.mirrors(right, tally.lowest - left, tally.lowest + tally.fee - left)
 }
@@ -235,8 +216,6 @@ proof fn sums_backward(totals: [Int], whole: Int, tally: Tally) {
   require is_symmetric(totals, whole)
   claim totals.sum(left => if 2 * left > whole { tally.direct(left) } else { 0 })
     == totals.sum(left => if 2 * left < whole { tally.direct(whole - left) } else { 0 })
-
-  prove totals.reversed() == totals.map(left => whole - left)
 
   permutation_sum(totals.reversed(), totals, left => if 2 * left > whole {
     tally.direct(left)
@@ -293,10 +272,8 @@ proof fn out_of_reach(tally: Tally, left: Int) {
     or -tally.fee <= left - tally.shift - gap <= reach
 
   right = tally.groups.right()
-  prove tally.doubled_right()[..right.size] == right
   counting.by_last(tally.doubled_right(), left - tally.shift, left - tally.shift + tally.fee)
   counting.clamps(right, left - tally.shift, left - tally.shift + tally.fee)
-  counting.clamps(right, left - tally.shift - gap, left - tally.shift - gap + tally.fee)
 }
 
 spec fn ints(counts: [u32]) -> [Int] { counts.map(count => Int(count)) }
