@@ -72,7 +72,7 @@ pub inline fn Tournament.replace_below(edit self, bound: Int, new_key: fn(Int, I
     if key >= bound { @leaves()[leaf] == key }
   }
 
-  // Each of those keys is asked about, and its leaf gets the answer.
+  // Each key below the bound is asked about, and its leaf gets the answer.
   claim every leaf, key in (old self).leaves() {
     if key < bound {
       any ask(asked, old_key, _) returned answer {
