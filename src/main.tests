@@ -145,6 +145,14 @@ test "a name can't add a line to the output, or control the terminal" with scena
   })
 }
 
+test "a certain invoice has the name that it has in its set" with scenarios {
+  with_tool(() => {
+    stdout = run_command("- 2", input: "invoice,amount\nA\u{200e}1,2\n").stdout
+    expect stdout.starts_with("1. A\u{fffd}1 = 2.00\n")
+    expect stdout.ends_with("Certainly paid (in every set):\n  A\u{fffd}1  2.00\n")
+  })
+}
+
 test "a bad file is refused" with scenarios {
   with_tool(() => {
     expect run_command("x 1") == refusal("\"x\": no such file or folder")
