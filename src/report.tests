@@ -1,0 +1,16 @@
+import ./printer { Lines, Printer }
+
+test "whatever characters a name has, the summary writes it as its set's line does" {
+  plane = each(0..=16)
+  var name = "<"
+  for code in plane << 16..(plane + 1) << 16 {
+    if Char.of(u32(code)) is some(char) { name.push_char(char) }
+  }
+
+  open = [Invoice { name: "{name}>", amount: 100 }]
+  var lines = Lines.new()
+  Printer.new(open, Payment { amount: 100 }).fill(edit lines, 0, [1])
+  in_set = lines.text().utf8()?.strip_prefix("1. ")?.strip_suffix(" = 1.00\n")
+  in_summary = paid_lines([0], open)[1..].join("\n")
+  expect in_set is some(written) and in_summary == "  {written}  1.00"
+}
