@@ -23,6 +23,11 @@ test "an invoice can't be listed twice, however it's capitalized" {
   }
 }
 
+test "an invoice can't be listed twice by way of a character that can't be seen" {
+  again = each("A 1\u{200b}", "\u{feff}A 1", "\u{202a}A 1\u{202c}", "A\u{a0}1")
+  expect parse("{heading}A 1,5\n{again},5\n") fails BadLine { line: 3, problem: :repeated_name(2) }
+}
+
 test "a row that can't be read is refused, and not skipped" {
   expect parse("{heading}A1,1\n,500\n") fails BadLine { line: 3, problem: :no_name }
   expect parse("{heading}A1,{each("", "1.005")}\n") fails BadLine { line: 2, problem: :bad_amount }
