@@ -28,6 +28,27 @@ test "an invoice can't be listed twice by way of a character that can't be seen"
   expect parse("{heading}A 1,5\n{again},5\n") fails BadLine { line: 3, problem: :repeated_name(2) }
 }
 
+// Returns what's wrong with a file that has these names, if anything.
+fn problem_with(names: [Text]) -> Problem? {
+  rows = names.map(name => "\"{name.replace("\"", "\"\"")}\",1\n")
+  _ = parse(heading + rows.join("")) catch BadLine(e) { return e.problem }
+  none
+}
+
+test "a character makes a name, or tells two apart, just if it can be seen" {
+  // These blocks have all of the spaces and the invisible characters.
+  block = each(0x0, 0x1, 0x2, 0x3, 0xf, 0x1b, 0x1d, 0xe0)
+  for code in block << 12..(block + 1) << 12 {
+    char = Char.of(u32(code)) else continue
+    is_gap = char.is_space()
+    is_unseen = not is_gap and (unicode.is_default_ignorable(char) or char.is_unsafe_to_print())
+    expect (problem_with(["{char}"]) is some(:no_name)) == (is_unseen or is_gap)
+    expect (problem_with(["12", "1{char}2"]) is some(:repeated_name(2))) == is_unseen
+    expect (problem_with(["1 2", "1{char}2"]) is some(:repeated_name(2))) == is_gap
+    expect (problem_with(["1 2", "1 {char}2"]) is some(:repeated_name(2))) == (is_unseen or is_gap)
+  }
+}
+
 test "a row that can't be read is refused, and not skipped" {
   expect parse("{heading}A1,1\n,500\n") fails BadLine { line: 3, problem: :no_name }
   expect parse("{heading}A1,{each("", "1.005")}\n") fails BadLine { line: 2, problem: :bad_amount }
