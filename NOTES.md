@@ -17,7 +17,7 @@
 - An invoice may be for zero, or be negative, as a credit note is. The payment has to be more than zero, and the fee can't be negative.
 - The fee is one amount for the whole payment, and not one for each invoice.
 - The file has to be UTF-8. Its headings may be in any case and order. Other columns, empty rows and spaces around a cell are ignored.
-- A row with no invoice name, a bad amount or a name that's already been used stops the run. Names that differ only in case count as the same.
+- A row with no invoice name, a bad amount or a name that's already been used stops the run. Names count as the same if they differ only in case, in the kind or number of spaces between words, or in characters that can't be seen. A name with nothing to see in it is no name.
 - Sets are printed in the order that they're found, which says nothing about how likely they are. Within a set, invoices are in the file's order.
 - The time limit also cuts the listing short, though sets that were already found are still printed, which can be a few megabytes. If the search still finishes, its count and its certain invoices stand.
 - Control characters in a name are printed as U+FFFD.

@@ -53,10 +53,10 @@ fn read_rows(text: Str) -> List<Invoice> {
     if reader.row.all(cell => cell.is_blank()) { continue }
 
     name = unicode.trim(reader.row[name_column])
-    if name.is_empty() { fail bad_line(reader, :no_name) }
+    key = key_of(name)
+    if key.is_empty() { fail bad_line(reader, :no_name) }
 
     // An invoice that was listed twice could be used twice in one set.
-    key = unicode.name_key(name)
     if first_lines.get(key) is some(line) { fail bad_line(reader, :repeated_name(line)) }
     first_lines[key] = reader.line
 
@@ -67,6 +67,18 @@ fn read_rows(text: Str) -> List<Invoice> {
   }
 
   invoices
+}
+
+// Names have the same key if they differ only in case, in the kind or width of their gaps, or in
+// characters that can't be seen, which pasted text often brings with it.
+fn key_of(name: Str) -> Text {
+  var seen = ""
+  for char in name.chars {
+    is_unseen = unicode.is_default_ignorable(char) or char.is_unsafe_to_print()
+    if char.is_space() or not is_unseen { seen.push_char(char) }
+  }
+
+  unicode.name_key(unicode.words(seen).list().join(" "))
 }
 
 fn bad_line(reader: csv.Reader, problem: Problem) -> BadLine {
