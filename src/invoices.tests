@@ -7,6 +7,18 @@ test "a spreadsheet's export is read, and its other columns are ignored" {
   expect parse(heading).is_empty()
 }
 
+test "other columns, empty rows and spaces around a cell don't get a file refused" {
+  text = each(
+    "invoice,amount,Date,date\nA,1200,4 Jan,5 Jan\n",
+    ",,\ninvoice,amount,load\nA,1200,x\n",
+    "{heading}A,1200\n  \n",
+    "{heading}A, \"1,200\"\n",
+    "invoice,amount\u{a0}\nA,1200\n",
+  )
+
+  expect parse(text) == [Invoice { name: "A", amount: 120_000 }]
+}
+
 test "the heading is required" {
   expect parse(each("", "A1,100\n", "invoice,total\nA1,100\n")) fails BadLine {
     line: 1,
