@@ -1,3 +1,5 @@
+import random
+
 const heading = "invoice,amount\n"
 
 test "a spreadsheet's export is read, and its other columns are ignored" {
@@ -17,6 +19,42 @@ test "other columns, empty rows and spaces around a cell don't get a file refuse
   )
 
   expect parse(text) == [Invoice { name: "A", amount: 120_000 }]
+}
+
+fn one_of(edit rng: random.Rng, texts: [Str]) -> Text { texts[rng.below(texts.size)] }
+
+// Writes a cell with or without quotes, and with or without spaces around it.
+fn written_cell(edit rng: random.Rng, value: Str) -> Text {
+  padded = one_of(edit rng, ["", " ", "\u{a0}"]) + value + one_of(edit rng, ["", "\t", "\u{a0}"])
+  if not value.has(',') and not value.has('\n') and rng.below(2) == 0 { return padded }
+  "{one_of(edit rng, ["", " "])}\"{padded}\"{one_of(edit rng, ["", " "])}"
+}
+
+test "a file's layout doesn't change the invoices that are read" (seed: u64) {
+  var rng = random.new(seed)
+  open = List.filled_by(rng.below(4), at => {
+    Invoice { name: "N {at}", amount: rng.below(400_000) - 50_000 }
+  })
+
+  // Each column is its heading, and then its cells.
+  var columns: List<List<Text>> = [
+    [one_of(edit rng, ["invoice", "Invoice"])] + open.map(invoice => invoice.name),
+    [one_of(edit rng, ["amount", "AMOUNT"])] + open.map(invoice => money.format(invoice.amount)),
+  ]
+
+  for _ in 0..rng.below(4) {
+    columns.push(List.filled_by(open.size + 1, _ => one_of(edit rng, ["", "x", "X", "7", "a,\nb"])))
+  }
+
+  rng.shuffle(edit columns)
+  var rows = List.filled_by(open.size + 1, at => columns.map(column => column[at]))
+  for _ in 0..rng.below(4) {
+    rows.insert(rng.below(rows.size + 1), List.filled(rng.below(7), ""))
+  }
+
+  lines = rows.map(row => row.map(value => written_cell(edit rng, value)).join(","))
+  line_end = one_of(edit rng, ["\n", "\r\n"])
+  expect parse(one_of(edit rng, ["", "\u{feff}"]) + lines.join(line_end)) == open
 }
 
 test "the heading is required" {
