@@ -34,7 +34,9 @@ pub fn Problem.message(self) -> Text {
 pub fn parse(text: Str) -> List<Invoice> {
   claim if succeeds { result.size <= max_invoices }
 
-  read_rows(text) catch csv.ParseError(e) {
+  read_rows(csv.repair(text, ',', csv.Leniency {
+    trim_around_quotes: true,
+  })) catch csv.ParseError(e) {
     fail BadLine { line: e.line, problem: :not_csv(e.kind) }
   }
 }
@@ -42,15 +44,14 @@ pub fn parse(text: Str) -> List<Invoice> {
 fn read_rows(text: Str) -> List<Invoice> {
   claim if succeeds { result.size <= max_invoices }
 
-  var reader = csv.named_reader(text, ',')
-  reader.rename_columns(name => name.trim().lower_ascii())
-  name_column = reader.names.find("invoice") else fail bad_line(reader, :missing_column)
-  amount_column = reader.names.find("amount") else fail bad_line(reader, :missing_column)
+  var reader = csv.reader(text, ',')
+  if not next_filled_row(edit reader) { fail bad_line(reader, :missing_column) }
+  width = reader.row.size
+  (name_column, amount_column) = (find_column(reader, "invoice"), find_column(reader, "amount"))
 
   var invoices = List<Invoice>(), first_lines = Map<Text, Size>()
-  while reader.next() {
-    // A spreadsheet saves an empty row as a line of commas.
-    if reader.row.all(cell => cell.is_blank()) { continue }
+  while next_filled_row(edit reader) {
+    if reader.row.size != width { fail bad_line(reader, :not_csv(:wrong_cell_count)) }
 
     name = unicode.trim(reader.row[name_column])
     key = key_of(name)
@@ -67,6 +68,22 @@ fn read_rows(text: Str) -> List<Invoice> {
   }
 
   invoices
+}
+
+// Skips empty rows, which a spreadsheet saves as lines of commas. Returns false at the end.
+fn next_filled_row(edit reader: csv.Reader) -> Bool {
+  while reader.next() {
+    if not reader.row.all(cell => cell.is_blank()) { return true }
+  }
+
+  false
+}
+
+// The reader is at the heading. Only the columns that are used need names of their own.
+fn find_column(reader: csv.Reader, name: Text) -> Size {
+  names = reader.row.map(cell => unicode.trim(cell).lower_ascii())
+  if names.count(other => other == name) > 1 { fail bad_line(reader, :not_csv(:duplicate_column)) }
+  names.find(name) else fail bad_line(reader, :missing_column)
 }
 
 // Names have the same key if they differ only in case, in the kind or width of their gaps, or in

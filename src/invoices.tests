@@ -63,7 +63,10 @@ test "the heading is required" {
     problem: :missing_column,
   }
 
-  expect parse("invoice,amount,Amount\n") fails BadLine { problem: :not_csv(:duplicate_column), .. }
+  expect parse(each("invoice,amount,Amount\n", "invoice,amount,invoice\n")) fails BadLine {
+    line: 1,
+    problem: :not_csv(:duplicate_column),
+  }
 }
 
 test "an invoice can't be listed twice, however it's capitalized" {
