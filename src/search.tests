@@ -147,3 +147,15 @@ test "the last row of the largest tables is reached" {
   expect finish(amounts, amounts.sum() - 1).verdict() == (4, paid)
   expect finish(amounts, 1).verdict() == (4, [])
 }
+
+test "a huge fee doesn't make a search keep a half's full list" {
+  // Every set but the empty one matches, and each has a total of its own.
+  amounts = List.filled_by(34, i => 1 << i)
+  var search = take_over(start(amounts, 1, 1 << 34), 1, 1 << 34)
+  while not search.is_finished() {
+    search.step()
+    expect search.window.size <= 1 << group.max_group_size
+  }
+
+  expect search.verdict() == ((1 << 34) - 1, [])
+}
