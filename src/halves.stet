@@ -3,7 +3,7 @@
 // The invoices are split into a left half and a right half, of two groups each. The left half's
 // totals are streamed upward and the right half's downward, so that they meet at the payment.
 import parallel
-import ./group { Group, Selection, max_invoices }
+import ./group { Group, Selection, max_group_size, max_invoices }
 import ./money { Cents }
 import ./payment { Payment }
 import ./stream { Direction, Stream }
@@ -11,6 +11,10 @@ import ./subsets { has, is_among, total_between, total_of }
 
 // With fewer, the tables take less time than starting threads does.
 const min_invoices_for_threads = 48
+
+// With a fee, a left total matches a run of right ones. No more of that run is ever stored than the
+// largest table holds.
+pub const max_window = 1 << max_group_size
 
 pub data Halves { rising: Stream, falling: Stream, amounts: ProofOnly<List<Int>> }
   where rising.direction is :rising, falling.direction is :falling

@@ -6,7 +6,7 @@
 part proofs/listing
 
 import ./group { Selection, everything }
-import ./halves { Halves, left_total_of }
+import ./halves { Halves, left_total_of, max_window }
 import ./payment { Payment }
 import ./search { Progress }
 import ./stream { Cell }
@@ -54,6 +54,7 @@ pub type Listing {
     if @matches(set) and @halves.rising.share_of(set) < @left.total { @count_below_left > 0 }
   }
   claim @halves.is_ready() and @halves.is_split()
+  claim @window.size <= max_window
   claim if @window.is_empty() { @window_index == 0 and @right_number == 0 }
   claim @window_index <= @window.size and (@window_index < @window.size or @right_number == 0)
 

@@ -4,7 +4,7 @@
 // them again, so that run is kept in a window. It has at most one entry for each cent of the fee,
 // and one more.
 import ./group { Bucket, Selection, everything }
-import ./halves { Halves, left_total_of }
+import ./halves { Halves, left_total_of, max_window }
 import ./payment { Payment }
 import ./subsets { is_within }
 
@@ -39,6 +39,7 @@ pub type Search {
   right_common: Selection,
 }
   claim @halves.is_ready() and @halves.is_split()
+  claim @window.size <= max_window
   claim @sets_in_window == @window.items().sum(bucket => bucket.count)
 
   // No matching set is lost along the way.
