@@ -16,6 +16,8 @@ const min_invoices_for_threads = 48
 // largest table holds.
 pub const max_window = 1 << max_group_size
 
+pub type Room = Int where 1 <= it <= max_window
+
 pub data Halves { rising: Stream, falling: Stream, amounts: ProofOnly<List<Int>> }
   where rising.direction is :rising, falling.direction is :falling
 

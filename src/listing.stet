@@ -2,11 +2,12 @@
 //
 // With a fee, one left cell can match a run of right cells, and the next one can match some of them
 // again, so that run is kept in a window. A cell only enters it when its sets are about to be
-// listed, so a huge fee costs nothing if only a few sets are wanted.
+// listed, so a huge fee costs nothing if only a few sets are wanted. If the run is too long for the
+// window, it's streamed again for the next left set.
 part proofs/listing
 
 import ./group { Selection, everything }
-import ./halves { Halves, left_total_of, max_window }
+import ./halves { Halves, Room, left_total_of, max_window }
 import ./payment { Payment }
 import ./search { Progress }
 import ./stream { Cell }
@@ -32,6 +33,8 @@ pub type Listing {
   pub readonly payment: Payment,
   pub readonly halves: Halves,
   window: Deque<Cell> = Deque(),  // It's empty if there's no left cell to list.
+  room: Room = max_window,
+  has_overflowed: Bool = false,  // The window has lost the start of its run.
   left: Cell,
 
   // The next set to list is one of the left cell's, with one of a right cell's.
@@ -54,8 +57,10 @@ pub type Listing {
     if @matches(set) and @halves.rising.share_of(set) < @left.total { @count_below_left > 0 }
   }
   claim @halves.is_ready() and @halves.is_split()
-  claim @window.size <= max_window
-  claim if @window.is_empty() { @window_index == 0 and @right_number == 0 }
+  claim @window.size <= @room
+  claim if @window.is_empty() {
+    @window_index == 0 and @right_number == 0 and not @has_overflowed
+  }
   claim @window_index <= @window.size and (@window_index < @window.size or @right_number == 0)
 
 // It's for the same invoices and payment, and what it has given since is what the list has gained.
@@ -154,6 +159,7 @@ fn Listing.add_band(edit self, edit sets: List<Selection>, size: Size) {
     }
 
     @window_index = 0
+    if @has_overflowed { @rewind() }
     @left_number += 1
     if @left_number == @halves.rising.count(@left) and not @next_left_cell() { return }
   }
@@ -161,8 +167,9 @@ fn Listing.add_band(edit self, edit sets: List<Selection>, size: Size) {
 
 // The right totals only fall, so one that comes after those in the window isn't too high.
 inline fn Listing.admit_right_cell(edit self) -> Bool {
-  proved require not @window.is_empty()
-  claim @halves.amounts == old @halves.amounts and @window.size == old @window.size + Int(result)
+  proved require not @window.is_empty() and @window_index == @window.size
+  claim @halves.amounts == old @halves.amounts and not @window.is_empty()
+  claim @window.size == @window_index + Int(result)
   claim identical(@halves.rising, old @halves.rising)
   claim every set: Selection {
     if not result and @matches(set) and @halves.rising.share_of(set) == @left.total {
@@ -171,13 +178,30 @@ inline fn Listing.admit_right_cell(edit self) -> Bool {
   }
 
   if not @halves.reaches(@payment, @left.total) { return false }
+  if @window.size == @room {
+    @window.clear()
+    (@window_index, @has_overflowed) = (0, true)
+  }
+
   @window.push_back(@halves.falling.next_cell())
   true
 }
 
+// Goes back to the first right cell that matches the left one.
+fn Listing.rewind(edit self) {
+  proved require not @window.is_empty() and @window_index == 0 and @right_number == 0
+  claim @halves.amounts == old @halves.amounts and not @window.is_empty() and not @has_overflowed
+  claim identical(@halves.rising, old @halves.rising)
+
+  @halves.falling.seek(@payment.highest_total() - @left.total)
+  @window.clear()
+  @window.push_back(@halves.falling.next_cell())
+  @has_overflowed = false
+}
+
 // Moves to the next left cell that matches. If it gives up first, it leaves the window empty.
 inline fn Listing.next_left_cell(edit self) -> Bool {
-  proved require @window_index == 0 and @right_number == 0
+  proved require @window_index == 0 and @right_number == 0 and not @has_overflowed
   proved require @window.is_empty() or every set: Selection {
     if @halves.rising.is_in_cell(set, @left) { @halves.rising.number_of(set) < @left_number }
   }

@@ -1,12 +1,12 @@
 // Counts the sets of invoices that match a payment, and finds the invoices that are in them all.
 //
 // With a fee, one left total can match a run of right totals, and the next one can match some of
-// them again, so that run is kept in a window. It has at most one entry for each cent of the fee,
-// and one more.
-import ./group { Bucket, Selection, everything }
-import ./halves { Halves, left_total_of, max_window }
+// them again, so that run is kept in a window.
+import ./group { Selection, everything }
+import ./halves { Halves, left_total_of }
 import ./payment { Payment }
 import ./subsets { is_within }
+import ./window { Window }
 
 // What's already known when a search starts.
 pub data Progress {
@@ -28,8 +28,7 @@ pub spec fn Progress.is_true_of(self, amounts: [Int], payment: Payment) -> Bool 
 pub type Search {
   pub readonly payment: Payment,
   pub readonly halves: Halves,
-  window: Deque<Bucket> = Deque(),
-  sets_in_window: u64 = 0,
+  window: Window,
 
   // How many sets have matched so far. Only the empty set can never match, so this fits.
   pub readonly count: u64,
@@ -39,8 +38,6 @@ pub type Search {
   right_common: Selection,
 }
   claim @halves.is_ready() and @halves.is_split()
-  claim @window.size <= max_window
-  claim @sets_in_window == @window.items().sum(bucket => bucket.count)
 
   // No matching set is lost along the way.
   claim every set: Selection {
@@ -53,10 +50,8 @@ spec fn Search.has_taken_in(self, set: Selection) -> Bool {
 
 // If its right part has come out, the window can't empty until its left part has too.
 spec fn Search.is_still_to_come(self, set: Selection) -> Bool {
-  is_in_window = is_within(@right_common, set) and any bucket in @window.items() {
-    bucket.count > 0 and bucket.total <= @halves.falling.share_of(set)
-  }
-
+  is_in_window =
+    is_within(@right_common, set) and @window.goes_down_to(@halves.falling.share_of(set))
   @halves.rising.is_ahead(set) and (@halves.falling.is_ahead(set) or is_in_window)
 }
 
@@ -66,7 +61,14 @@ pub fn Search.new(take halves: Halves, payment: Payment, progress: Progress) -> 
 
   halves.seek(payment, progress.left_total)
   common = progress.common
-  Search { payment, halves, count: progress.count, left_common: common, right_common: common }
+  Search {
+    payment,
+    halves,
+    window: Window.new(),
+    count: progress.count,
+    left_common: common,
+    right_common: common,
+  }
 }
 
 // It's finished once either half has no total left that could match.
@@ -93,14 +95,7 @@ pub fn Search.step(edit self) {
   if @is_finished() { return }
 
   // The left totals only rise, so a right total that's too high now will never match again.
-  ceiling = @payment.highest_total() - @halves.rising.next_total()
-  while @window.first() is some(oldest) and oldest.total > ceiling {
-    invariant @sets_in_window == @window.items().sum(bucket => bucket.count)
-
-    @sets_in_window -= oldest.count
-    @window.pop_front()
-  }
-
+  @window.drop_above(@payment.highest_total() - @halves.rising.next_total())
   if @window.is_empty() and not @halves.skip_misses(@payment) { return }
 
   prove every set: Selection {
@@ -108,13 +103,10 @@ pub fn Search.step(edit self) {
   }
 
   if @halves.reaches(@payment, @halves.rising.next_total()) {
-    right = @halves.falling.next_bucket()
-    @window.push_back(right)
-    @sets_in_window += right.count
+    right = @window.admit(edit @halves.falling)
     @right_common &= right.common
   } else {
     // The window now has exactly the right totals that match this left one.
-    prove every bucket in @window.items() { bucket.count <= @sets_in_window }
     prove every set: Selection {
       if @payment.is_met_by(@halves.amounts, set)
           and @halves.rising.share_of(set) == @halves.rising.upcoming_total() {
@@ -124,8 +116,8 @@ pub fn Search.step(edit self) {
 
     spec before = self
     left = @halves.rising.next_bucket()
-    @count += left.count * @sets_in_window
-    prove left.count == 0 or @sets_in_window == 0 or @count > 0
+    @count += left.count * @window.sets
+    prove left.count == 0 or @window.sets == 0 or @count > 0
     prove every set: Selection {
       if @payment.is_met_by(@halves.amounts, set)
           and before.is_still_to_come(set)

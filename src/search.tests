@@ -45,7 +45,7 @@ fn expect_plain_result(amounts: [Int], amount: Int, max_fee: Int) {
     var search = take_over(listing, amount, max_fee)
     while not search.is_finished() {
       expect Verdict.of(search).certainly_paid().is_empty()
-      expect search.window.size <= max_fee + 1
+      expect search.window.stored.size <= max_fee + 1
       search.step()
     }
 
@@ -154,8 +154,18 @@ test "a huge fee doesn't make a search keep a half's full list" {
   var search = take_over(start(amounts, 1, 1 << 34), 1, 1 << 34)
   while not search.is_finished() {
     search.step()
-    expect search.window.size <= 1 << group.max_group_size
+    expect search.window.stored.size <= 1 << group.max_group_size
   }
 
   expect search.verdict() == ((1 << 34) - 1, [])
+}
+
+test "a window of any size gives the same count and certain invoices" (seed: u64) {
+  var rng = random.new(seed)
+  amounts = plain.mixed_amounts(edit rng, rng.below(15), [6, 60][rng.below(2)])
+  (amount, max_fee) = (1 + rng.below(150), rng.below([5, 100][rng.below(2)]))
+  window = Window.new(1 + rng.below(4))
+  var search = Search { ..take_over(start(amounts, amount, max_fee), amount, max_fee), window }
+  while not search.is_finished() { search.step() }
+  expect search.verdict() == plain.by_total(amounts, amount, max_fee)
 }

@@ -24,6 +24,10 @@ make_invoices 40 > forty.csv
 expect_line '1,007,074,263 sets match a payment of 46,000.00 with a fee of up to 25.00.'
 test "$(grep -c ' = ' out)" = 20
 
+# This fee is too large for a tally, and matches more totals at once than the search will store.
+"$PROGRAM" forty.csv 46000 --fee 20000 > out
+expect_line '738,172,906,451 sets match a payment of 46,000.00 with a fee of up to 20,000.00.'
+
 "$PROGRAM" forty.csv 20000 --all > out
 expect_line '845 sets match a payment of 20,000.00.'
 test "$(grep ' = 20,000.00$' out | cut -d ' ' -f 2- | sort -u | wc -l)" -eq 845

@@ -12,7 +12,7 @@ spec fn Listing.is_still_to_come(self, set: Selection, right_number: Int) -> Boo
   (rising, falling) = (@halves.rising, @halves.falling)
   is_in_left_cell = not @window.is_empty() and rising.is_in_cell(set, @left)
   is_left_later = rising.is_ahead(set) or (is_in_left_cell and rising.number_of(set) > @left_number)
-  is_right_kept = any cell in @window.items() { falling.is_in_cell(set, cell) }
+  is_right_kept = @has_overflowed or any cell in @window.items() { falling.is_in_cell(set, cell) }
   is_right_later = any index, cell in @window.items() {
     falling.is_in_cell(set, cell)
       and (index > @window_index
