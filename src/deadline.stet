@@ -2,7 +2,13 @@
 pub data Deadline { time: MonotonicTime? }
 
 pub fn Deadline.new(limit: Duration?) -> Deadline {
+  claim (result.time is none) == (limit is none)
+
   Deadline { time: limit.map(it => Clock.monotonic() + it) }
 }
 
-pub fn Deadline.is_past(self) -> Bool { @time is some(time) and Clock.monotonic() >= time }
+pub fn Deadline.is_past(self) -> Bool {
+  claim if @time is none { not result }
+
+  @time is some(time) and Clock.monotonic() >= time
+}

@@ -62,6 +62,9 @@ fn match_payment(open: [Invoice], options: Options) -> u8 {
     not (result == exit_no_match and asked.is_met_by(amounts_of(open), set))
   }
 
+  // It doesn't give up unless it was given a time limit.
+  claim if options.time_limit is none { result != exit_unfinished }
+
   payment = Payment { amount: options.payment.cents, max_fee: options.fee?.cents else 0 }
   deadline = Deadline.new(options.time_limit)
   wanted = if options.all { Size.largest() } else { options.show }

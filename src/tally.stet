@@ -223,6 +223,7 @@ pub fn Tally.count(self, deadline: Deadline) -> Count {
   // It says that it finished only if it counted every set, and each of them once.
   claim if result.is_finished { result.sets == @sets() }
   claim result.is_finished or Deadline.is_past(deadline) returned true
+  claim if deadline.time is none { result.is_finished }
 
   if not @is_in_reach { return Count { sets: 0, is_finished: true } }
 

@@ -74,6 +74,7 @@ pub fn reach(
   }
 
   claim result.is_finished or Deadline.is_past(deadline) returned true
+  claim if deadline.time is none { result.is_finished }
 
   is_all_listed = progress.left_total > halves.rising.highest()
   if not is_all_listed and is_tally_quicker(amounts, payment, halves) {
@@ -130,6 +131,7 @@ fn by_tally(
   claim if result.is_finished { result.count == payment.sets_among(amounts) }
   claim result.is_finished == every Tally.count(_, _) returned counted { counted.is_finished }
   claim result.is_finished or Deadline.is_past(deadline) returned true
+  claim if deadline.time is none { result.is_finished }
 
   spec (lowest, highest) = (payment.amount, payment.amount + payment.max_fee)
   proof counting.chooses_nothing(amounts, lowest, highest)
