@@ -118,12 +118,13 @@ test "what's printed agrees with trying every set" (
 }
 
 test "a long listing has every set once, in order and numbered" with scenarios {
-  amounts = List.filled_by(16, i => 1 + i * i % 23)
+  // With fewer than 16 invoices, the batches are printed without threads.
+  amounts = List.filled_by(each(15, 16), i => 1 + i * i % 23)
   (amount, fee) = (30, each(0, 1))
   sets = plain.in_printed_order(amounts, plain.matching_sets(amounts, amount, fee))
 
   // Long names make short batches.
-  names = List.filled_by(16, at => "N{at}".pad_end(600, '.'))
+  names = List.filled_by(amounts.size, at => "N{at}".pad_end(1200, '.'))
   var input = "invoice,amount\n"
   for at, dollars in amounts { input.add("{names[at]},{dollars}\n") }
   with_tool(() => {

@@ -1,4 +1,6 @@
+import ./halves { Halves }
 import ./printer { Lines, Printer }
+import ./search { Progress, Search }
 
 test "whatever characters a name has, the summary writes it as its set's line does" {
   plane = each(0..=16)
@@ -13,4 +15,12 @@ test "whatever characters a name has, the summary writes it as its set's line do
   in_set = lines.text().utf8()?.strip_prefix("1. ")?.strip_suffix(" = 1.00\n")
   in_summary = paid_lines([0], open)[1..].join("\n")
   expect in_set is some(written) and in_summary == "  {written}  1.00"
+}
+
+test "when time runs out, the sets that were printed count as found" {
+  payment = Payment { amount: 100 }
+  search = Search.new(Halves.new([100, 100]), payment, Progress { left_total: 0, count: 1200 })
+  (shown, found) = each((3, "1,200"), (1500, "1,500"))
+  expect summary(Verdict.of(search), payment, shown, [])[0]
+    == "Time ran out. Sets found so far for a payment of 1.00: {found}."
 }
