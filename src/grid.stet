@@ -251,7 +251,6 @@ inline fn Grid.tally_run(
     at += 1
   }
 
-  prove if is_start { is_run(@columns, first, at, offset, width) }
   prove every place in 0..band_size {
     in_band = if place < width { @real_columns().count_of(place - offset) } else { 0 }
     if is_start { count_in_run(columns, first, at, place - offset) == in_band }

@@ -209,8 +209,6 @@ fn Packed.add_batch(self, edit batch: [u32; batch_size], size: Size, weight: u32
     low_counts(@counts, batch[..padded], place) == @in_runs(batch[..padded], place)
       and high_counts(@counts, batch[..padded], place)
         == @in_runs(batch[..padded], place + half_band)
-  } by {
-    reads_runs(self, batch[..padded], place)
   }
 
   prove batch[..padded] == (old batch)[..size] + batch[size..padded]

@@ -144,6 +144,7 @@ pub simd fn Printer.fill(self, edit lines: Lines, count_before: Size, sets: [Sel
   var ending = Block.of("")
   var ending_total = 0
   for index, set in sets {
+    // The label is counted up in place, so it's always that of the next line.
     invariant each.size == index and label.text() == label_for(count_before + index + 1)
     invariant ending_total == 0 or ending.text() == @ending(ending_total)
 

@@ -114,17 +114,9 @@ pub fn Search.step(edit self) {
       }
     }
 
-    spec before = self
     left = @halves.rising.next_bucket()
     @count += left.count * @window.sets
     prove left.count == 0 or @window.sets == 0 or @count > 0
-    prove every set: Selection {
-      if @payment.is_met_by(@halves.amounts, set)
-          and before.is_still_to_come(set)
-          and not @halves.rising.is_ahead(set) {
-        @count > 0 and is_within(left.common, set) and is_within(@right_common, set)
-      }
-    }
 
     @left_common &= left.common
   }

@@ -218,9 +218,6 @@ pub fn Stream.reset_heap(edit self, start: Int) {
   // Each row starts near where the one before it did.
   var column = 0
   @heap.refill(leaf => {
-    invariant 0 <= column <= columns.size
-      and @passed.size == rows.size
-      and @heap.leaves().size == rows.size
     invariant every done in 0..leaf {
       @is_next_key(done, @heap.leaves()[done]) and every step in 0..columns.size {
         if @key_at(done, step) >= start { @holds_cell(done, step) }

@@ -94,7 +94,6 @@ pub inline fn Tournament.replace_below(edit self, bound: Int, new_key: fn(Int, I
   (parents, queued) = queue_below(@nodes, bound, edit @queue)
   spec before = @nodes
   for at in parents..queued {
-    invariant @nodes.size == before.size
     invariant every node in 1..@nodes.size {
       @nodes[node] == before[node]
         or (first_leaf <= node and before[node] < bound and at > 0 and node <= @queue[at - 1])

@@ -36,12 +36,6 @@ spec fn has_added(
       == before[half_band + place] + weight * high_counts(counts, starts, place)
 }
 
-proof fn reads_runs(table: Packed, starts: [u32], place: Int) {
-  require 0 <= place < half_band, every start in starts { start + half_band <= table.counts.size }
-  claim low_counts(table.counts, starts, place) == table.in_runs(starts, place)
-  claim high_counts(table.counts, starts, place) == table.in_runs(starts, place + half_band)
-}
-
 // Rows that have no cell in a band add nothing to it.
 proof fn idle_rows(table: Packed, cursor: Cursor, width: Int, from: Int, to: Int, total: Int) {
   require table.is_at(cursor),
