@@ -164,6 +164,39 @@ test "a bad file is refused" with scenarios {
   })
 }
 
+test "an amount that may be split at a comma is refused" with scenarios {
+  (input, payment, line) = each(
+    ("invoice,amount,load\nA-108,1250.00,Tulsa\nA-109,1,250.00\n", "1,250", 3),
+    ("Amount,Invoice,Load\n500.00,A-1,Tulsa\n-$99, 999,CN-7\n", "500", 3),
+    ("invoice,amount,miles\nA-109,\"75\",\"320\"\n", "75", 2),
+  )
+
+  cures = "quote the whole amount, or write the small one with its cents"
+  with_tool(() => {
+    expect run_command("- {payment}", input: input)
+      == refusal("line {line}: the amount may be split at a comma ({cures})")
+  })
+}
+
+test "other numbers may follow an amount" with scenarios {
+  input = "invoice,amount,miles\nA-1,850,320\nA-2,75.00,320\nA-3,100,000\nA-4,60,1200\nA-5,35,45\n"
+  stdout = """
+    1. A-1 + A-2 + A-3 + A-4 + A-5 = 1,120.00
+
+    1 set matches a payment of 1,120.00.
+    Certainly paid (in every set):
+      A-1  850.00
+      A-2   75.00
+      A-3  100.00
+      A-4   60.00
+      A-5   35.00
+
+    """
+  with_tool(() => {
+    expect run_command("- 1,120", input: input) == CommandResult { stdout }
+  })
+}
+
 test "a bad payment or fee is refused" with scenarios {
   with_tool(() => {
     for arguments in ["", "0", "-5", "1.005", "5 --fee=-1", "5 --fee 2%", "5 --show=-1"] {
