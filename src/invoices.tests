@@ -111,6 +111,41 @@ test "a row that can't be read is refused, and not skipped" {
   }
 }
 
+// Returns a file with one invoice, in any layout that has a column after the amount's.
+fn file_with(edit rng: random.Rng, amount: Str, next_cell: Str) -> Text {
+  var columns: List<(Text, Text)> = [("invoice", "A-1")]
+  columns.grow_by(rng.below(3), ("load", "Tulsa"))
+  rng.shuffle(edit columns)
+  at = rng.below(columns.size)
+  columns[at].1 = next_cell
+  columns.insert(at, ("amount", amount))
+  cells = columns.map(column => written_cell(edit rng, column.1))
+  "{columns.map(column => column.0).join(",")}\n{cells.join(",")}\n"
+}
+
+test "no amount below 100,000 is read as the part before its comma" (seed: u64) {
+  var rng = random.new(seed)
+  thousands = [1, 99, 100, 1 + rng.below(99), 1 + rng.below(999)][rng.below(5)]
+  (sign, start) = [(1, ""), (1, "$"), (-1, "-"), (-1, "-$")][rng.below(4)]
+  rest =
+    [0, 999, rng.below(1000)][rng.below(3)].zero_pad(3) + one_of(edit rng, ["", ".5", ".00", ".99"])
+
+  split = file_with(edit rng, "{start}{thousands}", rest)
+  small = sign * thousands * 100
+  if thousands < 100 {
+    expect parse(split) fails BadLine { line: 2, .. }
+  } else {
+    expect parse(split)[0].amount == small
+  }
+
+  // Both cures work, and a next cell that can't be the rest of an amount is no reason to refuse.
+  whole = "{start}{thousands},{rest}"
+  expect parse(file_with(edit rng, whole, "320"))[0].amount == money.parse(whole)
+  expect parse(file_with(edit rng, "{start}{thousands}.00", rest))[0].amount == small
+  other = one_of(edit rng, ["45", "1200", "250.005", "250 mi", "-250", "$250", "250,000"])
+  expect parse(file_with(edit rng, "{start}{thousands}", other))[0].amount == small
+}
+
 test "there can be 64 invoices" {
   full = heading + List.filled_by(64, i => "A{i},1\n").join("")
   expect parse(full).size == 64
