@@ -1,7 +1,6 @@
 # Notes
 
 ## Open questions about the spec
-- **Should a row that could be a split amount be refused?** Under the heading `invoice,amount,load`, the row `A-109,1,250.00` is valid CSV for an amount of 1.00 and a load of "250.00", and that's how we read it. Someone who left out both the quotes and the load meant 1,250.00, and gets a wrong answer with no warning. We could refuse such a row, but that would also refuse `A-109,850,320`, where 320 is the miles.
 - **May a name have " + " in it?** We print it as it is, so an invoice named "A + B" looks like the set of A and B. The count and the certain invoices are still right. We could put such a name in quotes.
 
 ## Rules that must always hold
@@ -9,7 +8,7 @@
 2. No invoice is counted twice in a set.
 3. No matching set is missed or counted twice, however many invoices or totals are equal.
 4. I'm told that an invoice is certainly paid only if the search finished, some set matches, and the invoice is in every set that does, including those that weren't printed.
-5. An amount that I wrote is never rounded or guessed at. It's read exactly, or refused.
+5. An amount that I wrote is never rounded or guessed at. It's read exactly, or refused. A row whose amount could be the start of a split one below 100,000 is refused, and never read as the smaller amount. README.md says which split amounts aren't caught.
 6. With `--all` and no time limit, every matching set is printed.
 
 ## Other rules
@@ -21,6 +20,7 @@
 - It may depart from the spec's method for speed, so long as no half's full list is stored.
 - The file has to be UTF-8. Its headings may be in any case and order. Other columns, empty rows and spaces around a cell are ignored. Any other row has to have as many cells as the heading, which has to have `invoice` and `amount` just once.
 - A row with no invoice name, a bad amount or a name that's already been used stops the run. Names count as the same if they differ only in case, in the kind or number of spaces between words, or in characters that can't be seen. A name with nothing to see in it is no name.
+- A row is only refused for an amount that may be split if it has no other fault.
 - Sets are printed in the order that they're found, which says nothing about how likely they are. Within a set, invoices are in the file's order.
 - The time limit starts once the file has been read, and doesn't end a wait for a slow reader of the output.
 - The time limit also cuts the listing short, though sets that were already found are still printed, which can be a few megabytes. If the search still finishes, its count and its certain invoices stand.

@@ -4,6 +4,9 @@ import unicode
 import ./group { max_invoices }
 import ./money { Cents }
 
+// From 100,000.00 up, two cells such as 850,320 are taken for an amount and something else.
+const split_limit = 10_000_000
+
 pub data Invoice { name: Text, amount: Cents }
 
 pub spec fn amounts_of(open: [Invoice]) -> [Int] { open.map(invoice => invoice.amount) }
@@ -17,6 +20,7 @@ pub type Problem =
   | repeated_name(first_line: Size)
   | bad_amount
   | too_many
+  | split_amount
 
 pub fn Problem.message(self) -> Text {
   match self {
@@ -28,6 +32,8 @@ pub fn Problem.message(self) -> Text {
     :repeated_name(first_line) => "this invoice is already on line {first_line}"
     :bad_amount => "the amount {money.expected_form}"
     :too_many => "there are more than {max_invoices} invoices"
+    :split_amount => "the amount may be split at a comma "
+      + "(quote the whole amount, or write the small one with its cents)"
   }
 }
 
@@ -64,6 +70,7 @@ fn read_rows(text: Str) -> List<Invoice> {
     amount =
       money.parse(unicode.trim(reader.row[amount_column])) else fail bad_line(reader, :bad_amount)
     if invoices.size == max_invoices { fail bad_line(reader, :too_many) }
+    if may_be_split(reader.row, amount_column) { fail bad_line(reader, :split_amount) }
     invoices.push(Invoice { name, amount })
   }
 
@@ -84,6 +91,13 @@ fn find_column(reader: csv.Reader, name: Text) -> Size {
   names = reader.row.map(cell => unicode.trim(cell).lower_ascii())
   if names.count(other => other == name) > 1 { fail bad_line(reader, :not_csv(:duplicate_column)) }
   names.find(name) else fail bad_line(reader, :missing_column)
+}
+
+// A row that leaves out both the quotes around 1,250.00 and a later cell still has the right width.
+fn may_be_split(row: [Text], amount_column: Size) -> Bool {
+  next = row.get(amount_column + 1) else return false
+  joined = "{unicode.trim(row[amount_column])},{unicode.trim(next)}"
+  money.parse(joined) is some(cents) and -split_limit < cents < split_limit
 }
 
 // Names have the same key if they differ only in case, in the kind or width of their gaps, or in

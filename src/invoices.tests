@@ -133,7 +133,7 @@ test "no amount below 100,000 is read as the part before its comma" (seed: u64) 
   split = file_with(edit rng, "{start}{thousands}", rest)
   small = sign * thousands * 100
   if thousands < 100 {
-    expect parse(split) fails BadLine { line: 2, .. }
+    expect parse(split) fails BadLine { line: 2, problem: :split_amount }
   } else {
     expect parse(split)[0].amount == small
   }
@@ -144,6 +144,18 @@ test "no amount below 100,000 is read as the part before its comma" (seed: u64) 
   expect parse(file_with(edit rng, "{start}{thousands}.00", rest))[0].amount == small
   other = one_of(edit rng, ["45", "1200", "250.005", "250 mi", "-250", "$250", "250,000"])
   expect parse(file_with(edit rng, "{start}{thousands}", other))[0].amount == small
+}
+
+test "a row that has another fault too is refused for that one" {
+  (earlier, row, problem) = each(
+    (1, "B,1,250,x", Problem.not_csv(:wrong_cell_count)),
+    (1, ",1,250", Problem.no_name),
+    (1, "A0,1,250", Problem.repeated_name(2)),
+    (64, "B,1,250", Problem.too_many),
+  )
+
+  rows = List.filled_by(earlier, i => "A{i},1,x\n").join("")
+  expect parse("invoice,amount,load\n{rows}{row}\n") fails BadLine(e) and e.problem == problem
 }
 
 test "there can be 64 invoices" {
