@@ -154,6 +154,39 @@ test "a certain invoice has the name that it has in its set" with scenarios {
   })
 }
 
+test "a name with a plus sign doesn't look like a set" with scenarios {
+  stdout = """
+    1. "A + B" + C = 1,300.00
+    2. A + B + C = 1,300.00
+
+    2 sets match a payment of 1,300.00.
+    Certainly paid (in every set):
+      C  1,000.00
+
+    """
+  with_tool(() => {
+    expect run_command("- 1,300", input: "invoice,amount\nA,100\nB,200\nA + B,300\nC,1000\n")
+      == CommandResult { stdout }
+  })
+}
+
+test "a name's quotes are doubled, and the summary's columns still line up" with scenarios {
+  input = "invoice,amount\nA+,100\n\"53\"\" van\",1193\nC,7\n"
+  stdout = """
+    1. "A+" + "53"" van" + C = 1,300.00, less a fee of 10.00
+    2. "A+" + "53"" van" = 1,293.00, less a fee of 3.00
+
+    2 sets match a payment of 1,290.00 with a fee of up to 10.00.
+    Certainly paid (in every set):
+      "A+"          100.00
+      "53"" van"  1,193.00
+
+    """
+  with_tool(() => {
+    expect run_command("- 1,290 --fee 10", input: input) == CommandResult { stdout }
+  })
+}
+
 test "a bad file is refused" with scenarios {
   with_tool(() => {
     expect run_command("x 1") == refusal("\"x\": no such file or folder")
