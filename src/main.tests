@@ -1,4 +1,5 @@
 // These tests run the real main on a simulated machine.
+import random
 import server/scenarios { CommandResult, run_command, start_command }
 import ./plain
 
@@ -184,6 +185,55 @@ test "a name's quotes are doubled, and the summary's columns still line up" with
     """
   with_tool(() => {
     expect run_command("- 1,290 --fee 10", input: input) == CommandResult { stdout }
+  })
+}
+
+// Reads names as a person would. A plus sign that isn't between quotes comes between two of them.
+fn read_names(printed: Str) -> List<Text> {
+  var names: List<Text> = [""], is_quoted = false, previous = Char(' ')
+  for char in printed.chars {
+    if char == '"' {
+      if not is_quoted and previous == '"' { names[names.size - 1].push('"') }
+      is_quoted = not is_quoted
+    } else if char == '+' and not is_quoted {
+      names.push("")
+    } else {
+      names[names.size - 1].push_char(char)
+    }
+
+    previous = char
+  }
+
+  names.map(name => copy name.trim())
+}
+
+test "whatever the names, the output says just which invoices are meant" (seed: u64)
+    with scenarios {
+  var rng = random.new(seed), names = List<Text>()
+  pieces = ["A", "B", "+", " + ", "\"", " ", ",", " = 1.00", "1. "]
+
+  // With 16 invoices, it's a long listing.
+  size = [2 + rng.below(5), 16][rng.below(2)]
+  while names.size < size {
+    name = List.filled_by(1 + rng.below(4), _ => pieces[rng.below(pieces.size)]).join("")
+    if not name.is_blank() { names.push_unique(name.words().list().join(" ")) }
+  }
+
+  // Each set is the last invoice and one other.
+  var input = "invoice,amount\n"
+  for at, name in names {
+    input.add("\"{name.replace("\"", "\"\"")}\",{if at == size - 1 { 100 } else { 1 }}\n")
+  }
+
+  with_tool(() => {
+    lines = run_command("- 101 --all", input: input).stdout.lines()
+    sets = lines[..size - 1].map(line => {
+      read_names(line.cut_text(". ").1?.strip_suffix(" = 101.00") else panic("it's a set's line"))
+    })
+
+    expect sets.sorted()
+      == names[..size - 1].map(name => names[..0] + [name, names[size - 1]]).sorted()
+    expect read_names(lines[lines.size - 1].trim_suffix("100.00")) == [names[size - 1]]
   })
 }
 
