@@ -1,7 +1,7 @@
 # Notes
 
 ## Open questions about the spec
-- **May a name have " + " in it?** We print it as it is, so an invoice named "A + B" looks like the set of A and B. The count and the certain invoices are still right. We could put such a name in quotes.
+None.
 
 ## Rules that must always hold
 1. Every set that I'm shown adds up, in whole cents, to my payment plus no more than the fee that I allowed.
@@ -10,6 +10,7 @@
 4. I'm told that an invoice is certainly paid only if the search finished, some set matches, and the invoice is in every set that does, including those that weren't printed.
 5. An amount that I wrote is never rounded or guessed at. It's read exactly, or refused. A row whose amount could be the start of a split one below 100,000 is refused, and never read as the smaller amount. README.md says which split amounts aren't caught.
 6. With `--all` and no time limit, every matching set is printed.
+7. I can tell from a set's line exactly which invoices it has.
 
 ## Other rules
 - An amount may have a `$`, commas between thousands, and one or two decimal places. Anything else, such as 1.500 or 12,50, is refused.

@@ -1,5 +1,6 @@
 // Reads the list of open invoices, which is CSV with the columns "invoice" and "amount".
 import csv
+import printf
 import unicode
 import ./group { max_invoices }
 import ./money { Cents }
@@ -8,6 +9,13 @@ import ./money { Cents }
 const split_limit = 10_000_000
 
 pub data Invoice { name: Text, amount: Cents }
+
+// The name as the sets and the summary show it. Quotes keep a plus sign in it from looking like the
+// one between two names.
+pub fn Invoice.printed_name(self) -> Text {
+  name = printf.replace_control_chars(@name)
+  if name.has('+') or name.has('"') { "\"{name.replace("\"", "\"\"")}\"" } else { name }
+}
 
 pub spec fn amounts_of(open: [Invoice]) -> [Int] { open.map(invoice => invoice.amount) }
 

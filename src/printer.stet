@@ -4,7 +4,6 @@
 // invoices has a piece of text ready for each of its sixteen subsets.
 part proofs/printer
 
-import printf
 import ./group { Selection, max_invoices }
 import ./invoices { Invoice }
 import ./money { Cents }
@@ -75,11 +74,10 @@ pub fn Printer.new(open: [Invoice], payment: Payment) -> Printer {
 
   claim result.payment == payment and result.names.size == open.size
   claim every position, invoice in open {
-    result.names[position] == printf.replace_control_chars(invoice.name)
-      and result.amounts[position] == invoice.amount
+    result.names[position] == invoice.printed_name() and result.amounts[position] == invoice.amount
   }
 
-  names = open.map(invoice => printf.replace_control_chars(invoice.name))
+  names = open.map(invoice => invoice.printed_name())
   var runs = List<[Piece; pieces_per_run]>(), text = List<u8>()
   for index in 0..names.size.ceil_div(run_size) {
     invariant runs.size == index

@@ -1,9 +1,20 @@
+import printf
 import random
+
+fn plain_name(name: Str) -> Text {
+  var inside = "", needs_quotes = false
+  for char in printf.replace_control_chars(name).chars {
+    if char == '+' or char == '"' { needs_quotes = true }
+    inside.add(if char == '"' { "{char}{char}" } else { "{char}" })
+  }
+
+  if needs_quotes { "\"{inside}\"" } else { inside }
+}
 
 // The plain way to write a line.
 fn plain_line(number: Int, set: Selection, open: [Invoice], payment: Payment) -> Text {
   chosen = group.positions(set).map(position => open[position])
-  names = chosen.map(invoice => printf.replace_control_chars(invoice.name))
+  names = chosen.map(invoice => plain_name(invoice.name))
   total = chosen.sum(invoice => Int(invoice.amount))
   fee = total - payment.amount
   fee_note = if fee == 0 { "" } else { ", less a fee of {money.format(fee)}" }
@@ -14,7 +25,7 @@ test "lines are the same as when their names are joined one by one" (seed: u64, 
   var rng = random.new(seed)
   longest_name = [1, 13, 70][rng.below(3)]
   open = List.filled_by([1 + rng.below(max_invoices), max_invoices][rng.below(2)], at => {
-    name = "{at}" + ["x", "é", "\n"][rng.below(3)].repeat(rng.below(longest_name))
+    name = "{at}" + ["x", "é", "\n", "+", "\""][rng.below(5)].repeat(rng.below(longest_name))
     Invoice { name, amount: 1 + rng.below(2) }
   })
 

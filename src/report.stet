@@ -1,5 +1,4 @@
 // The wording of the summary that follows the sets.
-import printf
 import unicode
 import ./invoices { Invoice }
 import ./money
@@ -33,9 +32,7 @@ fn paid_lines(paid: [Size], open: [Invoice]) -> List<Text> {
     return ["No invoice is in every set, so none is certainly paid."]
   }
 
-  // The table would drop some of the characters that a set's line replaces.
-  rows: List<List<Text>> =
-    paid.map(at => [printf.replace_control_chars(open[at].name), money.format(open[at].amount)])
+  rows: List<List<Text>> = paid.map(at => [open[at].printed_name(), money.format(open[at].amount)])
   listing = unicode.format_table(rows, [:left, :right])
   var lines: List<Text> = ["Certainly paid (in every set):"]
   for line in listing.lines() { lines.push("  {line}") }
