@@ -237,6 +237,13 @@ test "whatever the names, the output says just which invoices are meant" (seed: 
   })
 }
 
+test "two invoices whose names would be printed alike are refused" with scenarios {
+  with_tool(() => {
+    expect run_command("- 5", input: "invoice,amount\nA\tB,5\nA{each("\u{200e}", "\u{fffd}")}B,5\n")
+      == refusal("line 3: this name would be printed like the one on line 2")
+  })
+}
+
 test "a bad file is refused" with scenarios {
   with_tool(() => {
     expect run_command("x 1") == refusal("\"x\": no such file or folder")
