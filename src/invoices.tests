@@ -102,6 +102,20 @@ test "a character makes a name, or tells two apart, just if it can be seen" {
   }
 }
 
+test "no two invoices look the same when they're printed" {
+  // There's one of each kind: seen, gaps, replaced gaps, replaced, unseen and quoted.
+  pieces = ["", "x", "\u{fffd}", " ", "\t", "\n", "\u{1}", "\u{200e}", "\u{200b}", "+", "\""]
+  names = pieces.flat_map(first => pieces.map(second => "1{first}{second}2"))
+  looks = names.map(name => Invoice { name, amount: 1 }.printed_name().replace("\u{200b}", ""))
+  for at, name in names {
+    for earlier in 0..at {
+      is_alike = looks[at] == looks[earlier]
+      is_repeated = key_of(name) == key_of(names[earlier])
+      expect (problem_with([names[earlier], name]) is not none) == (is_alike or is_repeated)
+    }
+  }
+}
+
 test "a row that can't be read is refused, and not skipped" {
   expect parse("{heading}A1,1\n,500\n") fails BadLine { line: 3, problem: :no_name }
   expect parse("{heading}A1,{each("", "1.005")}\n") fails BadLine { line: 2, problem: :bad_amount }
