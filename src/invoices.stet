@@ -29,6 +29,7 @@ pub type Problem =
   | bad_amount
   | too_many
   | split_amount
+  | printed_alike(first_line: Size)
 
 pub fn Problem.message(self) -> Text {
   match self {
@@ -42,6 +43,7 @@ pub fn Problem.message(self) -> Text {
     :too_many => "there are more than {max_invoices} invoices"
     :split_amount => "the amount may be split at a comma "
       + "(quote the whole amount, or write the small one with its cents)"
+    :printed_alike(first_line) => "this name would be printed like the one on line {first_line}"
   }
 }
 
@@ -63,7 +65,7 @@ fn read_rows(text: Str) -> List<Invoice> {
   width = reader.row.size
   (name_column, amount_column) = (find_column(reader, "invoice"), find_column(reader, "amount"))
 
-  var invoices = List<Invoice>(), first_lines = Map<Text, Size>()
+  var invoices = List<Invoice>(), first_lines = Map<Text, Size>(), printed_lines = Map<Text, Size>()
   while next_filled_row(edit reader) {
     if reader.row.size != width { fail bad_line(reader, :not_csv(:wrong_cell_count)) }
 
@@ -79,7 +81,14 @@ fn read_rows(text: Str) -> List<Invoice> {
       money.parse(unicode.trim(reader.row[amount_column])) else fail bad_line(reader, :bad_amount)
     if invoices.size == max_invoices { fail bad_line(reader, :too_many) }
     if may_be_split(reader.row, amount_column) { fail bad_line(reader, :split_amount) }
-    invoices.push(Invoice { name, amount })
+
+    // Every control character is printed alike, which can hide the only difference of two names.
+    invoice = Invoice { name, amount }
+    if printed_lines.put(key_of(invoice.printed_name()), reader.line) is some(line) {
+      fail bad_line(reader, :printed_alike(line))
+    }
+
+    invoices.push(invoice)
   }
 
   invoices
