@@ -140,6 +140,19 @@ test "a long listing has every set once, in order and numbered" with scenarios {
   })
 }
 
+test "more than a million sets are counted though none is shown" with scenarios {
+  input = "invoice,amount\n" + List.filled_by(23, i => "L{i + 1},100.00\n").join("")
+  stdout = """
+    1,352,078 sets match a payment of 1,100.00.
+    Sets shown: 0. To see every one, use --all with no time limit.
+    No invoice is in every set, so none is certainly paid.
+
+    """
+  with_tool(() => {
+    expect run_command("- 1,100 --show 0", input: input) == CommandResult { stdout }
+  })
+}
+
 test "a name can't add a line to the output, or control the terminal" with scenarios {
   with_tool(() => {
     stdout = run_command("- 1", input: "invoice,amount\n\"A\n\u{1b}B\",1\n").stdout

@@ -38,6 +38,13 @@ expect_line '401,992 sets match a payment of 46,000.00.'
 test "$(grep ' = 46,000.00$' out | cut -d ' ' -f 2- | LC_ALL=C sort -u | wc -l)" -eq 401992
 awk '/ = / && $1 != NR "." { exit 1 }' out
 
+# --all doesn't stop at a million. Every set of 11 of these 23 invoices matches.
+{ echo invoice,amount; seq -f 'L%g,100.00' 23; } > equal.csv
+"$PROGRAM" equal.csv 1,100 --all > out
+expect_line '1,352,078 sets match a payment of 1,100.00.'
+test "$(grep ' = 1,100.00$' out | cut -d ' ' -f 2- | LC_ALL=C sort -u | wc -l)" -eq 1352078
+awk '/ = / && $1 != NR "." { exit 1 }' out
+
 make_invoices 56 > many.csv
 "$PROGRAM" many.csv 63000 > out
 expect_line '18,319,062,074 sets match a payment of 63,000.00.'
