@@ -88,6 +88,10 @@ pub fn Join.new(halves: Halves, total: Int) -> Join {
 }
 
 pub Join is Lister {
+  spec fn is_match(self, set: Selection) -> Bool { @matches(set) }
+
+  spec fn given_sets(self) -> [Selection] { @given }
+
   fn count(self) -> Size { @listed }
 
   fn is_finished(self) -> Bool {

@@ -15,13 +15,24 @@ import ./subsets { is_within }
 
 // Gives the matching sets in the order that they're printed in.
 pub trait Lister {
-  // How many sets it has given.
+  spec is_match(self, set: Selection) -> Bool
+  spec given_sets(self) -> [Selection]
+
   count(self) -> Size
+    claim result == @given_sets().size
+
+  // No matching set is left out.
   is_finished(self) -> Bool
+    claim every set: Selection {
+      if result and @is_match(set) { @given_sets().has(set) }
+    }
 
   // Adds the next sets to a list, until it's of this size. It never takes long, so it may stop
   // short.
   add_sets(edit self, edit sets: List<Selection>, size: Size)
+    claim every set: Selection { @is_match(set) == (old self).is_match(set) }
+    claim (old sets).is_prefix_of(sets)
+      and @given_sets() == (old self).given_sets() + sets[(old sets).size..]
 
   // Where a search should take over, to count the sets that it hasn't given.
   progress(self) -> Progress
@@ -88,6 +99,10 @@ pub fn Listing.new(take halves: Halves, payment: Payment) -> Listing {
 }
 
 pub Listing is Lister {
+  spec fn is_match(self, set: Selection) -> Bool { @matches(set) }
+
+  spec fn given_sets(self) -> [Selection] { @given }
+
   fn count(self) -> Size { @listed }
 
   fn is_finished(self) -> Bool {

@@ -57,6 +57,15 @@ fn match_payment(open: [Invoice], options: Options) -> u8 {
     }
   }
 
+  // With --all and no time limit, every matching set is printed, unless 2^56 already have been.
+  claim any output.print_sets returned printed {
+    every set: Selection {
+      if options.all and options.time_limit is none and asked.is_met_by(amounts_of(open), set) {
+        printed.page.sets.has(set) or printed.page.sets.size >= 1 << 56
+      }
+    }
+  }
+
   // It says that no set matches only if none does.
   claim every set: Selection {
     not (result == exit_no_match and asked.is_met_by(amounts_of(open), set))
@@ -68,7 +77,7 @@ fn match_payment(open: [Invoice], options: Options) -> u8 {
   payment = Payment { amount: options.payment.cents, max_fee: options.fee?.cents else 0 }
   deadline = Deadline.new(options.time_limit)
   wanted = if options.all { Size.largest() } else { options.show }
-  Printed { count: shown, halves, progress } =
+  Printed { count: shown, halves, progress, .. } =
     take output.print_sets(open, payment, wanted, deadline)
   amounts = open.map(invoice => invoice.amount)
   outcome = verdict.reach(amounts, payment, halves, progress, deadline)

@@ -7,7 +7,7 @@ import ./invoices { Invoice, amounts_of }
 import ./join { Join }
 import ./listing { Lister, Listing }
 import ./payment { Payment }
-import ./printer { Lines, Printer }
+import ./printer { Lines, Page, Printer }
 import ./search { Progress }
 
 // The most that a batch of lines can come to. They're usually about half as long.
@@ -19,73 +19,138 @@ const shares = 2
 // With fewer invoices than this, listing every set takes about as long as starting threads.
 const min_invoices_for_threads = 16
 
-// What's left for a search to go on with.
-pub data Printed { count: Size, progress: Progress, halves: Halves }
+// What was printed, and what's left for a search to go on with.
+pub data Printed { count: Size, page: Page, progress: Progress, halves: Halves }
 
 pub fn print_sets(open: [Invoice], payment: Payment, wanted: Size, deadline: Deadline) -> Printed {
   claim result.halves.is_split() and result.halves.amounts == amounts_of(open)
   claim result.progress.is_true_of(amounts_of(open), payment)
+  claim result.count == result.page.sets.size
+
+  // With no time limit, it only leaves a set out if it has printed as many as were wanted.
+  claim every set: Selection {
+    if deadline.time is none and payment.is_met_by(amounts_of(open), set) {
+      result.page.sets.has(set) or result.count >= wanted
+    }
+  }
 
   halves = Halves.new(open.map(invoice => invoice.amount))
   printer = Printer.new(open, payment)
   is_short = wanted <= batch_size(printer) or open.size < min_invoices_for_threads
   if not is_short and join.suits(halves, payment) {
     var joined = Join.new(halves, payment.amount)
-    print_many(edit joined, printer, wanted, deadline)
-    return Printed { count: joined.count(), progress: joined.progress(), halves }
+    page = print_many(edit joined, printer, wanted, deadline)
+    return Printed { count: joined.count(), page, progress: joined.progress(), halves }
   }
 
   var listing = Listing.new(halves, payment)
-  if is_short {
+  page = if is_short {
     print_few(edit listing, printer, wanted, deadline)
   } else {
     print_many(edit listing, printer, wanted, deadline)
   }
 
-  Printed { count: listing.count(), progress: listing.progress(), halves: listing.into_halves() }
+  Printed {
+    count: listing.count(),
+    page,
+    progress: listing.progress(),
+    halves: listing.into_halves(),
+  }
 }
 
 fn batch_size(printer: Printer) -> Size { batch_bytes.ceil_div(printer.longest_line) }
 
-fn print_few(edit listing: Listing, printer: Printer, wanted: Size, deadline: Deadline) {
-  var sets = List<Selection>(), lines = Lines.new()
+// The lister has gone on until it had to stop, and the page has all that it gave, in order.
+spec fn is_printed<T: Lister>(
+  page: Page,
+  before: T,
+  lister: T,
+  wanted: Size,
+  deadline: Deadline,
+) -> Bool {
+  lister.given_sets() == before.given_sets() + page.sets and every set: Selection {
+    if deadline.time is none and before.is_match(set) {
+      lister.given_sets().has(set) or lister.given_sets().size >= wanted
+    }
+  }
+}
+
+fn print_few(edit listing: Listing, printer: Printer, wanted: Size, deadline: Deadline) -> Page {
+  claim is_printed(result, old listing, listing, wanted, deadline)
+
+  var sets = List<Selection>(), lines = Lines.new(), page = Page.new()
   while listing.count() < wanted and not listing.is_finished() and not deadline.is_past() {
+    invariant every set: Selection { listing.is_match(set) == (old listing).is_match(set) }
+    invariant listing.given_sets() == (old listing).given_sets() + page.sets
+
     count_before = listing.count()
     sets.clear()
     listing.add_sets(edit sets, min(wanted - count_before, batch_size(printer)))
     printer.fill(edit lines, count_before, sets)
-    Stdout.write(lines.text())
+    page.write(lines)
   }
+
+  page
 }
 
 // Each round finds a batch of sets, while it makes lines of the last batch and writes the one
 // before.
-fn print_many<T: Lister>(edit lister: T, printer: Printer, wanted: Size, deadline: Deadline) {
+fn print_many<T: Lister>(
+  edit lister: T,
+  printer: Printer,
+  wanted: Size,
+  deadline: Deadline,
+) -> Page {
+  claim is_printed(result, old lister, lister, wanted, deadline)
+
+  var page = Page.new()
   var finding = List<Selection>(), found = List<Selection>()
   var making = List.filled(shares, Lines.new()), made = List.filled(shares, Lines.new())
   loop {
+    invariant making.size == shares and made.size == shares
+    invariant every lines in made { lines.text().size > 0 or lines.sets.is_empty() }
+    invariant every set: Selection { lister.is_match(set) == (old lister).is_match(set) }
+    invariant lister.given_sets() == (old lister).given_sets() + page.sets + sets_in(made) + found
+
     is_over = lister.is_finished() or deadline.is_past()
     size = if is_over { 0 } else { min(wanted - lister.count(), batch_size(printer)) }
-    if size == 0 and found.is_empty() and made.all(lines => lines.text().is_empty()) { return }
+    if size == 0 and found.is_empty() and made.all(lines => lines.text().is_empty()) { return page }
 
     count_before = lister.count() - found.size
     finding.clear()
+    spec written = page.sets
+    spec given = lister.given_sets()
     _ = parallel.both_complete(
       () => {
-        for lines in made { Stdout.write(lines.text()) }
+        for at, lines in made {
+          invariant page.sets == written + sets_in(made[..at])
+
+          page.write(lines)
+        }
       },
       () => parallel.both_complete(
         () => {
           if size > 0 { lister.add_sets(edit finding, size) }
         },
         () => making.parallel_each((share, edit lines) => {
+          invariant sets_in(making[..share]) == found[..found.size * share / shares]
+
           (start, end) = (found.size * share / shares, found.size * (share + 1) / shares)
           printer.fill(edit lines, count_before + start, found[start..end])
         }),
       ),
     )
 
+    prove page.sets == written + sets_in(made)
+    prove sets_in(making) == found
+    prove lister.given_sets() == given + finding
+    prove given == (old lister).given_sets() + page.sets + sets_in(making)
     swap(edit finding, edit found)
     swap(edit making, edit made)
   }
+}
+
+spec fn sets_in(batch: [Lines]) -> [Selection] {
+  opaque
+  batch.flat_map(lines => lines.sets)
 }

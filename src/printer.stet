@@ -29,12 +29,26 @@ data Piece { start: Size, size: Size }
 pub type Lines {
   bytes: List<u8>,
   size: Size,
-  each: ProofOnly<List<List<u8>>> = proof_only([]),  // the text, cut into its lines
+  each: ProofOnly<List<List<u8>>> = proof_only([]),                // the text, cut into its lines
+  pub readonly sets: ProofOnly<List<Selection>> = proof_only([]),  // the set on each line
 }
 
 pub fn Lines.new() -> Lines { Lines { bytes: [], size: 0 } }
 
 pub fn Lines.text(self) -> [u8] { @bytes[..@size] }
+
+// Standard output, with a record for proofs of the sets whose lines have gone to it.
+pub type Page { pub readonly sets: ProofOnly<List<Selection>> = proof_only([]) }
+
+pub fn Page.new() -> Page { Page {} }
+
+pub fn Page.write(edit self, lines: Lines) {
+  claim Stdout.write(lines.text()) called
+  claim @sets == old @sets + lines.sets
+
+  Stdout.write(lines.text())
+  @sets = proof_only(@sets + lines.sets)
+}
 
 pub type Printer {
   payment: Payment,
@@ -126,7 +140,8 @@ fn add_run(edit text: List<u8>, names: [Text], first: Size) -> [Piece; pieces_pe
 pub simd fn Printer.fill(self, edit lines: Lines, count_before: Size, sets: [Selection]) {
   // The text is a line for each set, and nothing else.
   claim lines.size <= lines.bytes.size and lines.text() == lines.each.flat_map(line => line)
-  claim lines.each.size == sets.size
+  claim lines.each.size == sets.size and lines.sets == sets
+  claim lines.size > 0 or sets.is_empty()
 
   // A line names just the invoices that were added up for its total, once each.
   claim every index, set in sets {
@@ -168,6 +183,7 @@ pub simd fn Printer.fill(self, edit lines: Lines, count_before: Size, sets: [Sel
 
   lines.size = size
   lines.each = proof_only(each)
+  lines.sets = proof_only(sets)
 }
 
 spec fn label_for(number: Int) -> [u8] { signed_decimal(number) + ". " }
