@@ -130,6 +130,11 @@ pub spec fn Stream.upcoming_total(self) -> Int {
   (@band_start + ((@band.get(@taken) else 0) >> total_shift)) * @direction.sign
 }
 
+// It has ended, or its next total is this one or a later one.
+pub spec fn Stream.has_reached(self, total: Int) -> Bool {
+  @band.is_empty() or @upcoming_total() * @direction.sign >= total * @direction.sign
+}
+
 // Its cells will come out in order. That's so from when it's told where to start.
 pub spec fn Stream.is_ready(self) -> Bool {
   opaque
@@ -210,6 +215,8 @@ pub fn Stream.reset_heap(edit self, start: Int) {
     }
   }
 
+  claim @starts_from(start)
+
   sign = @direction.sign
   rows = @rows.totals[..]
   columns = @columns.totals[..]
@@ -222,6 +229,10 @@ pub fn Stream.reset_heap(edit self, start: Int) {
       @is_next_key(done, @heap.leaves()[done]) and every step in 0..columns.size {
         if @key_at(done, step) >= start { @holds_cell(done, step) }
       }
+    }
+
+    invariant every done in 0..leaf {
+      @heap.leaves()[done] == exhausted or @heap.leaves()[done] >= start
     }
 
     base = sign * rows[rows.size - 1 - leaf] - shift
@@ -240,6 +251,9 @@ fn Stream.load_band(edit self) {
     if (old self).is_in_heap(set) { @is_ahead(set) }
   }
 
+  claim (old self).heap.leaves().has(@band_start) and @taken == 0
+  claim every packed in @band { packed >= 0 and @band_start < exhausted }
+
   spec was = self
   @taken = 0
   @band_start = @next_key()
@@ -251,6 +265,8 @@ fn Stream.load_band(edit self) {
         if was.holds_cell(leaf, step) { @holds_cell(leaf, step) }
       }
     }
+
+    invariant @starts_from(@band_start)
 
     @band_width = narrower(@band_width)
     @reset_heap(@band_start)
@@ -301,6 +317,9 @@ pub fn Stream.fill_band(edit self, start: Int, width: Int) -> Bool {
   }
 
   claim every packed in @band { offset_of(packed) < width }
+  claim if (old self).starts_from(start) {
+    every packed in @band { packed >= 0 and start < exhausted }
+  }
 
   columns = @columns.totals[..]
   room = if width == 1 { Size.largest() } else { 2 * band_cells + @passed.size }
@@ -317,6 +336,10 @@ pub fn Stream.fill_band(edit self, start: Int, width: Int) -> Bool {
       }
     }
 
+    invariant if was.starts_from(start) {
+      every packed in @band { packed >= 0 and start < exhausted }
+    }
+
     if @band.size > room { return exhausted }
     var column = Int(@passed[leaf])
     base = first_total - start - columns[column]
@@ -326,6 +349,10 @@ pub fn Stream.fill_band(edit self, start: Int, width: Int) -> Bool {
         step < columns.size
           and base + columns[step] < width
           and @band.has(pack(base + columns[step], leaf, step))
+      }
+
+      invariant if was.starts_from(start) {
+        every packed in @band { packed >= 0 and start < exhausted }
       }
 
       offset = base + columns[column]
@@ -403,6 +430,7 @@ pub inline fn Stream.next_total(self) -> Int {
 pub inline fn Stream.next_cell(edit self) -> Cell {
   proved require @is_ready()
   claim @is_ready() and result.total == (old self).upcoming_total()
+  claim @has_reached(result.total)
   claim every set: Selection {
     if (old self).is_ahead(set) { @is_ahead(set) or @is_in_cell(set, result) }
   }
@@ -420,6 +448,8 @@ inline fn Stream.move_to(edit self, taken: Size) {
     if (old self).is_in_heap(set) or (old self).is_in_band(set, taken) { @is_ahead(set) }
   }
 
+  claim if taken > old @taken { @has_reached((old self).upcoming_total()) }
+
   @taken = taken
   if taken == @band.size { @load_band() }
 }
@@ -429,6 +459,7 @@ inline fn Stream.move_to(edit self, taken: Size) {
 pub inline fn Stream.next_bucket(edit self) -> Bucket {
   proved require @is_ready()
   claim @is_ready() and result.total == (old self).upcoming_total()
+  claim @has_reached(result.total + @direction.sign)
   claim every set: Selection {
     if (old self).is_ahead(set) { @is_ahead(set) or @is_in_bucket(set, result) }
   }
@@ -436,6 +467,7 @@ pub inline fn Stream.next_bucket(edit self) -> Bucket {
   total = @next_total()
   var count = u64(0), common = everything
   while not @is_finished() and @next_total() == total {
+    invariant @has_reached(total)
     invariant every set: Selection {
       if (old self).is_ahead(set) {
         @is_ahead(set) or @is_in_bucket(set, Bucket { total, count, common })

@@ -38,6 +38,11 @@ spec fn Stream.is_next_key(self, leaf: Int, key: Int) -> Bool {
       and key == @key_at(leaf, step))
 }
 
+// The heap has no cell that comes before this key.
+spec fn Stream.starts_from(self, start: Int) -> Bool {
+  every key in @heap.leaves() { key == exhausted or key >= start }
+}
+
 proof fn has_its_cell(stream: Stream, set: Selection) {
   spec leaf = stream.leaf_of(set)
   spec step = stream.step_of(set)
