@@ -153,6 +153,27 @@ test "more than a million sets are counted though none is shown" with scenarios 
   })
 }
 
+test "a fee that overflows the search's window still gives the exact count" with scenarios {
+  amounts = [
+    356579, 163926, 217975, 391992, 371852, 307893, 45207, 274120, 160575, 370249, 57186, 112235,
+    89352, 224926, 275927, 159275, 229626, 315087, 83463, 330910, 160721, 36875, 143628, 243988,
+    176529, 125460, 234177, 113678, 67712, 102754, 353971, 353722, 263222, 96426, 99332, 30930,
+    32785, 139815, 142974, 116956,
+  ]
+
+  var input = "invoice,amount\n"
+  for at, cents in amounts { input.add("L{at + 1},\"{money.format(cents)}\"\n") }
+  stdout = """
+    417,516,931,424 sets match a payment of 40,000.00 with a fee of up to 20,000.00.
+    Sets shown: 0. To see every one, use --all with no time limit.
+    No invoice is in every set, so none is certainly paid.
+
+    """
+  with_tool(() => {
+    expect run_command("- 40,000 --fee 20,000 --show 0", input: input) == CommandResult { stdout }
+  })
+}
+
 test "a name can't add a line to the output, or control the terminal" with scenarios {
   with_tool(() => {
     stdout = run_command("- 1", input: "invoice,amount\n\"A\n\u{1b}B\",1\n").stdout

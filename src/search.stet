@@ -38,6 +38,7 @@ pub type Search {
   right_common: Selection,
 }
   claim @halves.is_ready() and @halves.is_split()
+  claim @window.is_fed_by(@halves.falling)
 
   // No matching set is lost along the way.
   claim every set: Selection {
