@@ -80,9 +80,6 @@ fn print_few(edit listing: Listing, printer: Printer, wanted: Size, deadline: De
 
   var sets = List<Selection>(), lines = Lines.new(), page = Page.new()
   while listing.count() < wanted and not listing.is_finished() and not deadline.is_past() {
-    invariant every set: Selection { listing.is_match(set) == (old listing).is_match(set) }
-    invariant listing.given_sets() == (old listing).given_sets() + page.sets
-
     count_before = listing.count()
     sets.clear()
     listing.add_sets(edit sets, min(wanted - count_before, batch_size(printer)))
@@ -109,7 +106,6 @@ fn print_many<T: Lister>(
   loop {
     invariant making.size == shares and made.size == shares
     invariant every lines in made { lines.text().size > 0 or lines.sets.is_empty() }
-    invariant every set: Selection { lister.is_match(set) == (old lister).is_match(set) }
     invariant lister.given_sets() == (old lister).given_sets() + page.sets + sets_in(made) + found
 
     is_over = lister.is_finished() or deadline.is_past()

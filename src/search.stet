@@ -117,7 +117,6 @@ pub fn Search.step(edit self) {
 
     left = @halves.rising.next_bucket()
     @count += left.count * @window.sets
-    prove left.count == 0 or @window.sets == 0 or @count > 0
 
     @left_common &= left.common
   }

@@ -63,7 +63,6 @@ pub inline fn Window.admit(edit self, edit falling: Stream) -> Bucket {
 
   spec before = falling
   bucket = falling.next_bucket()
-  prove advanced(before) is some((taken, rest)) and taken == bucket and identical(rest, falling)
   proof if @replay is some(stream) {
     gives_one_more(stream, @buckets[@stored.size..], before, bucket, falling)
   }

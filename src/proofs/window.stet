@@ -38,7 +38,6 @@ proof fn gives_one_more(
 
   if buckets.size > 0 and advanced(stream) is some((_, rest)) {
     gives_one_more(rest, buckets[1..], middle, last, end)
-    prove (buckets + [last])[1..] == buckets[1..] + [last]
   }
 }
 
