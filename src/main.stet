@@ -1,4 +1,4 @@
-// which-paid FILE PAYMENT [--fee AMOUNT]
+// which-paid FILE PAYMENT [OPTIONS]
 //
 // Prints the sets of open invoices that add up to a payment, and the invoices that are in them all.
 import cli
@@ -9,9 +9,9 @@ import ./group { Selection }
 import ./invoices { BadLine, Invoice, amounts_of }
 import ./money { Amount }
 import ./output { Printed }
-import ./payment { Payment }
 import ./report
 import ./subsets { has }
+import ./terms { Terms }
 import ./verdict
 
 const exit_matched = 0
@@ -27,12 +27,15 @@ data Options {
   file: cli.FileOrDash,   // CSV with the columns invoice and amount, or - for standard input
   payment: Received,      // the amount that arrived
   fee: Fee?,              // the most that may have been kept back from the payment
+  exact_fee: Fee?,        // just what was kept back, if you know it
   show: Size = 20,        // how many sets to print, though all of them are counted
   all: Bool,              // print every set
   time_limit: Duration?,  // give up after this long, such as 30s, and call nothing certain
-}
+} where fee is none or exact_fee is none, "give --fee or --exact-fee, but not both"
 
-Options is cli.Cli { file as "FILE", payment as "PAYMENT", fee as "--fee AMOUNT" }
+Options is cli.Cli {
+  file as "FILE", payment as "PAYMENT", fee as "--fee AMOUNT", exact_fee as "--exact-fee AMOUNT"
+}
 
 fn main() -> u8 {
   options = cli.read<Options>("which-paid") catch e { return cli.report(e) }
@@ -46,7 +49,11 @@ fn main() -> u8 {
 }
 
 fn match_payment(open: [Invoice], options: Options) -> u8 {
-  spec asked = Payment { amount: options.payment.cents, max_fee: options.fee?.cents else 0 }
+  spec asked = Terms {
+    amount: options.payment.cents,
+    max_fee: (options.exact_fee else options.fee)?.cents else 0,
+    is_fee_exact: options.exact_fee is not none,
+  }
 
   // An invoice is reported as certainly paid only if every matching set has it.
   claim before report.summary(outcome, reported, _, listed) {
@@ -74,16 +81,21 @@ fn match_payment(open: [Invoice], options: Options) -> u8 {
   // It doesn't give up unless it was given a time limit.
   claim if options.time_limit is none { result != exit_unfinished }
 
-  payment = Payment { amount: options.payment.cents, max_fee: options.fee?.cents else 0 }
+  terms = Terms {
+    amount: options.payment.cents,
+    max_fee: (options.exact_fee else options.fee)?.cents else 0,
+    is_fee_exact: options.exact_fee is not none,
+  }
+
   deadline = Deadline.new(options.time_limit)
   wanted = if options.all { Size.largest() } else { options.show }
   Printed { count: shown, halves, progress, .. } =
-    take output.print_sets(open, payment, wanted, deadline)
+    take output.print_sets(open, terms, wanted, deadline)
   amounts = open.map(invoice => invoice.amount)
-  outcome = verdict.reach(amounts, payment, halves, progress, deadline)
+  outcome = verdict.reach(amounts, terms.sought(), halves, progress, deadline)
 
   if shown > 0 { Console.print("") }
-  for line in report.summary(outcome, payment, shown, open) { Console.print(line) }
+  for line in report.summary(outcome, terms, shown, open) { Console.print(line) }
   if not outcome.is_finished { return exit_unfinished }
   if outcome.count > 0 { exit_matched } else { exit_no_match }
 }

@@ -337,3 +337,41 @@ test "a reader that goes away ends the tool with 141" with scenarios {
     expect process.wait_for_exit(1m) == 141
   })
 }
+
+test "an exact fee rules out the sets with a smaller one" with scenarios {
+  stdout = """
+    1. A3 + A5 = 1,325.00, less a fee of 25.00
+
+    1 set matches a payment of 1,300.00 with a fee of exactly 25.00.
+    Certainly paid (in every set):
+      A3  1,000.00
+      A5    325.00
+
+    """
+  with_tool(() => {
+    expect run_command("open.csv 1300 --exact-fee 25") == CommandResult { stdout }
+    expect run_command("open.csv 1300 --exact-fee 0") == run_command("open.csv 1300")
+  })
+}
+
+test "the largest payment can have the largest exact fee" with scenarios {
+  most = "9,999,999,999.99"
+  input = "invoice,amount\nA,\"{most}\"\nB,\"{most}\"\n"
+  with_tool(() => {
+    expect run_command("- {most} --exact-fee {most}", input: input).stdout.lines()[0]
+      == "1. A + B = 19,999,999,999.98, less a fee of {most}"
+  })
+}
+
+test "an exact fee is refused if it's negative, or comes with --fee" with scenarios {
+  (options, message) = each(
+    ("--exact-fee=-1", "can't be negative"),
+    ("--fee 25 --exact-fee 25", "give --fee or --exact-fee, but not both"),
+    ("--exact-fee 0 --fee 0", "give --fee or --exact-fee, but not both"),
+  )
+
+  with_tool(() => {
+    run = run_command("open.csv 1300 {options}")
+    expect run.exit_code == 2 and run.stdout.is_empty() and run.stderr.contains(message)
+  })
+}

@@ -6,9 +6,9 @@ import ./halves { Halves }
 import ./invoices { Invoice, amounts_of }
 import ./join { Join }
 import ./listing { Lister, Listing }
-import ./payment { Payment }
 import ./printer { Lines, Page, Printer }
 import ./search { Progress }
+import ./terms { Terms }
 
 // The most that a batch of lines can come to. They're usually about half as long.
 const batch_bytes = 2 * 1024 * 1024
@@ -22,20 +22,21 @@ const min_invoices_for_threads = 16
 // What was printed, and what's left for a search to go on with.
 pub data Printed { count: Size, page: Page, progress: Progress, halves: Halves }
 
-pub fn print_sets(open: [Invoice], payment: Payment, wanted: Size, deadline: Deadline) -> Printed {
+pub fn print_sets(open: [Invoice], terms: Terms, wanted: Size, deadline: Deadline) -> Printed {
   claim result.halves.is_split() and result.halves.amounts == amounts_of(open)
-  claim result.progress.is_true_of(amounts_of(open), payment)
+  claim result.progress.is_true_of(amounts_of(open), terms.sought())
   claim result.count == result.page.sets.size
 
   // With no time limit, it only leaves a set out if it has printed as many as were wanted.
   claim every set: Selection {
-    if deadline.time is none and payment.is_met_by(amounts_of(open), set) {
+    if deadline.time is none and terms.is_met_by(amounts_of(open), set) {
       result.page.sets.has(set) or result.count >= wanted
     }
   }
 
+  payment = terms.sought()
   halves = Halves.new(open.map(invoice => invoice.amount))
-  printer = Printer.new(open, payment)
+  printer = Printer.new(open, terms)
   is_short = wanted <= batch_size(printer) or open.size < min_invoices_for_threads
   if not is_short and join.suits(halves, payment) {
     var joined = Join.new(halves, payment.amount)

@@ -7,8 +7,8 @@ part proofs/printer
 import ./group { Selection, max_invoices }
 import ./invoices { Invoice }
 import ./money { Cents }
-import ./payment { Payment }
 import ./subsets { has, total_of }
+import ./terms { Terms }
 
 const run_size = 4
 const pieces_per_run = 1 << run_size
@@ -51,7 +51,7 @@ pub fn Page.write(edit self, lines: Lines) {
 }
 
 pub type Printer {
-  payment: Payment,
+  terms: Terms,
   amounts: List<Cents>,
   runs: List<[Piece; pieces_per_run]>,
   text: List<u8>,  // the pieces, and then a spare block
@@ -83,10 +83,10 @@ spec fn joined(names: [Text], set: Selection) -> [u8] {
   all[..max(all.size - separator.size, 0)]
 }
 
-pub fn Printer.new(open: [Invoice], payment: Payment) -> Printer {
+pub fn Printer.new(open: [Invoice], terms: Terms) -> Printer {
   require open.size <= max_invoices
 
-  claim result.payment == payment and result.names.size == open.size
+  claim result.terms == terms and result.names.size == open.size
   claim every position, invoice in open {
     result.names[position] == invoice.printed_name() and result.amounts[position] == invoice.amount
   }
@@ -107,7 +107,7 @@ pub fn Printer.new(open: [Invoice], payment: Payment) -> Printer {
   text.grow_by(block_size, 0)
   amounts = open.map(invoice => invoice.amount)
   longest_line = names.sum(name => name.size + separator.size) + room_for_numbers
-  Printer { payment, amounts, runs, text, longest_line, names: proof_only(names) }
+  Printer { terms, amounts, runs, text, longest_line, names: proof_only(names) }
 }
 
 // Adds a piece to the text for each subset of the run of names that starts at `first`.
@@ -146,7 +146,7 @@ pub simd fn Printer.fill(self, edit lines: Lines, count_before: Size, sets: [Sel
   // A line names just the invoices that were added up for its total, once each.
   claim every index, set in sets {
     total = total_of(@amounts, set)
-    0 <= total - @payment.amount <= @payment.max_fee
+    @terms.is_met_by(@amounts, set)
       and lines.each[index]
         == label_for(count_before + index + 1) + joined(@names, set) + @ending(total)
   }
@@ -161,7 +161,7 @@ pub simd fn Printer.fill(self, edit lines: Lines, count_before: Size, sets: [Sel
     invariant each.size == index and label.text() == label_for(count_before + index + 1)
     invariant ending_total == 0 or ending.text() == @ending(ending_total)
 
-    answer = @payment.check(@amounts, set) else panic("the search found a set that doesn't add up")
+    answer = @terms.check(@amounts, set) else panic("the search found a set that doesn't add up")
 
     // A payment is more than zero, so the first line always works its ending out.
     if answer.total != ending_total {
@@ -267,7 +267,7 @@ inline fn Printer.put_names(self, edit out: [u8], start: Size, set: Selection) -
 }
 
 fn Printer.ending(self, total: Int) -> Text {
-  fee = total - @payment.amount
+  fee = total - @terms.amount
   fee_note = if fee == 0 { "" } else { ", less a fee of {money.format(fee)}" }
   " = {money.format(total)}{fee_note}\n"
 }

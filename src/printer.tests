@@ -12,11 +12,11 @@ fn plain_name(name: Str) -> Text {
 }
 
 // The plain way to write a line.
-fn plain_line(number: Int, set: Selection, open: [Invoice], payment: Payment) -> Text {
+fn plain_line(number: Int, set: Selection, open: [Invoice], terms: Terms) -> Text {
   chosen = group.positions(set).map(position => open[position])
   names = chosen.map(invoice => plain_name(invoice.name))
   total = chosen.sum(invoice => Int(invoice.amount))
-  fee = total - payment.amount
+  fee = total - terms.amount
   fee_note = if fee == 0 { "" } else { ", less a fee of {money.format(fee)}" }
   "{number}. {names.join(" + ")} = {money.format(total)}{fee_note}\n"
 }
@@ -29,15 +29,15 @@ test "lines are the same as when their names are joined one by one" (seed: u64, 
     Invoice { name, amount: 1 + rng.below(2) }
   })
 
-  payment = Payment { amount: 1, max_fee: 200 }
+  terms = Terms { amount: 1, max_fee: 200 }
   sets = List.filled_by(4, _ => {
     var set = u64(1) << rng.below(open.size)
     for _ in 0..rng.below(2 * open.size) { set |= u64(1) << rng.below(open.size) }
     set
   })
 
-  expected = List.filled_by(sets.size, i => plain_line(before + i + 1, sets[i], open, payment))
-  printer = Printer.new(open, payment)
+  expected = List.filled_by(sets.size, i => plain_line(before + i + 1, sets[i], open, terms))
+  printer = Printer.new(open, terms)
   var lines = Lines.new()
   printer.fill(edit lines, 999_998, sets + sets)
   printer.fill(edit lines, before, sets)

@@ -2,12 +2,12 @@
 import unicode
 import ./invoices { Invoice }
 import ./money
-import ./payment { Payment }
+import ./terms { Terms }
 import ./verdict { Verdict }
 
 // Returns the lines that follow the sets, of which `shown` were printed.
-pub fn summary(outcome: Verdict, received: Payment, shown: Size, open: [Invoice]) -> List<Text> {
-  payment = describe(received)
+pub fn summary(outcome: Verdict, terms: Terms, shown: Size, open: [Invoice]) -> List<Text> {
+  payment = describe(terms)
   count = "{max(outcome.count, u64(shown))}".with_commas()
   if not outcome.is_finished {
     return [
@@ -39,12 +39,10 @@ fn paid_lines(paid: [Size], open: [Invoice]) -> List<Text> {
   lines
 }
 
-fn describe(payment: Payment) -> Text {
-  fee_note = if payment.max_fee == 0 {
-    ""
-  } else {
-    " with a fee of up to {money.format(payment.max_fee)}"
-  }
+fn describe(terms: Terms) -> Text {
+  payment = "a payment of {money.format(terms.amount)}"
+  if terms.max_fee == 0 { return payment }
 
-  "a payment of {money.format(payment.amount)}{fee_note}"
+  bound = if terms.is_fee_exact { "exactly" } else { "up to" }
+  "{payment} with a fee of {bound} {money.format(terms.max_fee)}"
 }

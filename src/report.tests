@@ -1,4 +1,5 @@
 import ./halves { Halves }
+import ./payment { Payment }
 import ./printer { Lines, Printer }
 import ./search { Progress, Search }
 
@@ -11,7 +12,7 @@ test "whatever characters a name has, the summary writes it as its set's line do
 
   open = [Invoice { name: "{name}>", amount: 100 }]
   var lines = Lines.new()
-  Printer.new(open, Payment { amount: 100 }).fill(edit lines, 0, [1])
+  Printer.new(open, Terms { amount: 100 }).fill(edit lines, 0, [1])
   in_set = lines.text().utf8()?.strip_prefix("1. ")?.strip_suffix(" = 1.00\n")
   in_summary = paid_lines([0], open)[1..].join("\n")
   expect in_set is some(written) and in_summary == "  {written}  1.00"
@@ -21,6 +22,6 @@ test "when time runs out, the sets that were printed count as found" {
   payment = Payment { amount: 100 }
   search = Search.new(Halves.new([100, 100]), payment, Progress { left_total: 0, count: 1200 })
   (shown, found) = each((3, "1,200"), (1500, "1,500"))
-  expect summary(Verdict.of(search), payment, shown, [])[0]
+  expect summary(Verdict.of(search), Terms { amount: 100 }, shown, [])[0]
     == "Time ran out. Sets found so far for a payment of 1.00: {found}."
 }
