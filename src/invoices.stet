@@ -47,18 +47,22 @@ pub fn Problem.message(self) -> Text {
   }
 }
 
-pub fn parse(text: Str) -> List<Invoice> {
-  claim if succeeds { result.size <= max_invoices }
+// What the options ask of the file.
+pub data Reading {
+  any_size: Bool = false,  // The caller will see to the limit, once it has left some invoices out.
+}
 
-  read_rows(csv.repair(text, ',', csv.Leniency {
-    trim_around_quotes: true,
-  })) catch csv.ParseError(e) {
+pub fn parse(text: Str, reading: Reading = Reading {}) -> List<Invoice> {
+  claim if succeeds and not reading.any_size { result.size <= max_invoices }
+
+  strict = csv.repair(text, ',', csv.Leniency { trim_around_quotes: true })
+  read_rows(strict, reading) catch csv.ParseError(e) {
     fail BadLine { line: e.line, problem: :not_csv(e.kind) }
   }
 }
 
-fn read_rows(text: Str) -> List<Invoice> {
-  claim if succeeds { result.size <= max_invoices }
+fn read_rows(text: Str, reading: Reading) -> List<Invoice> {
+  claim if succeeds and not reading.any_size { result.size <= max_invoices }
 
   var reader = csv.reader(text, ',')
   if not next_filled_row(edit reader) { fail bad_line(reader, :missing_column) }
@@ -79,7 +83,7 @@ fn read_rows(text: Str) -> List<Invoice> {
 
     amount =
       money.parse(unicode.trim(reader.row[amount_column])) else fail bad_line(reader, :bad_amount)
-    if invoices.size == max_invoices { fail bad_line(reader, :too_many) }
+    if invoices.size == max_invoices and not reading.any_size { fail bad_line(reader, :too_many) }
     if may_be_split(reader.row, amount_column) { fail bad_line(reader, :split_amount) }
 
     // Every control character is printed alike, which can hide the only difference of two names.
@@ -119,7 +123,7 @@ fn may_be_split(row: [Text], amount_column: Size) -> Bool {
 
 // Names have the same key if they differ only in case, in the kind or width of their gaps, or in
 // characters that can't be seen, which pasted text often brings with it.
-fn key_of(name: Str) -> Text {
+pub fn key_of(name: Str) -> Text {
   var seen = ""
   for char in name.chars {
     is_unseen = unicode.is_default_ignorable(char) or char.is_unsafe_to_print()

@@ -6,7 +6,8 @@ import io
 import system
 import ./deadline { Deadline }
 import ./group { Selection }
-import ./invoices { BadLine, Invoice, amounts_of }
+import ./invoices { BadLine, amounts_of }
+import ./known { Considered, Known, Refusal }
 import ./money { Amount }
 import ./output { Printed }
 import ./report
@@ -28,27 +29,35 @@ data Options {
   payment: Received,      // the amount that arrived
   fee: Fee?,              // the most that may have been kept back from the payment
   exact_fee: Fee?,        // just what was kept back, if you know it
+  without: List<Text>,    // leave out this invoice
   show: Size = 20,        // how many sets to print, though all of them are counted
   all: Bool,              // print every set
   time_limit: Duration?,  // give up after this long, such as 30s, and call nothing certain
 } where fee is none or exact_fee is none, "give --fee or --exact-fee, but not both"
 
 Options is cli.Cli {
-  file as "FILE", payment as "PAYMENT", fee as "--fee AMOUNT", exact_fee as "--exact-fee AMOUNT"
+  file as "FILE",
+  payment as "PAYMENT",
+  fee as "--fee AMOUNT",
+  exact_fee as "--exact-fee AMOUNT",
+  without as "--without INVOICE"
 }
 
 fn main() -> u8 {
   options = cli.read<Options>("which-paid") catch e { return cli.report(e) }
   bytes = io.reader_or_stdin(options.file.path()).read_all() catch e { return refuse("{e}") }
   text = bytes.utf8() else return refuse("the invoices have to be saved as UTF-8 text")
-  open = invoices.parse(text) catch BadLine(e) {
+  said = Known { without: options.without }
+  ledger = invoices.parse(text, said.reading()) catch BadLine(e) {
     return refuse("line {e.line}: {e.problem.message()}")
   }
 
-  match_payment(open, options)
+  considered = said.narrow(ledger) catch Refusal(e) { return refuse(e.message()) }
+  match_payment(considered, options)
 }
 
-fn match_payment(open: [Invoice], options: Options) -> u8 {
+fn match_payment(considered: Considered, options: Options) -> u8 {
+  spec all_amounts = amounts_of(considered.open)
   spec asked = Terms {
     amount: options.payment.cents,
     max_fee: (options.exact_fee else options.fee)?.cents else 0,
@@ -57,8 +66,8 @@ fn match_payment(open: [Invoice], options: Options) -> u8 {
 
   // An invoice is reported as certainly paid only if every matching set has it.
   claim before report.summary(outcome, reported, _, listed) {
-    reported == asked and listed == open and every set: Selection {
-      if asked.is_met_by(amounts_of(open), set) {
+    reported == asked and listed == considered.open and every set: Selection {
+      if asked.is_met_by(all_amounts, set) {
         every position in outcome.certainly_paid() { has(set, position) }
       }
     }
@@ -67,7 +76,7 @@ fn match_payment(open: [Invoice], options: Options) -> u8 {
   // With --all and no time limit, every matching set is printed, unless 2^56 already have been.
   claim any output.print_sets returned printed {
     every set: Selection {
-      if options.all and options.time_limit is none and asked.is_met_by(amounts_of(open), set) {
+      if options.all and options.time_limit is none and asked.is_met_by(all_amounts, set) {
         printed.page.sets.has(set) or printed.page.sets.size >= 1 << 56
       }
     }
@@ -75,12 +84,13 @@ fn match_payment(open: [Invoice], options: Options) -> u8 {
 
   // It says that no set matches only if none does.
   claim every set: Selection {
-    not (result == exit_no_match and asked.is_met_by(amounts_of(open), set))
+    not (result == exit_no_match and asked.is_met_by(all_amounts, set))
   }
 
   // It doesn't give up unless it was given a time limit.
   claim if options.time_limit is none { result != exit_unfinished }
 
+  open = considered.open
   terms = Terms {
     amount: options.payment.cents,
     max_fee: (options.exact_fee else options.fee)?.cents else 0,
@@ -95,6 +105,7 @@ fn match_payment(open: [Invoice], options: Options) -> u8 {
   outcome = verdict.reach(amounts, terms.sought(), halves, progress, deadline)
 
   if shown > 0 { Console.print("") }
+  if considered.out_of is some(size) { Console.print(report.considered_line(open.size, size)) }
   for line in report.summary(outcome, terms, shown, open) { Console.print(line) }
   if not outcome.is_finished { return exit_unfinished }
   if outcome.count > 0 { exit_matched } else { exit_no_match }

@@ -375,3 +375,47 @@ test "an exact fee is refused if it's negative, or comes with --fee" with scenar
     expect run.exit_code == 2 and run.stdout.is_empty() and run.stderr.contains(message)
   })
 }
+
+test "--without leaves invoices out, however their names are typed" with scenarios {
+  stdout = """
+    1. A2 = 300.00
+
+    Invoices considered: 3 of 5.
+    1 set matches a payment of 300.00 with a fee of up to 25.00.
+    Certainly paid (in every set):
+      A2  300.00
+
+    """
+  with_tool(() => {
+    expect run_command("open.csv 300 --fee 25 --without a1 --without ' A\u{200b}5' --without A1")
+      == CommandResult { stdout }
+    expect run_command("open.csv 300 --without A1 --without A6") == refusal("no such invoice: A6")
+  })
+}
+
+// Returns a file of invoices N1, N2 and so on, each for that many dollars.
+fn numbered_invoices(count: Size) -> Text {
+  "invoice,amount\n" + List.filled_by(count, i => "N{i + 1},{i + 1}\n").join("")
+}
+
+test "the limit of 64 counts the invoices that are considered" with scenarios {
+  input = numbered_invoices(66)
+  with_tool(() => {
+    expect run_command("- 0.50 --without N1 --without N2", input: input) == CommandResult {
+      exit_code: 1,
+      stdout: "Invoices considered: 64 of 66.\nNo set of invoices matches a payment of 0.50.\n",
+    }
+
+    expect run_command("- 3 --without N1", input: input)
+      == refusal("there are more than 64 invoices to consider (65)")
+    expect run_command("- 3", input: input + "N67,bad\n")
+      == refusal("line 66: there are more than 64 invoices")
+  })
+}
+
+test "a row that's left out is still checked" with scenarios {
+  with_tool(() => {
+    expect run_command("- 1 --without B", input: "invoice,amount\nA,1\nB,2\nb,3\n")
+      == refusal("line 4: this invoice is already on line 3")
+  })
+}

@@ -5,6 +5,10 @@ import ./money
 import ./terms { Terms }
 import ./verdict { Verdict }
 
+pub fn considered_line(count: Size, out_of: Size) -> Text {
+  "Invoices considered: {count} of {out_of.with_commas()}."
+}
+
 // Returns the lines that follow the sets, of which `shown` were printed.
 pub fn summary(outcome: Verdict, terms: Terms, shown: Size, open: [Invoice]) -> List<Text> {
   payment = describe(terms)

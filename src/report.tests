@@ -25,3 +25,5 @@ test "when time runs out, the sets that were printed count as found" {
   expect summary(Verdict.of(search), Terms { amount: 100 }, shown, [])[0]
     == "Time ran out. Sets found so far for a payment of 1.00: {found}."
 }
+
+expect considered_line(4, 1200) == "Invoices considered: 4 of 1,200."

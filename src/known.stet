@@ -1,0 +1,45 @@
+// Narrows the whole ledger down to the invoices to consider, by what the user knows of them.
+import ./group { max_invoices }
+import ./invoices { Invoice, Reading, key_of }
+
+// The names are as the user gave them.
+pub data Known { without: List<Text> = [] }
+
+pub data Considered {
+  open: List<Invoice>,
+  out_of: Size?,  // how many the ledger has, if the user said anything of them
+}
+
+pub type Refusal = no_such_invoice(name: Text) | too_many(count: Size)
+
+pub fn Refusal.message(self) -> Text {
+  match self {
+    :no_such_invoice(name) => "no such invoice: {name}"
+    :too_many(count) =>
+      "there are more than {max_invoices} invoices to consider ({count.with_commas()})"
+  }
+}
+
+fn Known.is_nothing(self) -> Bool { self == Known {} }
+
+pub fn Known.reading(self) -> Reading { Reading { any_size: not @is_nothing() } }
+
+pub fn Known.narrow(self, ledger: [Invoice]) -> Considered {
+  claim if succeeds { result.open.size <= max_invoices }
+
+  names = keys_of(ledger.map(invoice => invoice.name))
+  for name in @without {
+    if not names.has(key_of(name)) { fail Refusal.no_such_invoice(name) }
+  }
+
+  open = @not_ruled_out(ledger)
+  if open.size > max_invoices { fail Refusal.too_many(open.size) }
+  Considered { open, out_of: if @is_nothing() { none } else { ledger.size } }
+}
+
+fn Known.not_ruled_out(self, ledger: [Invoice]) -> List<Invoice> {
+  without = keys_of(@without)
+  ledger.filter(invoice => not without.has(key_of(invoice.name)))
+}
+
+fn keys_of(names: [Text]) -> Set<Text> { Set.of(names.map(name => key_of(name))) }
