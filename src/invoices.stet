@@ -1,6 +1,7 @@
 // Reads the list of open invoices, which is CSV with the columns "invoice" and "amount".
 import csv
 import printf
+import time { Date }
 import unicode
 import ./group { max_invoices }
 import ./money { Cents }
@@ -8,7 +9,8 @@ import ./money { Cents }
 // From 100,000.00 up, two cells such as 850,320 are taken for an amount and something else.
 const split_limit = 10_000_000
 
-pub data Invoice { name: Text, amount: Cents }
+// The payer and the date are none if they're blank, or their column wasn't read.
+pub data Invoice { name: Text, amount: Cents, payer: Text? = none, date: Date? = none }
 
 // The name as the sets and the summary show it. Quotes keep a plus sign in it from looking like the
 // one between two names.
@@ -30,6 +32,8 @@ pub type Problem =
   | too_many
   | split_amount
   | printed_alike(first_line: Size)
+  | not_one_column(name: Text)
+  | bad_date
 
 pub fn Problem.message(self) -> Text {
   match self {
@@ -44,12 +48,16 @@ pub fn Problem.message(self) -> Text {
     :split_amount => "the amount may be split at a comma "
       + "(quote the whole amount, or write the small one with its cents)"
     :printed_alike(first_line) => "this name would be printed like the one on line {first_line}"
+    :not_one_column(name) => "expected the heading to have the column {name} just once"
+    :bad_date => "the date must be a real day, written as 2026-11-30"
   }
 }
 
 // What the options ask of the file.
 pub data Reading {
   any_size: Bool = false,  // The caller will see to the limit, once it has left some invoices out.
+  payers: Bool = false,
+  dates: Bool = false,
 }
 
 pub fn parse(text: Str, reading: Reading = Reading {}) -> List<Invoice> {
@@ -68,6 +76,8 @@ fn read_rows(text: Str, reading: Reading) -> List<Invoice> {
   if not next_filled_row(edit reader) { fail bad_line(reader, :missing_column) }
   width = reader.row.size
   (name_column, amount_column) = (find_column(reader, "invoice"), find_column(reader, "amount"))
+  payer_column = column_if(reading.payers, reader, "payer")
+  date_column = column_if(reading.dates, reader, "date")
 
   var invoices = List<Invoice>(), first_lines = Map<Text, Size>(), printed_lines = Map<Text, Size>()
   while next_filled_row(edit reader) {
@@ -87,9 +97,14 @@ fn read_rows(text: Str, reading: Reading) -> List<Invoice> {
     if may_be_split(reader.row, amount_column) { fail bad_line(reader, :split_amount) }
 
     // Every control character is printed alike, which can hide the only difference of two names.
-    invoice = Invoice { name, amount }
+    var invoice = Invoice { name, amount }
     if printed_lines.put(key_of(invoice.printed_name()), reader.line) is some(line) {
       fail bad_line(reader, :printed_alike(line))
+    }
+
+    if payer_column is some(column) { invoice.payer = unless_blank(reader.row[column]) }
+    if date_column is some(column) and unless_blank(reader.row[column]) is some(date) {
+      invoice.date = Date.parse(date) else fail bad_line(reader, :bad_date)
     }
 
     invoices.push(invoice)
@@ -112,6 +127,16 @@ fn find_column(reader: csv.Reader, name: Text) -> Size {
   names = reader.row.map(cell => unicode.trim(cell).lower_ascii())
   if names.count(other => other == name) > 1 { fail bad_line(reader, :not_csv(:duplicate_column)) }
   names.find(name) else fail bad_line(reader, :missing_column)
+}
+
+// Finds a column that only an option needs.
+fn column_if(is_needed: Bool, reader: csv.Reader, name: Text) -> Size? {
+  if not is_needed { return none }
+  find_column(reader, name) catch BadLine(_) { fail bad_line(reader, :not_one_column(name)) }
+}
+
+fn unless_blank(cell: Str) -> Text? {
+  if key_of(cell).is_empty() { none } else { unicode.trim(cell) }
 }
 
 // A row that leaves out both the quotes around 1,250.00 and a later cell still has the right width.

@@ -184,3 +184,42 @@ test "damaged text is read or refused, with no panic" (position: u8, new_byte: u
   if new_byte is some(byte) { bytes[index] = byte } else { bytes.truncate(index) }
   _ = parse(bytes.utf8_lossy()) catch BadLine(_) { return }
 }
+
+const every_column = Reading { payers: true, dates: true }
+
+test "a payer and a date are read only when they're asked for" {
+  text = "Payer,invoice,amount, DATE\nAcme ,A,1,\u{a0}2028-02-29\n"
+  expect parse(text, every_column)
+    == [Invoice { name: "A", amount: 100, payer: "Acme", date: Date.of(2028, 2, 29) }]
+  expect parse(text) == [Invoice { name: "A", amount: 100 }]
+}
+
+test "a payer or a date with nothing to see is unknown" {
+  blank = each("", " ", "\u{a0}", "\u{200b}")
+  expect parse("invoice,amount,payer,date\nA,1,{blank},{blank}\n", every_column)
+    == [Invoice { name: "A", amount: 100 }]
+}
+
+test "a date that isn't a real day, or has another form, is refused" {
+  date = each(
+    "2026-02-29",
+    "2100-02-29",
+    "2026-11-31",
+    "2026-13-01",
+    "2026-11-00",
+    "2026-11-3",
+    "11/30/2026",
+    "2026/11/30",
+    "20261130",
+    "26-11-30",
+    "+026-11-30",
+    "2026-+1-30",
+    "2026-11-30 09:00",
+    "2026-W48-1",
+  )
+
+  expect parse("invoice,amount,date\nA,1,\nB,1,{date}\n", Reading { dates: true }) fails BadLine {
+    line: 3,
+    problem: :bad_date,
+  }
+}

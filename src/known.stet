@@ -1,19 +1,21 @@
 // Narrows the whole ledger down to the invoices to consider, by what the user knows of them.
+import time { Date }
 import ./group { max_invoices }
 import ./invoices { Invoice, Reading, key_of }
 
 // The names are as the user gave them.
-pub data Known { without: List<Text> = [] }
+pub data Known { payers: List<Text> = [], through: Date? = none, without: List<Text> = [] }
 
 pub data Considered {
   open: List<Invoice>,
   out_of: Size?,  // how many the ledger has, if the user said anything of them
 }
 
-pub type Refusal = no_such_invoice(name: Text) | too_many(count: Size)
+pub type Refusal = no_such_payer(name: Text) | no_such_invoice(name: Text) | too_many(count: Size)
 
 pub fn Refusal.message(self) -> Text {
   match self {
+    :no_such_payer(name) => "no such payer: {name}"
     :no_such_invoice(name) => "no such invoice: {name}"
     :too_many(count) =>
       "there are more than {max_invoices} invoices to consider ({count.with_commas()})"
@@ -22,10 +24,21 @@ pub fn Refusal.message(self) -> Text {
 
 fn Known.is_nothing(self) -> Bool { self == Known {} }
 
-pub fn Known.reading(self) -> Reading { Reading { any_size: not @is_nothing() } }
+pub fn Known.reading(self) -> Reading {
+  Reading {
+    any_size: not @is_nothing(),
+    payers: not @payers.is_empty(),
+    dates: @through is not none,
+  }
+}
 
 pub fn Known.narrow(self, ledger: [Invoice]) -> Considered {
   claim if succeeds { result.open.size <= max_invoices }
+
+  payers = keys_of(ledger.filter_map(invoice => invoice.payer))
+  for name in @payers {
+    if not payers.has(key_of(name)) { fail Refusal.no_such_payer(name) }
+  }
 
   names = keys_of(ledger.map(invoice => invoice.name))
   for name in @without {
@@ -38,8 +51,13 @@ pub fn Known.narrow(self, ledger: [Invoice]) -> Considered {
 }
 
 fn Known.not_ruled_out(self, ledger: [Invoice]) -> List<Invoice> {
-  without = keys_of(@without)
-  ledger.filter(invoice => not without.has(key_of(invoice.name)))
+  (payers, without) = (keys_of(@payers), keys_of(@without))
+  ledger.filter(invoice => {
+    is_anothers =
+      not @payers.is_empty() and invoice.payer is some(payer) and not payers.has(key_of(payer))
+    is_too_new = @through is some(last_day) and invoice.date is some(date) and date > last_day
+    not (is_anothers or is_too_new or without.has(key_of(invoice.name)))
+  })
 }
 
 fn keys_of(names: [Text]) -> Set<Text> { Set.of(names.map(name => key_of(name))) }

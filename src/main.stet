@@ -4,6 +4,7 @@
 import cli
 import io
 import system
+import time { Date }
 import ./deadline { Deadline }
 import ./group { Selection }
 import ./invoices { BadLine, amounts_of }
@@ -25,13 +26,15 @@ type Fee = Amount where it.cents >= 0, "can't be negative"
 
 // Finds which open invoices add up to a payment.
 data Options {
-  file: cli.FileOrDash,   // CSV with the columns invoice and amount, or - for standard input
-  payment: Received,      // the amount that arrived
-  fee: Fee?,              // the most that may have been kept back from the payment
-  exact_fee: Fee?,        // just what was kept back, if you know it
-  without: List<Text>,    // leave out this invoice
-  show: Size = 20,        // how many sets to print, though all of them are counted
-  all: Bool,              // print every set
+  file: cli.FileOrDash,  // CSV with the columns invoice and amount, or - for standard input
+  payment: Received,  // the amount that arrived
+  fee: Fee?,  // the most that may have been kept back from the payment
+  exact_fee: Fee?,  // just what was kept back, if you know it
+  payer: List<Text>,  // leave out invoices whose payer column names someone else
+  through: Date?,  // leave out invoices whose date column is after this day, such as 2026-11-30
+  without: List<Text>,  // leave out this invoice
+  show: Size = 20,  // how many sets to print, though all of them are counted
+  all: Bool,  // print every set
   time_limit: Duration?,  // give up after this long, such as 30s, and call nothing certain
 } where fee is none or exact_fee is none, "give --fee or --exact-fee, but not both"
 
@@ -40,6 +43,8 @@ Options is cli.Cli {
   payment as "PAYMENT",
   fee as "--fee AMOUNT",
   exact_fee as "--exact-fee AMOUNT",
+  payer as "--payer NAME",
+  through as "--through DATE",
   without as "--without INVOICE"
 }
 
@@ -47,7 +52,7 @@ fn main() -> u8 {
   options = cli.read<Options>("which-paid") catch e { return cli.report(e) }
   bytes = io.reader_or_stdin(options.file.path()).read_all() catch e { return refuse("{e}") }
   text = bytes.utf8() else return refuse("the invoices have to be saved as UTF-8 text")
-  said = Known { without: options.without }
+  said = Known { payers: options.payer, through: options.through, without: options.without }
   ledger = invoices.parse(text, said.reading()) catch BadLine(e) {
     return refuse("line {e.line}: {e.problem.message()}")
   }

@@ -419,3 +419,107 @@ test "a row that's left out is still checked" with scenarios {
       == refusal("line 4: this invoice is already on line 3")
   })
 }
+
+const dated_invoices = """
+  invoice,date,payer,amount
+  A-101,2026-11-02,Acme Freight,"1,850.00"
+  A-102,2026-11-09,Acme Freight,640.00
+  A-103,2026-11-30,ACME  freight,"2,312.75"
+  A-104,2026-11-12,Bell Logistics,665.00
+  A-105,2026-11-20,Acme Freight,665.00
+  A-106,2026-12-01,Acme Freight,665.00
+
+  """
+
+const rows_with_blanks = """
+  A-107,,Acme Freight,665.00
+  A-108,2026-11-21,,665.00
+  A-109,2026-12-02,,665.00
+  A-110,,Bell Logistics,665.00
+
+  """
+
+const from_acme = "- 4,802.75 --payer 'acme freight' --through 2026-11-30 --exact-fee 25"
+
+test "a payer, a last day and an exact fee settle a payment" with scenarios {
+  stdout = """
+    1. A-101 + A-103 + A-105 = 4,827.75, less a fee of 25.00
+
+    Invoices considered: 4 of 6.
+    1 set matches a payment of 4,802.75 with a fee of exactly 25.00.
+    Certainly paid (in every set):
+      A-101  1,850.00
+      A-103  2,312.75
+      A-105    665.00
+
+    """
+  with_tool(() => {
+    expect run_command(from_acme, input: dated_invoices) == CommandResult { stdout }
+  })
+}
+
+test "a blank payer or date leaves no invoice out" with scenarios {
+  stdout = """
+    Invoices considered: 6 of 10.
+    3 sets match a payment of 4,802.75 with a fee of exactly 25.00.
+    Sets shown: 0. To see every one, use --all with no time limit.
+    Certainly paid (in every set):
+      A-101  1,850.00
+      A-103  2,312.75
+
+    """
+  with_tool(() => {
+    expect run_command("{from_acme} --show 0", input: dated_invoices + rows_with_blanks)
+      == CommandResult { stdout }
+  })
+}
+
+test "several payers may be allowed, and the dates are then not read" with scenarios {
+  input = "Payer,Invoice,Date,Amount\n"
+    + List.filled_by(66, i => "Bell,L{i + 1},last fall,{i + 1}00.00\n").join("")
+    + "Acme,L67,11/2/26,700.00\nAcme Inc,L68,,1210.00\nAcme East,L69,,1200.00\nAcme,L70,,450.00\n"
+  stdout = """
+    1. L67 + L68 = 1,910.00, less a fee of 10.00
+
+    Invoices considered: 3 of 70.
+    1 set matches a payment of 1,900.00 with a fee of up to 25.00.
+    Certainly paid (in every set):
+      L67    700.00
+      L68  1,210.00
+
+    """
+  with_tool(() => {
+    expect run_command("- 1,900 --fee 25 --payer Acme --payer 'Acme Inc'", input: input)
+      == CommandResult { stdout }
+  })
+}
+
+test "a payer that no row has is refused" with scenarios {
+  name = each("Acme Frieght", "")
+  with_tool(() => {
+    expect run_command(
+      "- 665 --payer 'Bell Logistics' --payer '{name}'",
+      input: dated_invoices + rows_with_blanks,
+    ) == refusal("no such payer: {name}")
+  })
+}
+
+test "a column that an option needs has to be there just once" with scenarios {
+  (option, column) = each(("--payer Acme", "payer"), ("--through 2026-11-30", "date"))
+  input = "invoice,amount" + ",{column}".repeat(each(0, 2))
+  with_tool(() => {
+    expect run_command("- 1 {option}", input: input)
+      == refusal("line 1: expected the heading to have the column {column} just once")
+  })
+}
+
+test "a bad date is refused, even on a row that's left out" with scenarios {
+  with_tool(() => {
+    expect run_command(from_acme, input: dated_invoices.replace("2026-11-12", "2026-02-29"))
+      == refusal("line 5: the date must be a real day, written as 2026-11-30")
+    expect run_command(
+      "- 665 --through {each("2026-02-29", "11/30/26", "''")}",
+      input: dated_invoices,
+    ) == refusal("--through must be a date, such as 2026-01-02 (see --help)")
+  })
+}
