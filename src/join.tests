@@ -12,7 +12,7 @@ test "a join lists sets in order, and a search can take over wherever it stops" 
   unit = [1, 1, slot_count, 1_000_000_007][rng.below(4)]
   spread = [4, 40][rng.below(2)]
   amounts = List.filled_by(rng.below(11), _ => (rng.below(spread) - spread / 4) * unit)
-  payment = Payment { amount: (1 + rng.below(spread)) * unit }
+  payment = Payment { amount: (spread - rng.below(spread * 3 / 2)) * unit }
   sets = plain.matching_sets(amounts, payment.amount, 0)
   wanted = [rng.below(sets.size + 1), sets.size + 1][rng.below(2)]
 

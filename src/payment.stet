@@ -1,11 +1,12 @@
 // The payment that a search looks for, and what it means for a set of invoices to match it.
 import ./counting
-import ./group { Selection }
+import ./group { Selection, max_invoices }
 import ./money { Cents, max_cents }
 import ./subsets { is_among, total_of }
 
-// What arrived, plus any fee that's known exactly.
-pub type Due = Int where 0 < it <= 2 * max_cents
+// What arrived, plus any fee that's known exactly, less any invoices that are known to be paid. So
+// it can be zero or less, and a set with nothing in it can match.
+pub type Due = Int where -max_invoices * max_cents <= it <= (max_invoices + 2) * max_cents
 
 // The fee is kept back from the payment, so the invoices may come to that much more.
 pub data Payment { amount: Due, max_fee: Cents = 0 } where max_fee >= 0

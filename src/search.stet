@@ -30,7 +30,8 @@ pub type Search {
   pub readonly halves: Halves,
   window: Window,
 
-  // How many sets have matched so far. Only the empty set can never match, so this fits.
+  // How many sets have matched so far. This fits, since with all 64 invoices to choose from the
+  // payment is more than zero, and the empty set can't match.
   pub readonly count: u64,
 
   // The invoices of each half that are in every set that has matched.

@@ -107,7 +107,9 @@ fn sample_common(take halves: Halves, payment: Payment, take common: Selection) 
   (rising, falling) = (halves.rising, halves.falling)
   left_range = rising.highest() - rising.lowest()
   both_ranges = left_range + falling.highest() - falling.lowest()
-  above_lowest = payment.amount - rising.lowest() - falling.lowest()
+
+  // If the payment is below every total, its fee can still reach the lowest ones.
+  above_lowest = max(payment.amount - rising.lowest() - falling.lowest(), 0)
   halves.seek(payment, rising.lowest() + above_lowest * left_range / max(both_ranges, 1))
   for _ in 0..sample_steps {
     if common == 0 or halves.rising.is_finished() or halves.falling.is_finished() { break }

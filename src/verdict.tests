@@ -151,3 +151,21 @@ test "a recount copes with candidates that come to far more than the payment" {
   verdict = by_tally(amounts, Payment { amount: 1 }, everything, Deadline.new(none))
   expect verdict.summary() == (true, 1, [2])
 }
+
+test "a long list agrees with counting by total when nothing or less is due" (seed: u64) {
+  var rng = random.new(seed)
+  drawn = scattered(edit rng, 37 + rng.below(27), 20 + rng.below(18), 60).map(amount => -amount)
+  payment = Payment { amount: -rng.below([1, 600][rng.below(2)]), max_fee: rng.below(3) }
+  (count, certain) = plain.by_total(drawn, payment.amount, payment.max_fee)
+  expect list_and_reach(drawn, payment, rng.below(21), Deadline.new(none)).summary()
+    == (true, count, certain)
+}
+
+test "a tally copes with a payment that only a huge fee brings within reach" {
+  var rng = random.new(1)
+  drawn = List.filled_by(48, at => if at == 0 { 50_000_000 } else { 200 + rng.below(2000) })
+  payment = Payment { amount: 25_000 - money.max_cents, max_fee: money.max_cents }
+  expect takes_a_tally(drawn, payment)
+  expect list_and_reach(drawn, payment, 0, Deadline.new(none)).summary()
+    == (true, plain.count_sets(drawn[1..], 0, 25_000), [])
+}
