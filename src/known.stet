@@ -1,22 +1,33 @@
 // Narrows the whole ledger down to the invoices to consider, by what the user knows of them.
 import time { Date }
-import ./group { max_invoices }
+import ./group { Selection, max_invoices }
 import ./invoices { Invoice, Reading, key_of }
 
 // The names are as the user gave them.
-pub data Known { payers: List<Text> = [], through: Date? = none, without: List<Text> = [] }
+pub data Known {
+  payers: List<Text> = [],
+  through: Date? = none,
+  without: List<Text> = [],
+  required: List<Text> = [],
+}
 
 pub data Considered {
   open: List<Invoice>,
+  required: Selection,
   out_of: Size?,  // how many the ledger has, if the user said anything of them
 }
 
-pub type Refusal = no_such_payer(name: Text) | no_such_invoice(name: Text) | too_many(count: Size)
+pub type Refusal =
+  | no_such_payer(name: Text)
+  | no_such_invoice(name: Text)
+  | left_out(name: Text)
+  | too_many(count: Size)
 
 pub fn Refusal.message(self) -> Text {
   match self {
     :no_such_payer(name) => "no such payer: {name}"
     :no_such_invoice(name) => "no such invoice: {name}"
+    :left_out(name) => "--with names an invoice that is left out by another option: {name}"
     :too_many(count) =>
       "there are more than {max_invoices} invoices to consider ({count.with_commas()})"
   }
@@ -41,13 +52,22 @@ pub fn Known.narrow(self, ledger: [Invoice]) -> Considered {
   }
 
   names = keys_of(ledger.map(invoice => invoice.name))
-  for name in @without {
+  for name in @without + @required {
     if not names.has(key_of(name)) { fail Refusal.no_such_invoice(name) }
   }
 
   open = @not_ruled_out(ledger)
+  kept = keys_of(open.map(invoice => invoice.name))
+  for name in @required {
+    if not kept.has(key_of(name)) { fail Refusal.left_out(name) }
+  }
+
   if open.size > max_invoices { fail Refusal.too_many(open.size) }
-  Considered { open, out_of: if @is_nothing() { none } else { ledger.size } }
+  Considered {
+    open,
+    required: @required_among(open),
+    out_of: if @is_nothing() { none } else { ledger.size },
+  }
 }
 
 fn Known.not_ruled_out(self, ledger: [Invoice]) -> List<Invoice> {
@@ -58,6 +78,16 @@ fn Known.not_ruled_out(self, ledger: [Invoice]) -> List<Invoice> {
     is_too_new = @through is some(last_day) and invoice.date is some(date) and date > last_day
     not (is_anothers or is_too_new or without.has(key_of(invoice.name)))
   })
+}
+
+fn Known.required_among(self, open: [Invoice]) -> Selection {
+  required = keys_of(@required)
+  var set = Selection(0)
+  for position, invoice in open {
+    if required.has(key_of(invoice.name)) { set |= u64(1) << position }
+  }
+
+  set
 }
 
 fn keys_of(names: [Text]) -> Set<Text> { Set.of(names.map(name => key_of(name))) }

@@ -33,6 +33,7 @@ data Options {
   payer: List<Text>,  // leave out invoices whose payer column names someone else
   through: Date?,  // leave out invoices whose date column is after this day, such as 2026-11-30
   without: List<Text>,  // leave out this invoice
+  required: List<Text>,  // only match sets that have this invoice
   show: Size = 20,  // how many sets to print, though all of them are counted
   all: Bool,  // print every set
   time_limit: Duration?,  // give up after this long, such as 30s, and call nothing certain
@@ -45,14 +46,21 @@ Options is cli.Cli {
   exact_fee as "--exact-fee AMOUNT",
   payer as "--payer NAME",
   through as "--through DATE",
-  without as "--without INVOICE"
+  without as "--without INVOICE",
+  required as "--with INVOICE"
 }
 
 fn main() -> u8 {
   options = cli.read<Options>("which-paid") catch e { return cli.report(e) }
   bytes = io.reader_or_stdin(options.file.path()).read_all() catch e { return refuse("{e}") }
   text = bytes.utf8() else return refuse("the invoices have to be saved as UTF-8 text")
-  said = Known { payers: options.payer, through: options.through, without: options.without }
+  said = Known {
+    payers: options.payer,
+    through: options.through,
+    without: options.without,
+    required: options.required,
+  }
+
   ledger = invoices.parse(text, said.reading()) catch BadLine(e) {
     return refuse("line {e.line}: {e.problem.message()}")
   }
@@ -67,6 +75,7 @@ fn match_payment(considered: Considered, options: Options) -> u8 {
     amount: options.payment.cents,
     max_fee: (options.exact_fee else options.fee)?.cents else 0,
     is_fee_exact: options.exact_fee is not none,
+    required: considered.required,
   }
 
   // An invoice is reported as certainly paid only if every matching set has it.
@@ -100,14 +109,16 @@ fn match_payment(considered: Considered, options: Options) -> u8 {
     amount: options.payment.cents,
     max_fee: (options.exact_fee else options.fee)?.cents else 0,
     is_fee_exact: options.exact_fee is not none,
+    required: considered.required,
   }
 
   deadline = Deadline.new(options.time_limit)
   wanted = if options.all { Size.largest() } else { options.show }
   Printed { count: shown, halves, progress, .. } =
     take output.print_sets(open, terms, wanted, deadline)
-  amounts = open.map(invoice => invoice.amount)
-  outcome = verdict.reach(amounts, terms.sought(), halves, progress, deadline)
+  rest = terms.remainder(open.map(invoice => invoice.amount))
+  outcome =
+    verdict.reach(rest.amounts, rest.payment, halves, progress, deadline).including(terms.required)
 
   if shown > 0 { Console.print("") }
   if considered.out_of is some(size) { Console.print(report.considered_line(open.size, size)) }

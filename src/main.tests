@@ -523,3 +523,66 @@ test "a bad date is refused, even on a row that's left out" with scenarios {
     ) == refusal("--through must be a date, such as 2026-01-02 (see --help)")
   })
 }
+
+test "an invoice given by --with keeps its place, and is marked in the summary" with scenarios {
+  input = "invoice,amount\nA+1,500\nC,500\nCN-1,-100\nB,600\nD,1100\nE,400\n"
+  stdout = """
+    1. "A+1" + CN-1 + B = 1,000.00
+
+    Invoices considered: 4 of 6.
+    1 set matches a payment of 1,000.00.
+    Certainly paid (in every set):
+      "A+1"   500.00
+      CN-1   -100.00  (as you said)
+      B       600.00
+
+    """
+  with_tool(() => {
+    expect run_command(
+      "- 1,000 --with cn-1 --with CN-1 --without c --without D --all",
+      input: input,
+    ) == CommandResult { stdout }
+  })
+}
+
+test "the invoices given by --with can be a whole set, even all 64" with scenarios {
+  size = each(1, 64)
+  options = List.filled_by(size, i => "--with N{i + 1}").join(" ")
+  with_tool(() => {
+    run = run_command("- {size * (size + 1) / 2} {options}", input: numbered_invoices(64))
+    expect run.stdout.starts_with("1. {List.filled_by(size, i => "N{i + 1}").join(" + ")} = ")
+    expect run.stdout.contains("\n1 set matches") and run.stdout.count("(as you said)") == size
+  })
+}
+
+test "an invoice given by --with isn't certain if nothing matches" with scenarios {
+  stdout = """
+    Invoices considered: 6 of 6.
+    No set of invoices matches a payment of 4,802.75 with a fee of exactly 25.00.
+
+    """
+  with_tool(() => {
+    expect run_command("- 4,802.75 --exact-fee 25 --with A-102", input: dated_invoices)
+      == CommandResult { exit_code: 1, stdout }
+  })
+}
+
+test "an invoice given by --with isn't certain if time runs out" with scenarios {
+  input = "invoice,amount\n" + List.filled_by(22, i => "N{i},{1 << i}\n").join("")
+  with_tool(() => {
+    run = run_command("- 1000000 --fee 600000 --with N3 --time-limit 0s", input: input)
+    expect run.exit_code == 3
+    expect run.stdout.starts_with("Invoices considered: 22 of 22.\nTime ran out.")
+    expect run.stdout.ends_with("\nThere may be others, so no invoice is certainly paid.\n")
+  })
+}
+
+test "--with is refused for an invoice that's left out, or isn't there" with scenarios {
+  option = each("--through 2026-11-30", "--payer 'Bell Logistics'", "--without a-106")
+  with_tool(() => {
+    expect run_command("- 4,802.75 --fee 25 {option} --with A-106", input: dated_invoices)
+      == refusal("--with names an invoice that is left out by another option: A-106")
+    expect run_command("- 4,802.75 {option} --with A-107", input: dated_invoices)
+      == refusal("no such invoice: A-107")
+  })
+}

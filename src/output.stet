@@ -1,5 +1,6 @@
 // Prints sets until there are no more, or there are enough, or time is up.
 import parallel
+import ./aside
 import ./deadline { Deadline }
 import ./group { Selection }
 import ./halves { Halves }
@@ -8,7 +9,7 @@ import ./join { Join }
 import ./listing { Lister, Listing }
 import ./printer { Lines, Page, Printer }
 import ./search { Progress }
-import ./terms { Terms }
+import ./terms { Remainder, Terms }
 
 // The most that a batch of lines can come to. They're usually about half as long.
 const batch_bytes = 2 * 1024 * 1024
@@ -23,8 +24,9 @@ const min_invoices_for_threads = 16
 pub data Printed { count: Size, page: Page, progress: Progress, halves: Halves }
 
 pub fn print_sets(open: [Invoice], terms: Terms, wanted: Size, deadline: Deadline) -> Printed {
-  claim result.halves.is_split() and result.halves.amounts == amounts_of(open)
-  claim result.progress.is_true_of(amounts_of(open), terms.sought())
+  spec searched = terms.remainder(open.map(invoice => invoice.amount))
+  claim result.halves.is_split() and result.halves.amounts == searched.amounts
+  claim result.progress.is_true_of(searched.amounts, searched.payment)
   claim result.count == result.page.sets.size
 
   // With no time limit, it only leaves a set out if it has printed as many as were wanted.
@@ -34,17 +36,17 @@ pub fn print_sets(open: [Invoice], terms: Terms, wanted: Size, deadline: Deadlin
     }
   }
 
-  payment = terms.sought()
-  halves = Halves.new(open.map(invoice => invoice.amount))
+  Remainder { amounts, payment } = terms.remainder(open.map(invoice => invoice.amount))
+  halves = Halves.new(amounts)
   printer = Printer.new(open, terms)
   is_short = wanted <= batch_size(printer) or open.size < min_invoices_for_threads
   if not is_short and join.suits(halves, payment) {
-    var joined = Join.new(halves, payment.amount)
+    var joined = Completed { others: Join.new(halves, payment.amount), required: terms.required }
     page = print_many(edit joined, printer, wanted, deadline)
     return Printed { count: joined.count(), page, progress: joined.progress(), halves }
   }
 
-  var listing = Listing.new(halves, payment)
+  var listing = Completed { others: Listing.new(halves, payment), required: terms.required }
   page = if is_short {
     print_few(edit listing, printer, wanted, deadline)
   } else {
@@ -55,8 +57,36 @@ pub fn print_sets(open: [Invoice], terms: Terms, wanted: Size, deadline: Deadlin
     count: listing.count(),
     page,
     progress: listing.progress(),
-    halves: listing.into_halves(),
+    halves: (take listing.others).into_halves(),
   }
+}
+
+// Lists the sets of the invoices that aren't required, and puts the required ones in each.
+type Completed<T: Lister> { others: T, required: Selection }
+
+Completed<T: Lister> is Lister {
+  spec fn is_match(self, set: Selection) -> Bool {
+    any rest: Selection {
+      @others.is_match(rest) and set == aside.put_back(@required, rest)
+    }
+  }
+
+  spec fn given_sets(self) -> [Selection] {
+    @others.given_sets().map(rest => aside.put_back(@required, rest))
+  }
+
+  fn count(self) -> Size { @others.count() }
+
+  fn is_finished(self) -> Bool { @others.is_finished() }
+
+  fn add_sets(edit self, edit sets: List<Selection>, size: Size) {
+    start = sets.size
+    @others.add_sets(edit sets, size)
+    if @required == 0 { return }
+    for at in start..sets.size { sets[at] = aside.put_back(@required, sets[at]) }
+  }
+
+  fn progress(self) -> Progress { @others.progress() }
 }
 
 fn batch_size(printer: Printer) -> Size { batch_bytes.ceil_div(printer.longest_line) }
@@ -76,7 +106,12 @@ spec fn is_printed<T: Lister>(
   }
 }
 
-fn print_few(edit listing: Listing, printer: Printer, wanted: Size, deadline: Deadline) -> Page {
+fn print_few(
+  edit listing: Completed<Listing>,
+  printer: Printer,
+  wanted: Size,
+  deadline: Deadline,
+) -> Page {
   claim is_printed(result, old listing, listing, wanted, deadline)
 
   var sets = List<Selection>(), lines = Lines.new(), page = Page.new()

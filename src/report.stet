@@ -1,5 +1,6 @@
 // The wording of the summary that follows the sets.
 import unicode
+import ./group { Selection }
 import ./invoices { Invoice }
 import ./money
 import ./terms { Terms }
@@ -28,15 +29,20 @@ pub fn summary(outcome: Verdict, terms: Terms, shown: Size, open: [Invoice]) -> 
     lines.push("Sets shown: {shown}. To see every one, use --all with no time limit.")
   }
 
-  lines + paid_lines(outcome.certainly_paid(), open)
+  lines + paid_lines(outcome.certainly_paid(), terms.required, open)
 }
 
-fn paid_lines(paid: [Size], open: [Invoice]) -> List<Text> {
+fn paid_lines(paid: [Size], required: Selection, open: [Invoice]) -> List<Text> {
   if paid.is_empty() {
     return ["No invoice is in every set, so none is certainly paid."]
   }
 
-  rows: List<List<Text>> = paid.map(at => [open[at].printed_name(), money.format(open[at].amount)])
+  rows = paid.map(at => {
+    var row: List<Text> = [open[at].printed_name(), money.format(open[at].amount)]
+    if (required >> at) & 1 == 1 { row.push("(as you said)") }
+    row
+  })
+
   listing = unicode.format_table(rows, [:left, :right])
   var lines: List<Text> = ["Certainly paid (in every set):"]
   for line in listing.lines() { lines.push("  {line}") }

@@ -14,7 +14,7 @@ test "whatever characters a name has, the summary writes it as its set's line do
   var lines = Lines.new()
   Printer.new(open, Terms { amount: 100 }).fill(edit lines, 0, [1])
   in_set = lines.text().utf8()?.strip_prefix("1. ")?.strip_suffix(" = 1.00\n")
-  in_summary = paid_lines([0], open)[1..].join("\n")
+  in_summary = paid_lines([0], 0, open)[1..].join("\n")
   expect in_set is some(written) and in_summary == "  {written}  1.00"
 }
 

@@ -13,3 +13,8 @@ test "the check takes no other fee than an exact one" {
   answer = Terms { amount: 100 - fee, max_fee: 5, is_fee_exact: true }.check([60, 7, 40], 0b101)
   expect (answer is not none) == (fee == 5)
 }
+
+test "the check refuses a set that lacks a required invoice" {
+  terms = Terms { amount: 100, required: 0b011 }
+  expect terms.check([60, 0, 40], 0b101) is none and terms.check([60, 0, 40], 0b111) is not none
+}

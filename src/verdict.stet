@@ -1,4 +1,5 @@
 // Works out how many sets match, and which invoices are in them all, by whichever way is quicker.
+import ./aside
 import ./counting { count_with }
 import ./deadline { Deadline }
 import ./group { Selection, max_invoices }
@@ -53,6 +54,11 @@ pub fn Verdict.of(search: Search) -> Verdict {
   claim result.is_true_of(search.halves.amounts, search.payment)
 
   Verdict { is_finished: search.is_finished(), count: search.count, common: search.common() }
+}
+
+// Turns a verdict on the other invoices into one on the whole list, where every set has the chosen.
+pub fn Verdict.including(self, chosen: Selection) -> Verdict {
+  Verdict { ..self, common: aside.put_back(chosen, @common) }
 }
 
 // Goes on from where the listing stopped.
@@ -196,13 +202,6 @@ fn tally_with(chosen: Selection, amounts: [Cents], payment: Payment) -> Tally {
   claim result.sets()
     == count_with(chosen, amounts, payment.amount, payment.amount + payment.max_fee)
 
-  var others = List<Int>(), chosen_total = 0
-  for position, amount in amounts {
-    invariant others == counting.unchosen(chosen, amounts[..position])
-    invariant chosen_total == subsets.total_between(amounts, chosen, 0, position)
-
-    if (chosen >> position) & 1 == 1 { chosen_total += amount } else { others.push(amount) }
-  }
-
+  (others, chosen_total) = aside.set_aside(chosen, amounts)
   Tally.new(others, payment.lowest_total() - chosen_total, payment.highest_total() - chosen_total)
 }
