@@ -586,3 +586,105 @@ test "--with is refused for an invoice that's left out, or isn't there" with sce
       == refusal("no such invoice: A-107")
   })
 }
+
+// A ledger's row, and what's said of it. A payer or a day of 0 is blank.
+data Row { name: Text, dollars: Int, payer: Int, day: Int, is_without: Bool, is_with: Bool }
+
+fn Row.line(self) -> Text {
+  payer = if @payer == 0 { "" } else { "Payer  {@payer}" }
+  date = if @day == 0 { "" } else { day_text(@day) }
+  "{@name},{@dollars},{payer},{date}\n"
+}
+
+fn day_text(day: Int) -> Text {
+  ["2025-12-31", "2026-01-30", "2026-02-01", "2026-02-02"][day - 1]
+}
+
+test "whatever is said, the answer agrees with trying every set of the ledger" (seed: u64)
+    with scenarios {
+  var rng = random.new(seed)
+  amounts = plain.mixed_amounts(edit rng, 1 + rng.below(11), 9)
+  rows = List.filled_by(amounts.size, at => Row {
+    name: "N{at}",
+    dollars: amounts[at],
+    payer: rng.below(3),
+    day: rng.below(5),
+    is_without: rng.below(12) == 0,
+    is_with: rng.below(5) == 0,
+  })
+
+  payers = [1, 2].filter(payer => rng.below(3) == 0 and rows.any(row => row.payer == payer))
+  through = if rng.below(2) == 0 { 0 } else { 2 + rng.below(3) }
+  kept = rows.filter(row => {
+    (payers.is_empty() or row.payer == 0 or payers.has(row.payer))
+      and (through == 0 or row.day <= through)
+      and not row.is_without
+  })
+
+  (fee, is_exact) = (rng.below(4), rng.below(2) == 0)
+  amount =
+    max(kept.filter(row => row.is_with or rng.below(2) == 0).sum(row => row.dollars) - fee, 1)
+  sets = plain.matching_sets(amounts, amount, fee).filter(set => {
+    chosen = set.map(at => rows[at])
+    chosen.all(row => kept.has(row))
+      and rows.all(row => not row.is_with or chosen.has(row))
+      and (not is_exact or chosen.sum(row => row.dollars) == amount + fee)
+  })
+
+  var said = payers.map(payer => " --payer 'payer {payer}'").join("")
+  if through > 0 { said.add(" --through {day_text(through)}") }
+  for row in rows {
+    if row.is_without { said.add(" --without {row.name}") }
+    if row.is_with { said.add(" --with {row.name}") }
+  }
+
+  input = "invoice,amount,payer,date\n" + rows.map(row => row.line()).join("")
+  fee_option = if is_exact { "--exact-fee" } else { "--fee" }
+  with_tool(() => {
+    run = run_command("- {amount} {fee_option} {fee} --all{said}", input: input)
+    if rows.any(row => row.is_with and not kept.has(row)) {
+      expect run.exit_code == 2 and run.stdout.is_empty() and run.stderr.contains("left out")
+      return
+    }
+
+    lines = run.stdout.lines()
+    expect run.exit_code == if sets.is_empty() { 1 } else { 0 }
+    expect lines.has("Invoices considered: {kept.size} of {rows.size}.") == not said.is_empty()
+    expect sets.is_empty() or run.stdout.contains("\n{sets.size} set")
+
+    printed = lines.filter_map(line => line.cut_text(". ").1).map(set => copy set.cut_text(" = ").0)
+    expect printed.sorted() == sets.map(set => set.map(at => rows[at].name).join(" + ")).sorted()
+
+    paid = lines.filter(line => line.starts_with("  ")).map(line => line.words().list().join(" "))
+    expect paid == plain.in_every_set(sets).map(at => {
+      "N{at} {amounts[at]}.00{if rows[at].is_with { " (as you said)" } else { "" }}"
+    })
+  })
+}
+
+test "with a long list, --with agrees with counting the others by total" (seed: u64)
+    with scenarios {
+  var rng = random.new(seed)
+  amounts = plain.mixed_amounts(edit rng, [20 + rng.below(20), 64][rng.below(2)], 60)
+  var positions = List.filled_by(amounts.size, at => Int(at))
+  rng.shuffle(edit positions)
+  required = positions.split_off(min(16 + rng.below(24), amounts.size - 1))
+  required_total = required.sum(at => amounts[at])
+  amount = max(amounts.sum(cents => max(cents, 0)) - rng.below(600), 1)
+  fee = rng.below(3)
+  (count, in_all) = plain.by_total(positions.map(at => amounts[at]), amount - required_total, fee)
+  certain = (required + in_all.map(at => positions[at])).sorted()
+
+  var input = "invoice,amount\n"
+  for at, cents in amounts { input.add("N{at},{money.format(cents)}\n") }
+  said = required.map(at => "--with N{at}").join(" ")
+  with_tool(() => {
+    run = run_command("- {money.format(amount)} --fee 0.0{fee} {said}", input: input)
+    expect run.exit_code == if count == 0 { 1 } else { 0 }
+    if count == 0 { return }
+
+    expect run.stdout.contains("\n{"{count}".with_commas()} set")
+    paid = run.stdout.lines().filter_map(line => line.strip_prefix("  N"))
+    expect paid.filter_map(line => line.cut(' ').0.to_int()) == certain
+  })
+}

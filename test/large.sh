@@ -53,6 +53,30 @@ make_invoices 64 > most.csv
 "$PROGRAM" most.csv 72000 --fee 25 > out
 expect_line '10,379,675,807,466,361 sets match a payment of 72,000.00 with a fee of up to 25.00.'
 
+# The same forty invoices are picked out of a ledger of 10,000.
+awk -F , 'NR == 1 { print $0 ",payer,date"; next } {
+  print $0 ",Acme,2026-11-30"
+  for (i = 1; i < 250; i++) print $1 "-" i "," $2 (i % 2 ? ",Bell,2026-11-30" : ",Acme,2026-12-01")
+}' forty.csv > ledger.csv
+"$PROGRAM" ledger.csv 45975 --exact-fee 25 --payer acme --through 2026-11-30 > out
+expect_line 'Invoices considered: 40 of 10,000.'
+expect_line '401,992 sets match a payment of 45,975.00 with a fee of exactly 25.00.'
+
+# Both kinds of long listing have the required invoices in their places, in each set.
+count_sets_with_required() {
+  grep '\. L1 .* L17 .* L40 = ' out | cut -d ' ' -f 2- | LC_ALL=C sort -u | wc -l
+}
+
+"$PROGRAM" forty.csv 45975 --exact-fee 25 --with L40 --with L1 --with L17 --all > out
+expect_line '41,041 sets match a payment of 45,975.00 with a fee of exactly 25.00.'
+test "$(count_sets_with_required)" -eq 41041
+"$PROGRAM" forty.csv 46000 --fee 0.01 --with L40 --with L1 --with L17 --all > out
+expect_line '82,189 sets match a payment of 46,000.00 with a fee of up to 0.01.'
+test "$(count_sets_with_required)" -eq 82189
+
+"$PROGRAM" most.csv 72000 --fee 25 --with L64 > out
+expect_line '5,108,413,637,891,089 sets match a payment of 72,000.00 with a fee of up to 25.00.'
+
 # Every set needs the large invoice at the end, and the only one that isn't in whole dollars. Both
 # are settled by tallies, with a credit note and a zero in the list.
 {
