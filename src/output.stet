@@ -9,6 +9,7 @@ import ./join { Join }
 import ./listing { Lister, Listing }
 import ./printer { Lines, Page, Printer }
 import ./search { Progress }
+import ./subsets { is_within }
 import ./terms { Remainder, Terms }
 
 // The most that a batch of lines can come to. They're usually about half as long.
@@ -66,9 +67,7 @@ type Completed<T: Lister> { others: T, required: Selection }
 
 Completed<T: Lister> is Lister {
   spec fn is_match(self, set: Selection) -> Bool {
-    any rest: Selection {
-      @others.is_match(rest) and set == aside.put_back(@required, rest)
-    }
+    is_within(@required, set) and @others.is_match(aside.rest_of(@required, set))
   }
 
   spec fn given_sets(self) -> [Selection] {
@@ -77,11 +76,26 @@ Completed<T: Lister> is Lister {
 
   fn count(self) -> Size { @others.count() }
 
-  fn is_finished(self) -> Bool { @others.is_finished() }
+  fn is_finished(self) -> Bool {
+    prove every set: Selection {
+      if is_within(@required, set) {
+        aside.put_back(@required, aside.rest_of(@required, set)) == set
+      }
+    } by {
+      aside.comes_back(@required, set, 0)
+    }
+
+    @others.is_finished()
+  }
 
   fn add_sets(edit self, edit sets: List<Selection>, size: Size) {
     start = sets.size
     @others.add_sets(edit sets, size)
+    prove if @required == 0 {
+      @given_sets() == @others.given_sets()
+        and (old self).given_sets() == (old @others).given_sets()
+    }
+
     if @required == 0 { return }
     for at in start..sets.size { sets[at] = aside.put_back(@required, sets[at]) }
   }

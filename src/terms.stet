@@ -32,6 +32,17 @@ pub spec fn Terms.is_met_by(self, amounts: [Int], set: Selection) -> Bool {
 pub data Remainder { amounts: List<Cents>, payment: Payment }
 
 pub fn Terms.remainder(self, amounts: [Cents]) -> Remainder {
+  require amounts.size <= max_invoices
+
+  // A search of the remainder comes across every set that meets the terms.
+  claim every set: Selection {
+    if @is_met_by(amounts, set) {
+      result.payment.is_met_by(result.amounts, aside.rest_of(@required, set))
+    }
+  } by {
+    if @is_met_by(amounts, set) { aside.adds_up(@required, amounts, set) }
+  }
+
   (others, required_total) = aside.set_aside(@required, amounts)
 
   // To a search, a fee that's known exactly is just more of the payment.
@@ -59,7 +70,10 @@ pub inline fn Terms.check(self, amounts: [Cents], set: Selection) -> Answer? {
   // A set that adds up is never turned away.
   claim if @is_met_by(amounts, set) { result is some(answer) and answer.set == set }
 
-  if set.bit_width() > amounts.size or set & @required != @required { return none }
+  prove if is_among(amounts, set) { set.bit_width() <= amounts.size }
+  if set.bit_width() > amounts.size { return none }
+  if @required & set != @required { return none }
+
   var total = 0
   for position, amount in amounts {
     total += if (set >> position) & 1 == 1 { amount } else { 0 }

@@ -58,6 +58,15 @@ pub fn Verdict.of(search: Search) -> Verdict {
 
 // Turns a verdict on the other invoices into one on the whole list, where every set has the chosen.
 pub fn Verdict.including(self, chosen: Selection) -> Verdict {
+  claim result.is_finished == @is_finished and result.count == @count
+  claim every set: Selection {
+    if is_within(chosen, set) and is_within(@common, aside.rest_of(chosen, set)) {
+      is_within(result.common, set)
+    }
+  } by {
+    if is_within(chosen, set) { aside.comes_back(chosen, set, @common) }
+  }
+
   Verdict { ..self, common: aside.put_back(chosen, @common) }
 }
 
