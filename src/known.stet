@@ -2,6 +2,7 @@
 import time { Date }
 import ./group { Selection, max_invoices }
 import ./invoices { Invoice, Reading, key_of }
+import ./subsets { has }
 
 // The names are as the user gave them.
 pub data Known {
@@ -43,8 +44,44 @@ pub fn Known.reading(self) -> Reading {
   }
 }
 
+spec fn is_named(names: [Text], name: Text) -> Bool {
+  any given in names { key_of(given) == key_of(name) }
+}
+
+spec fn Known.rules_out(self, invoice: Invoice) -> Bool {
+  is_named(@without, invoice.name)
+    or (@payers.size > 0 and invoice.payer is some(payer) and not is_named(@payers, payer))
+    or (@through is some(last)
+      and invoice.date is some(date)
+      and (date.year, date.month, date.day) > (last.year, last.month, last.day))
+}
+
 pub fn Known.narrow(self, ledger: [Invoice]) -> Considered {
   claim if succeeds { result.open.size <= max_invoices }
+
+  // An invoice is left out just if something that was said rules it out.
+  claim if succeeds {
+    result.open == ledger.filter(invoice => not @rules_out(invoice))
+  }
+
+  // Not knowing an invoice's payer or date never loses it.
+  claim every invoice in ledger {
+    if succeeds and invoice.payer is none and invoice.date is none {
+      result.open.has(invoice) or is_named(@without, invoice.name)
+    }
+  }
+
+  // The required invoices are just those that were named, and no name is passed over.
+  claim if succeeds {
+    every position in 0..max_invoices {
+      has(result.required, position)
+        == (position < result.open.size and is_named(@required, result.open[position].name))
+    }
+  }
+
+  claim if succeeds {
+    every name in @required { is_named(result.open.map(invoice => invoice.name), name) }
+  }
 
   payers = keys_of(ledger.filter_map(invoice => invoice.payer))
   for name in @payers {
@@ -71,23 +108,44 @@ pub fn Known.narrow(self, ledger: [Invoice]) -> Considered {
 }
 
 fn Known.not_ruled_out(self, ledger: [Invoice]) -> List<Invoice> {
+  claim result == ledger.filter(invoice => not @rules_out(invoice))
+
   (payers, without) = (keys_of(@payers), keys_of(@without))
-  ledger.filter(invoice => {
+  var open = List<Invoice>()
+  for at, invoice in ledger {
+    invariant open == ledger[..at].filter(earlier => not @rules_out(earlier))
+
     is_anothers =
       not @payers.is_empty() and invoice.payer is some(payer) and not payers.has(key_of(payer))
     is_too_new = @through is some(last_day) and invoice.date is some(date) and date > last_day
-    not (is_anothers or is_too_new or without.has(key_of(invoice.name)))
-  })
+    is_excluded = without.has(key_of(invoice.name))
+    prove @rules_out(invoice) == (is_anothers or is_too_new or is_excluded)
+    if not (is_anothers or is_too_new or is_excluded) { open.push(invoice) }
+  }
+
+  open
 }
 
 fn Known.required_among(self, open: [Invoice]) -> Selection {
+  claim every position in 0..max_invoices {
+    has(result, position) == (position < open.size and is_named(@required, open[position].name))
+  }
+
   required = keys_of(@required)
   var set = Selection(0)
   for position, invoice in open {
+    invariant every at in 0..max_invoices {
+      has(set, at) == (at < position and is_named(@required, open[at].name))
+    }
+
     if required.has(key_of(invoice.name)) { set |= u64(1) << position }
   }
 
   set
 }
 
-fn keys_of(names: [Text]) -> Set<Text> { Set.of(names.map(name => key_of(name))) }
+fn keys_of(names: [Text]) -> Set<Text> {
+  claim every name: Text { result.has(key_of(name)) == is_named(names, name) }
+
+  Set.of(names.map(name => key_of(name)))
+}
