@@ -1,5 +1,6 @@
 // What the user said that a set has to fit, and how that becomes a payment to search for.
 import ./aside
+import ./counting { count_with }
 import ./group { Selection, max_invoices }
 import ./money { Cents }
 import ./payment { Payment }
@@ -42,6 +43,11 @@ pub fn Terms.remainder(self, amounts: [Cents]) -> Remainder {
   } by {
     if @is_met_by(amounts, set) { aside.adds_up(@required, amounts, set) }
   }
+
+  // It counts no more sets than those.
+  spec lowest = @amount + if @is_fee_exact { @max_fee } else { 0 }
+  claim result.payment.sets_among(result.amounts)
+    == count_with(@required, amounts, lowest, @amount + @max_fee)
 
   (others, required_total) = aside.set_aside(@required, amounts)
 
