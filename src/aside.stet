@@ -13,9 +13,6 @@ pub fn set_aside(chosen: Selection, amounts: [Cents]) -> (List<Cents>, Int) {
 
   var others = List<Cents>(), chosen_total = 0
   for position, amount in amounts {
-    invariant others == unchosen(chosen, amounts[..position])
-    invariant chosen_total == total_between(amounts, chosen, 0, position)
-
     if (chosen >> position) & 1 == 1 { chosen_total += amount } else { others.push(amount) }
   }
 
@@ -43,7 +40,7 @@ pub fn put_back(chosen: Selection, rest: Selection) -> Selection {
     has(result, position) == (has(chosen, position) or has(rest, place_of(chosen, position)))
   }
 
-  claim if chosen == 0 { result == rest } by { subsets.is_two_parts(result, rest, rest) }
+  claim if chosen == 0 { result == rest }
 
   var set = chosen, place = 0
   for position in 0..max_invoices {

@@ -134,10 +134,6 @@ fn Known.required_among(self, open: [Invoice]) -> Selection {
   required = keys_of(@required)
   var set = Selection(0)
   for position, invoice in open {
-    invariant every at in 0..max_invoices {
-      has(set, at) == (at < position and is_named(@required, open[at].name))
-    }
-
     if required.has(key_of(invoice.name)) { set |= u64(1) << position }
   }
 

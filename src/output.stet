@@ -187,6 +187,7 @@ fn print_many<T: Lister>(
       ),
     )
 
+    // Each batch has moved on by one stage.
     prove page.sets == written + sets_in(made)
     prove sets_in(making) == found
     prove lister.given_sets() == given + finding
