@@ -1,7 +1,7 @@
 # Notes
 
 ## Open questions about the spec
-None.
+- How should `--label` show two invoices that have the same label, such as A-102 and A-104 in example.csv? The ticket shows just the label, but then a line wouldn't say which invoice it has, and that breaks rule 7. The rule is kept, so those invoices alone get their names too, as in `Memphis to Little Rock ("A-102")`. That's so even if an option leaves the other one out, since you'd still find both in your file.
 
 ## Rules that must always hold
 1. Every set that I'm shown adds up, in whole cents, to my payment plus no more than the fee that I allowed, or plus just the fee that I said was exact.
@@ -12,6 +12,7 @@ None.
 6. With `--all` and no time limit, every matching set is printed.
 7. I can tell from a set's line exactly which invoices it has.
 8. An invoice is left out only if something that I said rules it out.
+9. A label never changes which sets match, or which invoices are certainly paid.
 
 ## Other rules
 - An amount may have a `$`, commas between thousands, and one or two decimal places. Anything else, such as 1.500 or 12,50, is refused.
@@ -24,10 +25,12 @@ None.
 - A row with no invoice name, a bad amount or a name that's already been used stops the run. Names count as the same if they differ only in case, in the kind or number of spaces between words, or in characters that can't be seen. A name with nothing to see in it is no name.
 - A row's width, a missing or repeated name and a bad amount are all reported ahead of an amount that may be split. A bad date is the last of a row's faults to be reported.
 - With none of `--payer`, `--through`, `--without` and `--with`, the limit of 64 is reported at the 65th invoice, ahead of its amount being split. With any of them, the whole file is checked first, then the names that I gave, and the limit last.
-- A payer or a date with nothing to see in it is blank. A blank isn't a payer, so `--payer ""` is refused as no such payer.
+- A payer, a date or a label with nothing to see in it is blank. A blank isn't a payer, so `--payer ""` is refused as no such payer.
 - A payer that I name may be on any row, even one that another option leaves out.
 - `--fee` and `--exact-fee` are refused together even if they're 0.
 - Sets are printed in the order that they're found, which says nothing about how likely they are. Within a set, invoices are in the file's order.
 - The time limit starts once the file has been read, and doesn't end a wait for a slow reader of the output.
 - The time limit also cuts the listing short, though sets that were already found are still printed, which can be a few megabytes. If the search still finishes, its count and its certain invoices stand.
 - Control characters in a name are printed as U+FFFD. If two names would then count as the same, the file is refused.
+- Labels count as the same just when names would, including once they're printed. An invoice with a blank label counts as having its name for one, but is always shown by that name alone.
+- A missing or repeated `--label` column is reported after a fault in the `invoice` column, and ahead of one in any other.
