@@ -9,14 +9,22 @@ import ./money { Cents }
 // From 100,000.00 up, two cells such as 850,320 are taken for an amount and something else.
 const split_limit = 10_000_000
 
-// The payer and the date are none if they're blank, or their column wasn't read.
-pub data Invoice { name: Text, amount: Cents, payer: Text? = none, date: Date? = none }
+// The payer, the date and the label are none if they're blank, or their column wasn't read.
+pub data Invoice {
+  name: Text,
+  amount: Cents,
+  payer: Text? = none,
+  date: Date? = none,
+  label: Text? = none,
+}
 
-// The name as the sets and the summary show it. Quotes keep a plus sign in it from looking like the
-// one between two names.
-pub fn Invoice.printed_name(self) -> Text {
-  name = printf.replace_control_chars(@name)
-  if name.has('+') or name.has('"') { "\"{name.replace("\"", "\"\"")}\"" } else { name }
+// What the sets and the summary call the invoice.
+pub fn Invoice.printed_name(self) -> Text { printable(@label else @name) }
+
+// Quotes keep a plus sign in a name or a label from looking like the one between two of them.
+fn printable(text: Str) -> Text {
+  safe = printf.replace_control_chars(text)
+  if safe.has('+') or safe.has('"') { "\"{safe.replace("\"", "\"\"")}\"" } else { safe }
 }
 
 pub spec fn amounts_of(open: [Invoice]) -> [Int] { open.map(invoice => invoice.amount) }
@@ -58,6 +66,7 @@ pub data Reading {
   any_size: Bool = false,  // The caller will see to the limit, once it has left some invoices out.
   payers: Bool = false,
   dates: Bool = false,
+  label: Text? = none,  // the heading of the column to show invoices by, as the user gave it
 }
 
 pub fn parse(text: Str, reading: Reading = Reading {}) -> List<Invoice> {
@@ -75,9 +84,11 @@ fn read_rows(text: Str, reading: Reading) -> List<Invoice> {
   var reader = csv.reader(text, ',')
   if not next_filled_row(edit reader) { fail bad_line(reader, :missing_column) }
   width = reader.row.size
-  (name_column, amount_column) = (find_column(reader, "invoice"), find_column(reader, "amount"))
-  payer_column = column_if(reading.payers, reader, "payer")
-  date_column = column_if(reading.dates, reader, "date")
+  name_column = find_column(reader, "invoice")
+  label_column = column_for_option(reader, reading.label)
+  amount_column = find_column(reader, "amount")
+  payer_column = column_for_option(reader, if reading.payers { "payer" } else { none })
+  date_column = column_for_option(reader, if reading.dates { "date" } else { none })
 
   var invoices = List<Invoice>(), first_lines = Map<Text, Size>(), printed_lines = Map<Text, Size>()
   while next_filled_row(edit reader) {
@@ -102,6 +113,7 @@ fn read_rows(text: Str, reading: Reading) -> List<Invoice> {
       fail bad_line(reader, :printed_alike(line))
     }
 
+    if label_column is some(column) { invoice.label = unless_blank(reader.row[column]) }
     if payer_column is some(column) { invoice.payer = unless_blank(reader.row[column]) }
     if date_column is some(column) and unless_blank(reader.row[column]) is some(date) {
       invoice.date = Date.parse(date) else fail bad_line(reader, :bad_date)
@@ -124,14 +136,14 @@ fn next_filled_row(edit reader: csv.Reader) -> Bool {
 
 // The reader is at the heading. Only the columns that are used need names of their own.
 fn find_column(reader: csv.Reader, name: Text) -> Size {
-  names = reader.row.map(cell => unicode.trim(cell).lower_ascii())
-  if names.count(other => other == name) > 1 { fail bad_line(reader, :not_csv(:duplicate_column)) }
-  names.find(name) else fail bad_line(reader, :missing_column)
+  (keys, key) = (reader.row.map(cell => unicode.name_key(cell)), unicode.name_key(name))
+  if keys.count(other => other == key) > 1 { fail bad_line(reader, :not_csv(:duplicate_column)) }
+  keys.find(key) else fail bad_line(reader, :missing_column)
 }
 
 // Finds a column that only an option needs.
-fn column_if(is_needed: Bool, reader: csv.Reader, name: Text) -> Size? {
-  if not is_needed { return none }
+fn column_for_option(reader: csv.Reader, needed: Text?) -> Size? {
+  name = try needed
   find_column(reader, name) catch BadLine(_) { fail bad_line(reader, :not_one_column(name)) }
 }
 

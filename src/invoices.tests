@@ -223,3 +223,15 @@ test "a date that isn't a real day, or has another form, is refused" {
     problem: :bad_date,
   }
 }
+
+test "a label's heading is found whatever its case and the spaces around it" {
+  text = "invoice,amount,\u{a0}Référence \nA,1, L-7\u{a0}\n"
+  expect parse(text, Reading { label: each("référence", " RÉFÉRENCE ") })
+    == [Invoice { name: "A", amount: 100, label: "L-7" }]
+}
+
+test "a label with nothing to see is blank" {
+  blank = each("", " ", "\u{a0}", "\u{200b}")
+  expect parse("invoice,amount,load\nA,1,{blank}\n", Reading { label: "load" })
+    == [Invoice { name: "A", amount: 100 }]
+}

@@ -7,7 +7,7 @@ import system
 import time { Date }
 import ./deadline { Deadline }
 import ./group { Selection }
-import ./invoices { BadLine, amounts_of }
+import ./invoices { BadLine, Reading, amounts_of }
 import ./known { Considered, Known, Refusal }
 import ./money { Amount }
 import ./output { Printed }
@@ -34,6 +34,7 @@ data Options {
   through: Date?,  // leave out invoices whose date column is after this day, such as 2026-11-30
   without: List<Text>,  // leave out this invoice
   required: List<Text>,  // only match sets that have this invoice
+  label: Text?,  // show each invoice by its cell in this column, in place of its name
   show: Size = 20,  // how many sets to print, though all of them are counted
   all: Bool,  // print every set
   time_limit: Duration?,  // give up after this long, such as 30s, and call nothing certain
@@ -47,7 +48,8 @@ Options is cli.Cli {
   payer as "--payer NAME",
   through as "--through DATE",
   without as "--without INVOICE",
-  required as "--with INVOICE"
+  required as "--with INVOICE",
+  label as "--label COLUMN"
 }
 
 fn main() -> u8 {
@@ -61,7 +63,8 @@ fn main() -> u8 {
     required: options.required,
   }
 
-  ledger = invoices.parse(text, said.reading()) catch BadLine(e) {
+  reading = Reading { ..said.reading(), label: options.label }
+  ledger = invoices.parse(text, reading) catch BadLine(e) {
     return refuse("line {e.line}: {e.problem.message()}")
   }
 
