@@ -16,15 +16,25 @@ pub data Invoice {
   payer: Text? = none,
   date: Date? = none,
   label: Text? = none,
+  has_lookalike: Bool = false,  // Another invoice's label, or else name, counts as the same.
 }
 
-// What the sets and the summary call the invoice.
-pub fn Invoice.printed_name(self) -> Text { printable(@label else @name) }
+fn Invoice.label_or_name(self) -> Text { @label else @name }
+
+// What the sets and the summary call the invoice. A name that follows a label is always quoted, so
+// that no other label, even one such as Tulsa (A-1), can be printed like the two together.
+pub fn Invoice.printed_name(self) -> Text {
+  label = @label else return printable(@name)
+  if @has_lookalike { "{printable(label)} ({quoted(@name)})" } else { printable(label) }
+}
 
 // Quotes keep a plus sign in a name or a label from looking like the one between two of them.
 fn printable(text: Str) -> Text {
-  safe = printf.replace_control_chars(text)
-  if safe.has('+') or safe.has('"') { "\"{safe.replace("\"", "\"\"")}\"" } else { safe }
+  if text.has('+') or text.has('"') { quoted(text) } else { printf.replace_control_chars(text) }
+}
+
+fn quoted(text: Str) -> Text {
+  "\"{printf.replace_control_chars(text).replace("\"", "\"\"")}\""
 }
 
 pub spec fn amounts_of(open: [Invoice]) -> [Int] { open.map(invoice => invoice.amount) }
@@ -122,7 +132,25 @@ fn read_rows(text: Str, reading: Reading) -> List<Invoice> {
     invoices.push(invoice)
   }
 
+  if label_column is not none { mark_lookalikes(edit invoices) }
   invoices
+}
+
+// Unlike names, labels may look the same, either in the file or once they're printed.
+fn mark_lookalikes(edit invoices: [Invoice]) {
+  in_file = repeats(invoices.map(invoice => key_of(invoice.label_or_name())))
+  in_print = repeats(invoices.map(invoice => key_of(printable(invoice.label_or_name()))))
+  for at in 0..invoices.size { invoices[at].has_lookalike = in_file[at] or in_print[at] }
+}
+
+// Says of each key whether it's also somewhere else in the list.
+fn repeats(keys: [Text]) -> List<Bool> {
+  var seen = Set<Text>(), repeated = Set<Text>()
+  for key in keys {
+    if not seen.add(key) { repeated.add(key) }
+  }
+
+  keys.map(key => repeated.has(key))
 }
 
 // Skips empty rows, which a spreadsheet saves as lines of commas. Returns false at the end.

@@ -841,3 +841,31 @@ test "--label doesn't change how the limit of 64 is reported" with scenarios {
       == refusal("line 66: there are more than 64 invoices")
   })
 }
+
+test "invoices that have the same label are told apart by their names" with scenarios {
+  input = loads + "A-104,640.00,Memphis to Little Rock\n"
+  both = """
+    1. Tulsa to Memphis + Memphis to Little Rock ("A-104") = 2,490.00
+    2. Tulsa to Memphis + Memphis to Little Rock ("A-102") = 2,490.00
+
+    2 sets match a payment of 2,490.00.
+    Certainly paid (in every set):
+      Tulsa to Memphis  1,850.00
+
+    """
+  one_left_out = """
+    1. Tulsa to Memphis + Memphis to Little Rock ("A-104") = 2,490.00
+
+    Invoices considered: 4 of 5.
+    1 set matches a payment of 2,490.00.
+    Certainly paid (in every set):
+      Tulsa to Memphis                  1,850.00
+      Memphis to Little Rock ("A-104")    640.00
+
+    """
+  with_tool(() => {
+    expect run_command("- 2,490 --label load", input: input) == CommandResult { stdout: both }
+    expect run_command("- 2,490 --label load --without A-102", input: input)
+      == CommandResult { stdout: one_left_out }
+  })
+}
