@@ -869,3 +869,33 @@ test "invoices that have the same label are told apart by their names" with scen
       == CommandResult { stdout: one_left_out }
   })
 }
+
+// Returns a run's lines, without the padding that lines up the summary.
+fn unpadded(stdout: Str) -> List<Text> { stdout.lines().map(line => line.words().list().join(" ")) }
+
+test "whatever the labels, only what the invoices are called changes" (seed: u64) with scenarios {
+  var rng = random.new(seed)
+  amounts = plain.mixed_amounts(edit rng, [2 + rng.below(8), 16][rng.below(2)], 9)
+  labels = amounts.map(_ => if rng.below(4) == 0 { "" } else { "Load {rng.below(amounts.size)}" })
+  var input = "invoice,amount,load\n"
+  for at, dollars in amounts { input.add("<{at}>,{dollars},{labels[at]}\n") }
+
+  var command = "- {max(amounts.sum(dollars => max(dollars, 0)) - rng.below(12), 1)}"
+  for option in ["--fee 2", "--with '<0>'", "--without '<1>'", "--all"] {
+    if rng.below(2) == 0 { command.add(" {option}") }
+  }
+
+  with_tool(() => {
+    by_name = run_command(command, input: input)
+    var expected = copy by_name.stdout
+    for at, label in labels {
+      if label.is_empty() { continue }
+      is_shared = labels.count(other => other == label) > 1
+      expected = expected.replace("<{at}>", if is_shared { "{label} (\"<{at}>\")" } else { label })
+    }
+
+    by_label = run_command("{command} --label load", input: input)
+    expect by_name.exit_code <= 1 and by_label.exit_code == by_name.exit_code
+    expect unpadded(by_label.stdout) == unpadded(expected)
+  })
+}

@@ -38,6 +38,14 @@ expect_line '401,992 sets match a payment of 46,000.00.'
 test "$(grep ' = 46,000.00$' out | cut -d ' ' -f 2- | LC_ALL=C sort -u | wc -l)" -eq 401992
 awk '/ = / && $1 != NR "." { exit 1 }' out
 
+# Long labels, some of them shared, leave the same sets in the same order.
+awk -F , 'NR == 1 { print $0 ",load"; next } {
+  print $0 (NR % 4 ? ",Little Rock to " $1 : ",Tulsa")
+}' forty.csv > loads.csv
+"$PROGRAM" loads.csv 46000 --all --label load > labeled
+grep -qF 'Little Rock to L2 + Tulsa ("L3")' labeled
+LC_ALL=C sed 's/Little Rock to //g; s/Tulsa ("//g; s/")//g' labeled | cmp - out
+
 # --all doesn't stop at a million. Every set of 11 of these 23 invoices matches.
 { echo invoice,amount; seq -f 'L%g,100.00' 23; } > equal.csv
 "$PROGRAM" equal.csv 1,100 --all > out
