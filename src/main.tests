@@ -899,3 +899,45 @@ test "whatever the labels, only what the invoices are called changes" (seed: u64
     expect unpadded(by_label.stdout) == unpadded(expected)
   })
 }
+
+test "a payer that's typed several ways is one payer" with scenarios {
+  input = """
+    invoice,amount,payer
+    A-1,640.00,J.B. Hunt
+    A1,640.00,J. B. Hunt
+    A-3,640.00,jb hunt
+    A-4,640.00,?
+    A-5,640.00,J.B. Hunt Inc
+    A-6,640.00,Восток
+
+    """
+  stdout = """
+    Invoices considered: 4 of 6.
+    4 sets match a payment of 640.00.
+    Sets shown: 0. To see every one, use --all with no time limit.
+    No invoice is in every set, so none is certainly paid.
+
+    """
+  with_tool(() => {
+    expect run_command("- 640 --payer 'J.B. Hunt' --show 0", input: input)
+      == CommandResult { stdout }
+    expect run_command("- 640 --payer '?'", input: input) == refusal("no such payer: ?")
+  })
+}
+
+test "a payer's apostrophe doesn't matter, but its digits do" with scenarios {
+  input = "invoice,amount,payer\nA,640.00,O'Neil 2\nB,665.00,O’Neil #2\nC,665.00,O'Neil 3\n"
+  stdout = """
+    1. A + B = 1,305.00
+
+    Invoices considered: 2 of 3.
+    1 set matches a payment of 1,305.00.
+    Certainly paid (in every set):
+      A  640.00
+      B  665.00
+
+    """
+  with_tool(() => {
+    expect run_command("- 1,305 --payer oneil2", input: input) == CommandResult { stdout }
+  })
+}
