@@ -11,7 +11,7 @@
 5. An amount that I wrote is never rounded or guessed at. It's read exactly, or refused. A row whose amount could be the start of a split one below 100,000 is refused, and never read as the smaller amount. README.md says which split amounts aren't caught.
 6. With `--all` and no time limit, every matching set is printed.
 7. I can tell from a set's line exactly which invoices it has.
-8. An invoice is left out only if something that I said rules it out.
+8. An invoice is left out only if something that I said rules it out, and never over its payer's case, spacing or punctuation.
 9. A label never changes which sets match, or which invoices are certainly paid.
 
 ## Other rules
@@ -25,7 +25,8 @@
 - A row with no invoice name, a bad amount or a name that's already been used stops the run. Names count as the same if they differ only in case, in the kind or number of spaces between words, or in characters that can't be seen. A name with nothing to see in it is no name.
 - A row's width, a missing or repeated name and a bad amount are all reported ahead of an amount that may be split. A bad date is the last of a row's faults to be reported.
 - With none of `--payer`, `--through`, `--without` and `--with`, the limit of 64 is reported at the 65th invoice, ahead of its amount being split. With any of them, the whole file is checked first, then the names that I gave, and the limit last.
-- A payer, a date or a label with nothing to see in it is blank. A blank isn't a payer, so `--payer ""` is refused as no such payer.
+- A date or a label with nothing to see in it is blank. A blank isn't a payer, so `--payer ""` and `--payer "?"` are refused as no such payer.
+- In a payer, an accent or a vowel sign is part of its letter, however it's typed, so `José` isn't `Jose`. Numerals such as Ⅳ count as digits, and the Turkish İ and ı as i.
 - A payer that I name may be on any row, even one that another option leaves out.
 - `--fee` and `--exact-fee` are refused together even if they're 0.
 - Sets are printed in the order that they're found, which says nothing about how likely they are. Within a set, invoices are in the file's order.

@@ -124,7 +124,10 @@ fn read_rows(text: Str, reading: Reading) -> List<Invoice> {
     }
 
     if label_column is some(column) { invoice.label = unless_blank(reader.row[column]) }
-    if payer_column is some(column) { invoice.payer = unless_blank(reader.row[column]) }
+    if payer_column is some(column) and has_letter_or_digit(reader.row[column]) {
+      invoice.payer = unicode.trim(reader.row[column])
+    }
+
     if date_column is some(column) and unless_blank(reader.row[column]) is some(date) {
       invoice.date = Date.parse(date) else fail bad_line(reader, :bad_date)
     }
@@ -229,6 +232,36 @@ pub fn key_of(name: Str) -> Text {
   }
 
   unicode.name_key(unicode.words(seen).list().join(" "))
+}
+
+// Returns just the letters and digits, in any alphabet, and all in one case. An accent or a vowel
+// sign is part of the letter that it follows.
+pub fn letters_and_digits(text: Str) -> Text {
+  var kept = "", is_after_letter = false
+  for char in text.chars {
+    if is_letter_or_digit(char) {
+      kept.push_char(char)
+      is_after_letter = unicode.is_letter(char)
+    } else if not unicode.is_default_ignorable(char) {
+      is_after_letter =
+        is_after_letter and unicode.category(char) is :nonspacing_mark | :spacing_mark
+      if is_after_letter { kept.push_char(char) }
+    }
+  }
+
+  if kept.is_ascii() { return kept.lower_ascii() }
+
+  // In Turkish, the capital of i is İ, and I is that of ı.
+  unicode.name_key(kept).replace("i\u{307}", "i").replace("ı", "i")
+}
+
+fn has_letter_or_digit(text: Str) -> Bool { text.chars.any(char => is_letter_or_digit(char)) }
+
+// Unicode also calls a few apostrophes and unseen characters letters.
+fn is_letter_or_digit(char: Char) -> Bool {
+  if char is '\u{2b9}'..='\u{2bf}' or unicode.is_default_ignorable(char) { return false }
+  unicode.is_letter(char)
+    or unicode.category(char) is :decimal_number | :letter_number | :other_number
 }
 
 fn bad_line(reader: csv.Reader, problem: Problem) -> BadLine {

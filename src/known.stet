@@ -1,7 +1,7 @@
 // Narrows the whole ledger down to the invoices to consider, by what the user knows of them.
 import time { Date }
 import ./group { Selection, max_invoices }
-import ./invoices { Invoice, Reading, key_of }
+import ./invoices { Invoice, Reading, key_of, letters_and_digits }
 import ./subsets { has }
 
 // The names are as the user gave them.
@@ -48,9 +48,13 @@ spec fn is_named(names: [Text], name: Text) -> Bool {
   any given in names { key_of(given) == key_of(name) }
 }
 
+spec fn is_among_payers(payers: [Text], payer: Text) -> Bool {
+  any given in payers { letters_and_digits(given) == letters_and_digits(payer) }
+}
+
 spec fn Known.rules_out(self, invoice: Invoice) -> Bool {
   is_named(@without, invoice.name)
-    or (@payers.size > 0 and invoice.payer is some(payer) and not is_named(@payers, payer))
+    or (@payers.size > 0 and invoice.payer is some(payer) and not is_among_payers(@payers, payer))
     or (@through is some(last)
       and invoice.date is some(date)
       and (date.year, date.month, date.day) > (last.year, last.month, last.day))
@@ -83,9 +87,9 @@ pub fn Known.narrow(self, ledger: [Invoice]) -> Considered {
     every name in @required { is_named(result.open.map(invoice => invoice.name), name) }
   }
 
-  payers = keys_of(ledger.filter_map(invoice => invoice.payer))
+  payers = payer_keys(ledger.filter_map(invoice => invoice.payer))
   for name in @payers {
-    if not payers.has(key_of(name)) { fail Refusal.no_such_payer(name) }
+    if not payers.has(letters_and_digits(name)) { fail Refusal.no_such_payer(name) }
   }
 
   names = keys_of(ledger.map(invoice => invoice.name))
@@ -110,13 +114,14 @@ pub fn Known.narrow(self, ledger: [Invoice]) -> Considered {
 fn Known.not_ruled_out(self, ledger: [Invoice]) -> List<Invoice> {
   claim result == ledger.filter(invoice => not @rules_out(invoice))
 
-  (payers, without) = (keys_of(@payers), keys_of(@without))
+  (payers, without) = (payer_keys(@payers), keys_of(@without))
   var open = List<Invoice>()
   for at, invoice in ledger {
     invariant open == ledger[..at].filter(earlier => not @rules_out(earlier))
 
-    is_anothers =
-      not @payers.is_empty() and invoice.payer is some(payer) and not payers.has(key_of(payer))
+    is_anothers = not @payers.is_empty()
+      and invoice.payer is some(payer)
+      and not payers.has(letters_and_digits(payer))
     is_too_new = @through is some(last_day) and invoice.date is some(date) and date > last_day
     is_excluded = without.has(key_of(invoice.name))
     prove @rules_out(invoice) == (is_anothers or is_too_new or is_excluded)
@@ -144,4 +149,12 @@ fn keys_of(names: [Text]) -> Set<Text> {
   claim every name: Text { result.has(key_of(name)) == is_named(names, name) }
 
   Set.of(names.map(name => key_of(name)))
+}
+
+fn payer_keys(payers: [Text]) -> Set<Text> {
+  claim every payer: Text {
+    result.has(letters_and_digits(payer)) == is_among_payers(payers, payer)
+  }
+
+  Set.of(payers.map(payer => letters_and_digits(payer)))
 }
