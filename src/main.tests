@@ -941,3 +941,28 @@ test "a payer's apostrophe doesn't matter, but its digits do" with scenarios {
     expect run_command("- 1,305 --payer oneil2", input: input) == CommandResult { stdout }
   })
 }
+
+test "a spreadsheet's total is refused" with scenarios {
+  name = each("Total", "Sub-Total:")
+  with_tool(() => {
+    expect run_command("- 400", input: "invoice,amount\nA,100\nB,200\n{name},300\nC,50\n")
+      == refusal("\"{name}\" looks like a total (delete or rename the row, or use --without)")
+  })
+}
+
+test "a total can be left out, and a name may have the word in it" with scenarios {
+  input = "invoice,amount\nTotal 7,100\nB,200\nGrand Total,300\n"
+  stdout = """
+    1. Total 7 + B = 300.00
+
+    Invoices considered: 2 of 3.
+    1 set matches a payment of 300.00.
+    Certainly paid (in every set):
+      Total 7  100.00
+      B        200.00
+
+    """
+  with_tool(() => {
+    expect run_command("- 300 --without 'grand total'", input: input) == CommandResult { stdout }
+  })
+}
