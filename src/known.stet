@@ -4,6 +4,9 @@ import ./group { Selection, max_invoices }
 import ./invoices { Invoice, Reading, key_of, letters_and_digits }
 import ./subsets { has }
 
+// What a spreadsheet calls a row that adds up the others, by its letters and digits.
+const total_names: List<Text> = ["total", "totals", "subtotal", "grandtotal"]
+
 // The names are as the user gave them.
 pub data Known {
   payers: List<Text> = [],
@@ -73,6 +76,11 @@ pub fn Known.narrow(self, ledger: [Invoice]) -> Considered {
     if succeeds and invoice.payer is none and invoice.date is none {
       result.open.has(invoice) or is_named(@without, invoice.name)
     }
+  }
+
+  // A spreadsheet's total is never taken for an invoice.
+  claim if succeeds {
+    every invoice in result.open { not total_names.has(letters_and_digits(invoice.name)) }
   }
 
   // The required invoices are just those that were named, and no name is passed over.

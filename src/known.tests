@@ -54,3 +54,46 @@ test "an invoice is left out just if its payer has other letters or digits" (see
 
   expect considered_names(file, Known { payers: [typed(edit rng, wanted)] }) == expected
 }
+
+test "a total is never considered, however it's typed, and no other name is refused" (seed: u64) {
+  var rng = random.new(seed)
+  is_total = rng.below(3) > 0
+  totals = "total|totals|subtotal|grandtotal"
+  word = one_of(edit rng, if is_total { totals } else { "total7|tota|subtotals|totalв|grand|sum" })
+  cell = typed(edit rng, word.char_list().map(char => "{char}|{char.upper_ascii()}"))
+  name = cell.replace("\"\"", "\"")
+
+  var rows = List.filled_by(1 + rng.below(4), at => "N{at},1.00,Acme,\n")
+  rows.insert(rng.below(rows.size + 1), "\"{cell}\",3.00,Bell,2026-12-01\n")
+  file = "invoice,amount,payer,date\n" + rows.join("")
+
+  for said in [Known {}, Known { required: [name] }, Known { payers: ["Acme", "Bell"] }] {
+    if is_total {
+      expect refusal_of(file, said) is some(message) and message.contains("looks like a total")
+    } else {
+      expect considered_names(file, said).size == rows.size
+    }
+  }
+
+  through = Date.of(2026, 11, 30)
+  for said in [Known { without: [name] }, Known { payers: ["Acme"] }, Known { through }] {
+    expect considered_names(file, said) == List.filled_by(rows.size - 1, at => "N{at}")
+  }
+}
+
+fn refusal_of(file: Str, said: Known) -> Text? {
+  _ = considered_names(file, said) catch Refusal(e) { return e.message() }
+  none
+}
+
+test "every other refusal comes ahead of a total" {
+  file = "invoice,amount\nTotal,3\nA,1\n"
+  expect considered_names(file + "B,x\n", Known {}) fails invoices.BadLine { line: 4, .. }
+  expect considered_names(file, Known { without: ["B"] }) fails Refusal.no_such_invoice("B")
+  expect considered_names(file, Known { without: ["A"], required: ["A"] }) fails Refusal.left_out(
+    "A"
+  )
+
+  long = file + List.filled_by(64, at => "N{at},1\n").join("")
+  expect considered_names(long, Known { without: ["A"] }) fails Refusal.too_many(65)
+}
