@@ -13,6 +13,7 @@
 7. I can tell from a set's line exactly which invoices it has.
 8. An invoice is left out only if something that I said rules it out, and never over its payer's case, spacing or punctuation.
 9. A label never changes which sets match, or which invoices are certainly paid.
+10. A file that's refused never gets a set printed or an invoice called certain.
 
 ## Other rules
 - An amount may have a `$`, commas between thousands, and one or two decimal places. Anything else, such as 1.500 or 12,50, is refused.
@@ -24,7 +25,7 @@
 - The file has to be UTF-8. Its headings may be in any case and order. Other columns, empty rows and spaces around a cell are ignored. Any other row has to have as many cells as the heading, which has to have `invoice` and `amount` just once.
 - A row with no invoice name, a bad amount or a name that's already been used stops the run. Names count as the same if they differ only in case, in the kind or number of spaces between words, or in characters that can't be seen. A name with nothing to see in it is no name.
 - A row's width, a missing or repeated name and a bad amount are all reported ahead of an amount that may be split. A bad date is the last of a row's faults to be reported.
-- With none of `--payer`, `--through`, `--without` and `--with`, the limit of 64 is reported at the 65th invoice, ahead of its amount being split. With any of them, the whole file is checked first, then the names that I gave, and the limit last.
+- With none of `--payer`, `--through`, `--without` and `--with`, the limit of 64 is reported at the 65th invoice, ahead of its amount being split. With any of them, the whole file is checked first, then the names that I gave, and then the limit. An invoice that looks like a total is reported only if nothing else is refused, and just the first of them is named.
 - A date or a label with nothing to see in it is blank. A blank isn't a payer, so `--payer ""` and `--payer "?"` are refused as no such payer.
 - In a payer, an accent or a vowel sign is part of its letter, however it's typed, so `José` isn't `Jose`. Numerals such as Ⅳ count as digits, and the Turkish İ and ı as i.
 - A payer that I name may be on any row, even one that another option leaves out.

@@ -26,6 +26,7 @@ pub type Refusal =
   | no_such_invoice(name: Text)
   | left_out(name: Text)
   | too_many(count: Size)
+  | like_a_total(name: Text)
 
 pub fn Refusal.message(self) -> Text {
   match self {
@@ -34,6 +35,8 @@ pub fn Refusal.message(self) -> Text {
     :left_out(name) => "--with names an invoice that is left out by another option: {name}"
     :too_many(count) =>
       "there are more than {max_invoices} invoices to consider ({count.with_commas()})"
+    :like_a_total(name) =>
+      "\"{name}\" looks like a total (delete or rename the row, or use --without)"
   }
 }
 
@@ -112,6 +115,10 @@ pub fn Known.narrow(self, ledger: [Invoice]) -> Considered {
   }
 
   if open.size > max_invoices { fail Refusal.too_many(open.size) }
+  for invoice in open {
+    if total_names.has(letters_and_digits(invoice.name)) { fail Refusal.like_a_total(invoice.name) }
+  }
+
   Considered {
     open,
     required: @required_among(open),
