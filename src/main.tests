@@ -966,3 +966,42 @@ test "a total can be left out, and a name may have the word in it" with scenario
     expect run_command("- 300 --without 'grand total'", input: input) == CommandResult { stdout }
   })
 }
+
+test "ditto marks that hide a row are refused" with scenarios {
+  input = each(
+    "invoice,payer,amount\nA-1,Acme,500.00\nA-2,\",665.00\nA-3,\",640.00\n",
+    "payer,invoice,amount\nAcme,A-1,500.00\n\",A-2,665.00\n\",A-3,640.00\n",
+    "invoice,amount,load\nA-1,640.00,Tulsa to Memphis\nA-2,665.00,\"\nA-3,640.00,\"\n",
+  )
+
+  with_tool(() => {
+    expect run_command("- 640", input: input)
+      == refusal("line 3: a stray quote or ditto mark may be hiding a row")
+  })
+}
+
+test "other cells with line breaks, commas, quotes or unseen characters are read" with scenarios {
+  input = """
+    invoice,amount,load
+    A-1,640.00,"Tulsa, OK,
+    to Memphis, TN"
+    A-2,665.00,\"\"\"\"
+    A-3,100.00,"Omaha,"
+    A-4,850,320\u{200b}
+
+    """
+  stdout = """
+    1. A-1 + A-2 + A-3 + A-4 = 2,255.00
+
+    1 set matches a payment of 2,255.00.
+    Certainly paid (in every set):
+      A-1  640.00
+      A-2  665.00
+      A-3  100.00
+      A-4  850.00
+
+    """
+  with_tool(() => {
+    expect run_command("- 2,255", input: input) == CommandResult { stdout }
+  })
+}
