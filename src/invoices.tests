@@ -278,3 +278,61 @@ test "no labels can make two invoices look the same" {
     }
   }
 }
+
+test "wherever there are ditto marks, a file is refused or has all of its rows" (seed: u64) {
+  var rng = random.new(seed)
+  open = List.filled_by(2 + rng.below(4), at => Invoice { name: "N{at}", amount: 64_000 + at })
+  var columns: List<List<Text>> = [
+    ["invoice"] + open.map(invoice => invoice.name),
+    ["amount"] + open.map(invoice => money.format(invoice.amount)),
+  ]
+
+  for _ in 0..1 + rng.below(3) {
+    cells = open.map(_ => one_of(edit rng, ["Acme", "Tulsa", "", "\"", " \" "]))
+    columns.push(["other"] + cells)
+  }
+
+  rng.shuffle(edit columns)
+  comma = one_of(edit rng, [",", ", ", " ,\t"])
+  lines = List.filled_by(open.size + 1, at => columns.map(column => column[at]).join(comma))
+  text = lines.join(one_of(edit rng, ["\n", "\r\n", "\n\n"]))
+  found = parse(text) catch BadLine(_) {
+    expect text.has('"')
+    return
+  }
+
+  expect found == open
+}
+
+test "a cell is refused just if it has a line break, and a comma at either end" {
+  (before, after) = (each("", " \u{a0}", "\n"), each("", "\t", "\r\n "))
+  (first, middle, last) = (each(",", "a"), each(",", "\n", "\r", ",\n,"), each(",", "b"))
+  cell = "{before}{first}{middle}{last}{after}"
+  is_hiding = (cell.has('\n') or cell.has('\r')) and (first == "," or last == ",")
+  in_heading = "invoice,amount,\"{cell}\"\nA,1,x\n"
+  in_row = "invoice,amount,load\n\nA,1,\"{cell}\"\n"
+  for (text, line) in [(in_heading, 1), (in_row, 3)] {
+    if is_hiding {
+      expect parse(text) fails BadLine(e)
+        and e.line == line
+        and e.problem.message().contains("ditto")
+    } else {
+      expect parse(text) == [Invoice { name: "A", amount: 100 }]
+    }
+  }
+}
+
+test "a row with ditto marks and another fault is refused for that one" {
+  (start, problem) = each(
+    ("B,1,,,", Problem.not_csv(:wrong_cell_count)),
+    (",1,,", Problem.no_name),
+    ("a 1,1,,", Problem.repeated_name(2)),
+    ("B,x,,", Problem.bad_amount),
+    ("B,1,250,", Problem.split_amount),
+    ("A\u{fffd}1,1,,", Problem.printed_alike(2)),
+    ("B,1,,soon", Problem.bad_date),
+  )
+
+  text = "invoice,amount,miles,date,load\nA\t1,1,,,x\n{start},\"\nC,1,,,\"\n"
+  expect parse(text, Reading { dates: true }) fails BadLine(e) and e.problem == problem
+}
