@@ -24,7 +24,7 @@
 - It may depart from the spec's method for speed, so long as no half's full list is stored.
 - The file has to be UTF-8. Its headings may be in any case and order. Other columns, empty rows and spaces around a cell are ignored. Any other row has to have as many cells as the heading, which has to have `invoice` and `amount` just once.
 - A row with no invoice name, a bad amount or a name that's already been used stops the run. Names count as the same if they differ only in case, in the kind or number of spaces between words, or in characters that can't be seen. A name with nothing to see in it is no name.
-- A row's width, a missing or repeated name and a bad amount are all reported ahead of an amount that may be split. A bad date is the last of a row's faults to be reported.
+- A row's width, a missing or repeated name and a bad amount are all reported ahead of an amount that may be split. The last of a row's faults to be reported are a bad date, and then a cell that may be hiding a row. The heading is refused for such a cell too.
 - With none of `--payer`, `--through`, `--without` and `--with`, the limit of 64 is reported at the 65th invoice, ahead of its amount being split. With any of them, the whole file is checked first, then the names that I gave, and then the limit. An invoice that looks like a total is reported only if nothing else is refused, and just the first of them is named.
 - A date or a label with nothing to see in it is blank. A blank isn't a payer, so `--payer ""` and `--payer "?"` are refused as no such payer.
 - In a payer, an accent or a vowel sign is part of its letter, however it's typed, so `José` isn't `Jose`. Numerals such as Ⅳ count as digits, and the Turkish İ and ı as i.

@@ -52,6 +52,7 @@ pub type Problem =
   | printed_alike(first_line: Size)
   | not_one_column(name: Text)
   | bad_date
+  | hidden_row
 
 pub fn Problem.message(self) -> Text {
   match self {
@@ -68,6 +69,7 @@ pub fn Problem.message(self) -> Text {
     :printed_alike(first_line) => "this name would be printed like the one on line {first_line}"
     :not_one_column(name) => "expected the heading to have the column {name} just once"
     :bad_date => "the date must be a real day, written as 2026-11-30"
+    :hidden_row => "a stray quote or ditto mark may be hiding a row"
   }
 }
 
@@ -99,6 +101,7 @@ fn read_rows(text: Str, reading: Reading) -> List<Invoice> {
   amount_column = find_column(reader, "amount")
   payer_column = column_for_option(reader, if reading.payers { "payer" } else { none })
   date_column = column_for_option(reader, if reading.dates { "date" } else { none })
+  if may_hide_a_row(reader.row) { fail bad_line(reader, :hidden_row) }
 
   var invoices = List<Invoice>(), first_lines = Map<Text, Size>(), printed_lines = Map<Text, Size>()
   while next_filled_row(edit reader) {
@@ -132,6 +135,7 @@ fn read_rows(text: Str, reading: Reading) -> List<Invoice> {
       invoice.date = Date.parse(date) else fail bad_line(reader, :bad_date)
     }
 
+    if may_hide_a_row(reader.row) { fail bad_line(reader, :hidden_row) }
     invoices.push(invoice)
   }
 
@@ -220,6 +224,14 @@ fn may_be_split(row: [Text], amount_column: Size) -> Bool {
   next = row.get(amount_column + 1) else return false
   joined = "{unicode.trim(row[amount_column])},{unicode.trim(next)}"
   money.parse(joined) is some(cents) and -split_limit < cents < split_limit
+}
+
+// Two ditto marks are read as the quotes around one cell, which has all that's between them.
+fn may_hide_a_row(row: [Text]) -> Bool {
+  row.any(cell => {
+    inside = unicode.trim(cell)
+    (inside.starts_with(",") or inside.ends_with(",")) and (cell.has('\n') or cell.has('\r'))
+  })
 }
 
 // Names have the same key if they differ only in case, in the kind or width of their gaps, or in
