@@ -1005,3 +1005,11 @@ test "other cells with line breaks, commas, quotes or unseen characters are read
     expect run_command("- 2,255", input: input) == CommandResult { stdout }
   })
 }
+
+test "an unseen character doesn't let a split amount through" with scenarios {
+  input = "invoice,amount,load\nA,1250.00,Tulsa\nB,1,250.00"
+  with_tool(() => {
+    pasted = run_command("- 1,250", input: "{input}{each("\u{200b}", "\u{202c}")}\n")
+    expect pasted.exit_code == 2 and pasted == run_command("- 1,250", input: input)
+  })
+}
