@@ -336,3 +336,24 @@ test "a row with ditto marks and another fault is refused for that one" {
   text = "invoice,amount,miles,date,load\nA\t1,1,,,x\n{start},\"\nC,1,,,\"\n"
   expect parse(text, Reading { dates: true }) fails BadLine(e) and e.problem == problem
 }
+
+// Returns the first invoice's amount, or why the file is refused.
+fn amount_or_problem(text: Str) -> Text {
+  money.format(parse(text)[0].amount) catch BadLine(e) { e.problem.message() }
+}
+
+test "unseen characters in the cell after an amount change nothing" (seed: u64) {
+  var rng = random.new(seed)
+  amount = one_of(edit rng, ["1", "-$99", "100", "75.00"])
+  next =
+    one_of(edit rng, ["250", "250.00", " 000.5 ", "45", "1200", "2 50", "250.", "250.00 USD", ""])
+  unseen = "\u{1}\u{7f}\u{ad}\u{200b}\u{200e}\u{202c}\u{2060}\u{3164}\u{fe0f}\u{feff}".char_list()
+  var chars = next.char_list()
+  for _ in 0..1 + rng.below(3) {
+    chars.insert(rng.below(chars.size + 1), unseen[rng.below(unseen.size)])
+  }
+
+  pasted = chars.map(char => "{char}").join("")
+  expected = amount_or_problem(file_with(edit rng, amount, next))
+  expect amount_or_problem(file_with(edit rng, amount, pasted)) == expected
+}
