@@ -8,7 +8,7 @@
 2. No invoice is counted twice in a set.
 3. The sets that match are just those that fit the payment and all that I said. None is missed or counted twice, however many invoices or totals are equal.
 4. I'm told that an invoice is certainly paid only if the search finished, some set matches, and the invoice is in every set that does, including those that weren't printed.
-5. An amount that I wrote is never rounded or guessed at. It's read exactly, or refused. A row whose amount could be the start of a split one below 100,000 is refused, and never read as the smaller amount. README.md says which split amounts aren't caught.
+5. An amount that I wrote is never rounded or guessed at. It's read exactly, or refused. A row whose amount and next cell look like one amount below 100,000, split at its comma, is refused, and never read as the smaller amount. README.md says which split amounts aren't caught.
 6. With `--all` and no time limit, every matching set is printed.
 7. I can tell from a set's line exactly which invoices it has.
 8. An invoice is left out only if something that I said rules it out, and never over its payer's case, spacing or punctuation.

@@ -222,7 +222,8 @@ fn unless_blank(cell: Str) -> Text? {
 // A row that leaves out both the quotes around 1,250.00 and a later cell still has the right width.
 fn may_be_split(row: [Text], amount_column: Size) -> Bool {
   next = row.get(amount_column + 1) else return false
-  joined = "{unicode.trim(row[amount_column])},{unicode.trim(next)}"
+  if row[amount_column].has('.') { return false }
+  joined = "{unicode.trim(row[amount_column])},{unicode.trim(without_unseen(next))}"
   money.parse(joined) is some(cents) and -split_limit < cents < split_limit
 }
 
@@ -235,15 +236,20 @@ fn may_hide_a_row(row: [Text]) -> Bool {
 }
 
 // Names have the same key if they differ only in case, in the kind or width of their gaps, or in
-// characters that can't be seen, which pasted text often brings with it.
+// characters that can't be seen.
 pub fn key_of(name: Str) -> Text {
+  unicode.name_key(unicode.words(without_unseen(name)).list().join(" "))
+}
+
+// Pasted text often brings such characters with it. Gaps are kept.
+fn without_unseen(text: Str) -> Text {
   var seen = ""
-  for char in name.chars {
+  for char in text.chars {
     is_unseen = unicode.is_default_ignorable(char) or char.is_unsafe_to_print()
     if char.is_space() or not is_unseen { seen.push_char(char) }
   }
 
-  unicode.name_key(unicode.words(seen).list().join(" "))
+  seen
 }
 
 // Returns just the letters and digits, in any alphabet, and all in one case. An accent or a vowel

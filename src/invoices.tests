@@ -354,6 +354,7 @@ test "unseen characters in the cell after an amount change nothing" (seed: u64) 
   }
 
   pasted = chars.map(char => "{char}").join("")
-  expected = amount_or_problem(file_with(edit rng, amount, next))
+  var same_layout = copy rng
+  expected = amount_or_problem(file_with(edit same_layout, amount, next))
   expect amount_or_problem(file_with(edit rng, amount, pasted)) == expected
 }
