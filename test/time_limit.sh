@@ -34,3 +34,37 @@ done
 failures=0
 for run in $runs; do wait "$run" || failures=$((failures + 1)); done
 test $failures = 0
+
+# Writes 64 invoices to a file, and prints what half of them come to. Each is for a base amount plus
+# up to so many units, in cents, but for some large ones. The draws repeat after a period.
+draw_invoices() {
+  awk -v file="$1" -v base="$2" -v units="$3" -v unit="$4" -v large="$5" -v period="$6" 'BEGIN {
+    print "invoice,amount" > file
+    for (i = 0; i < 64; i++) {
+      if (i % period == 0) seed = 1
+      seed = seed * 48271 % 2147483647
+      cents = i < large ? seed % 100000000 : base + seed % units * unit
+      printf "L%d,%.2f\n", i, cents / 100 > file
+      half += i % 2 * cents
+    }
+    printf "%.2f\n", half / 100
+  }'
+}
+
+# Totals that are crowded, in clumps or far apart take each way of listing and of counting.
+while read -r shape base units unit large period; do
+  payment=$(draw_invoices "$shape.csv" "$base" "$units" "$unit" "$large" "$period")
+  for options in '--all' '--all --fee 25' '--show 0' '--fee 1,000' '--fee 11,000'; do
+    expect_on_time 50 "$shape.csv" "$payment" $options
+    (export STET_CORES=1 && expect_on_time 150 "$shape.csv" "$payment" $options)
+  done
+done << END
+ordinary    30000  370000        1  0  64
+crowded       400    4600        1  0  64
+close       64000    2500        1  0  64
+clumped    900000   20000        1  0  64
+lopsided     1500   18500        1  4  64
+dollars    100000   19000      100  0  64
+repeated    30000  370000        1  0  16
+far_apart       1  400000    10007  0  64
+END
