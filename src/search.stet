@@ -89,15 +89,15 @@ pub fn Search.common(self) -> Selection {
   @left_common | @right_common
 }
 
-// Moves the streams on by a total that matches, or past a band of those that don't. Once the search
-// is finished, it finds nothing more.
+// Moves the streams on by a total that matches, or past a band of those that don't. It never takes
+// long. Once the search is finished, it finds nothing more.
 pub fn Search.step(edit self) {
   claim @halves.amounts == old @halves.amounts
 
   if @is_finished() { return }
 
   // The left totals only rise, so a right total that's too high now will never match again.
-  @window.drop_above(@payment.highest_total() - @halves.rising.next_total())
+  if not @window.drop_above(@payment.highest_total() - @halves.rising.next_total()) { return }
   if @window.is_empty() and not @halves.skip_misses(@payment) { return }
 
   prove every set: Selection {

@@ -8,6 +8,10 @@ import ./group { Bucket }
 import ./halves { Room, max_window }
 import ./stream { Stream }
 
+// Billions of totals can be due to leave at once, so a call stops streaming them again once they
+// stand for this many sets.
+const sets_per_drop = 4096
+
 pub type Window {
   room: Room = max_window,
   pub readonly stored: Deque<Bucket> = Deque(),
@@ -75,8 +79,19 @@ pub inline fn Window.admit(edit self, edit falling: Stream) -> Bucket {
   bucket
 }
 
-pub inline fn Window.drop_above(edit self, ceiling: Int) {
-  claim @buckets == (old @buckets).filter(bucket => bucket.total <= ceiling)
+// Returns false if it stopped short, and has to be called again.
+pub inline fn Window.drop_above(edit self, ceiling: Int) -> Bool {
+  claim if result {
+    @buckets == (old @buckets).filter(bucket => bucket.total <= ceiling)
+  }
+
+  // A call that stops short has dropped some of those totals, and no other.
+  claim result or @buckets.size < (old @buckets).size
+  claim any gone in 0..=(old @buckets).size {
+    @buckets == (old @buckets)[gone..]
+      and every at in 0..gone { (old @buckets)[at].total > ceiling }
+  }
+
   claim every falling: Stream {
     if (old self).is_fed_by(falling) { @is_fed_by(falling) }
   }
@@ -85,12 +100,12 @@ pub inline fn Window.drop_above(edit self, ceiling: Int) {
     if total <= ceiling and (old self).goes_down_to(total) { @goes_down_to(total) }
   }
 
-  lowest = @lowest_total else return
+  lowest = @lowest_total else return true
   if lowest > ceiling {
     @stored.clear()
     (@replay, @sets, @lowest_total) = (none, 0, none)
     @buckets = proof_only([])
-    return
+    return true
   }
 
   spec all = @buckets
@@ -107,12 +122,18 @@ pub inline fn Window.drop_above(edit self, ceiling: Int) {
   }
 
   if edit @replay is some(stream) {
+    sets_before = @sets
     while stream.next_total() > ceiling {
       invariant 0 <= dropped and dropped + @stored.size < all.size
       invariant @stored.items().is_prefix_of(all[dropped..])
       invariant @source is some(source) and gives(stream, all[dropped + @stored.size..], source)
       invariant every at in 0..dropped { all[at].total > ceiling }
       invariant @sets == all[dropped..].sum(bucket => bucket.count)
+
+      if sets_before - @sets >= sets_per_drop {
+        @buckets = proof_only(all[dropped..])
+        return false
+      }
 
       @sets -= stream.next_bucket().count
       spec dropped += 1
@@ -121,4 +142,5 @@ pub inline fn Window.drop_above(edit self, ceiling: Int) {
 
   proof drops_the_first(all, dropped, ceiling)
   @buckets = proof_only(all[dropped..])
+  true
 }
