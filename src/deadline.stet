@@ -12,3 +12,6 @@ pub fn Deadline.is_past(self) -> Bool {
 
   @time is some(time) and Clock.monotonic() >= time
 }
+
+// Returns how long the run may still take, since it has a second's grace in which to stop.
+pub fn Deadline.time_allowed(self) -> Duration? { @time.map(time => time - Clock.monotonic() + 1s) }

@@ -24,6 +24,7 @@ pub type Band = [u32; band_size + 1]
 pub const extra_column_invoices = 3
 
 const max_columns = 1 << (group.max_group_size + extra_column_invoices)
+const cells_per_sample = 1 << 24
 const lanes = 16
 const exhausted = 1 << 62
 
@@ -111,6 +112,23 @@ pub fn Grid.new(take rows: List<Row>, totals: [i32]) -> Grid {
 }
 
 fn Grid.column_count(self) -> Size { @columns.size - lanes }
+
+// Returns about how many cells have totals from `start` up to `end`, going by a sample of the rows.
+// As the rows are in order, it's out by no more than the cells that one sample stands for.
+pub fn Grid.cells_between(self, start: Int, end: Int) -> Int {
+  stride = min(cells_per_sample / @columns.size, @rows.size)
+  columns = @columns[..@column_count()]
+  var cells = 0
+  for row in 0..@rows.size by stride {
+    total = Int(@rows[row].total)
+    cells += columns.partition_point(column => total + column < end)
+      - columns.partition_point(column => total + column < start)
+  }
+
+  cells * stride
+}
+
+pub fn Grid.row_count(self) -> Size { @rows.size }
 
 // A place in a grid's stream of totals. Each core has its own.
 pub type Cursor {

@@ -23,9 +23,16 @@ const max_fee = 1 << 20
 // longest, so there have to be several for each core.
 const shares_per_round = 24
 
-// The clock is read between rounds, which take about this long on one core, on average.
+// That many stretches take about this long on one core, on average.
 const round_ns = 200_000_000
 
+// The clock is only read between rounds, and where totals are crowded one stretch can take seconds.
+// So a round stops its stretches partway if it has to, to end in the time allowed even on a single
+// core that's this many times slower than expected.
+const slowness = 4
+
+const cells_per_ns = 2
+const visit_ns = 25
 const table_ns_per_set = 20
 
 // The four groups. No amount is zero or negative.
@@ -135,7 +142,9 @@ fn left_row_ns(columns: [Int]) -> Int {
 fn right_row_ns(columns: [Int]) -> Int { (1 << columns.size) / 3 + visits_ns(columns) }
 
 // A row comes out of the heap once for each band that it has a cell in.
-fn visits_ns(columns: [Int]) -> Int { 25 * min(1 << columns.size, columns.sum() / band_size + 1) }
+fn visits_ns(columns: [Int]) -> Int {
+  visit_ns * min(1 << columns.size, columns.sum() / band_size + 1)
+}
 
 // Returns the most totals that the amounts could make, given which of them are repeated.
 fn count_totals(amounts: [Int]) -> Int {
@@ -244,6 +253,7 @@ pub fn Tally.count(self, deadline: Deadline) -> Count {
       not stretch.is_counted and @is_on_course(left, right, stretch)
     }
 
+    time_each = deadline.time_allowed().map(time => time / (shares_per_round * slowness))
     spec before = stretches
     stretches.first_items(shares_per_round + 1).parallel_each((index, edit stretch) => {
       invariant stretches.size == before.size
@@ -256,7 +266,9 @@ pub fn Tally.count(self, deadline: Deadline) -> Count {
       }
 
       prove identical(stretch, before[index]) and @is_on_course(left, right, before[index])
-      @advance(left, right, edit stretch, 2 * bands_per_share)
+      var cents = 2 * bands_per_share * band_size
+      if time_each is some(time) { cents = min(cents, @cents_in(time, left, right, stretch)) }
+      @advance(left, right, edit stretch, cents)
     })
 
     prove stretches.sum(stretch => @worth(stretch)) == before.sum(stretch => @worth(stretch))
@@ -333,8 +345,27 @@ fn Tally.stretches(self, width: Int) -> List<Stretch> {
   stretches
 }
 
-// Counts up to this many more bands of a stretch.
-fn Tally.advance(self, left: Left, right: Grid, edit stretch: Stretch, bands: Size) {
+// Returns how many more cents of a stretch can be counted in about this long. One cent is always
+// quick, since it has at most one cell for each column.
+fn Tally.cents_in(self, time: Duration, left: Left, right: Grid, stretch: Stretch) -> Size {
+  start = stretch.paused?.next_total else stretch.first
+  rows = 2 * left.rest.row_count() + right.row_count()
+  var cents = stretch.last + @fee + 1 - start
+  while cents > 1 {
+    cells = left.rest.cells_between(start, (stretch.last + 1).clamp(start, start + cents))
+      + right.cells_between(start - @shift, start + cents - @shift)
+    micros = (cells / cells_per_ns + rows * (cents / band_size) * visit_ns) / 1000
+    if micros <= time.micros() { break }
+
+    // Aiming just under the time keeps a round's stretches even, so that no core waits for long.
+    cents = max(cents / 2, cents * time.micros() / micros * 15 / 16)
+  }
+
+  cents
+}
+
+// Counts up to this many more cents of a stretch.
+fn Tally.advance(self, left: Left, right: Grid, edit stretch: Stretch, cents: Size) {
   proved require @is_in_reach and @has_tables(left, right)
   proved require not stretch.is_counted and @is_on_course(left, right, stretch)
   claim @is_on_course(left, right, stretch) and @worth(stretch) == @worth(old stretch)
@@ -349,20 +380,21 @@ fn Tally.advance(self, left: Left, right: Grid, edit stretch: Stretch, bands: Si
   }
 
   end = stretch.last + @fee + 1
+  pause = min(walk.next_total + cents, end)
   var band: Band = [0; band_size + 1], sets = stretch.sets
-  for _ in 0..min(bands, (end - walk.next_total).ceil_div(band_size)) {
+  while walk.next_total < pause {
     invariant @is_in_step(left, right, stretch.first, stretch.last, walk)
     invariant sets == @pairs_below(stretch.first, stretch.last, walk.next_total)
 
     spec start = walk.next_total
+    width = min(pause - walk.next_total, band_size)
     band.fill(0)
     if walk.next_total <= stretch.last {
-      left_width = min(stretch.last + 1 - walk.next_total, band_size)
+      left_width = min(stretch.last + 1 - walk.next_total, width)
       left.middle.tally(edit walk.rising_middle, left_width, edit band)
       left.rest.tally(edit walk.rising_rest, left_width, edit band)
     }
 
-    width = min(end - walk.next_total, band_size)
     prove every place in 0..width {
       band[place] == @lefts(stretch.first, stretch.last, start + place, start + place)
     }

@@ -1,3 +1,4 @@
+import clock { FakeClock }
 import random
 import ./money
 import ./plain
@@ -79,4 +80,37 @@ test "amounts and fees that are too large to tally are left to a search" {
 test "a payment or a fee may be far more than the invoices come to" {
   expect count([5, 6], money.max_cents, money.max_cents) == 0
   expect count([5, 6], 1, money.max_cents) == 3
+}
+
+test "a stretch may be stopped at any cent" (seed: u64) {
+  var rng = random.new(seed)
+  largest = [20, 6000][rng.below(2)]
+  amounts = plain.mixed_amounts(edit rng, rng.below(24), largest)
+  lowest = amounts.filter(_ => rng.below(2) == 0).sum()
+  fee = [0, rng.below(3 * largest)][rng.below(2)]
+  tally = Tally.new(amounts, lowest, lowest + fee)
+  (left, right) = (Left.new(tally.groups), tally.right_grid())
+  var sets = u64(0), stretches = tally.stretches(2 * band_size)
+  for edit stretch in stretches {
+    while not stretch.is_counted {
+      tally.advance(left, right, edit stretch, 1 + rng.below(2 * largest))
+    }
+
+    sets += stretch.sets
+  }
+
+  expect sets << tally.zeros == plain.count_sets(amounts, lowest, fee)
+}
+
+test "a tally that's short of time takes more rounds, and gets the same count"
+    with Clock = FakeClock { frozen: true } {
+  var rng = random.new(1)
+  amounts = List.filled_by(52, _ => 400 + rng.below(4600))
+  half = amounts.sum() / 2
+  tally = Tally.new(amounts, half, half)
+  expected = Count { sets: plain.count_sets(amounts, half, 0), is_finished: true }
+  expect tally.count(Deadline.new(1h)) == expected
+  unhurried = Clock.monotonic.calls.size
+  expect tally.count(Deadline.new(1ms)) == expected
+  expect Clock.monotonic.calls.size > 2 * unhurried
 }
