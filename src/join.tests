@@ -53,3 +53,18 @@ test "a join agrees with a listing where there are many bands" {
   expect all_sets(Join.new(halves, payment.amount)) == listed
   expect all_sets(Join { ..Join.new(halves, payment.amount), band_width: 1 << 30 }) == listed
 }
+
+test "a join that keeps missing stops short, so that the clock can be read" {
+  // From here, about 2,000 cells of each half tie for every multiple of the unit. The payment is
+  // out by an offset that shares their slot, so that's four million misses each time.
+  (unit, offset) = (1 << 20, 14_569)
+  expect slot_of(offset << 32) == slot_of(0)
+
+  amounts = List.filled_by(44, i => Cents(unit << (i % 11)))
+  var join = Join.new(Halves.new(amounts), 4094 * unit - offset), sets = List<Selection>()
+  join.halves.rising.reset_heap(2000 * unit)
+  join.halves.falling.reset_heap(2000 * unit - join.total)
+  join.band_width = 2 * offset
+  join.add_sets(edit sets, 1)
+  expect sets.is_empty() and join.band_start < 2010 * unit
+}

@@ -31,6 +31,13 @@ for limit in 20000 25000 30000; do
   runs="$runs $!"
 done
 
+# Checking the rows of a huge ledger takes a second or two, which comes out of the limit.
+awk 'NR == 1 { print $0 ",payer"; next } { print $0 ",Acme" } END {
+  for (i = 0; i < 1200000; i++) print "M" i ",640.00,Bell Logistics"
+}' flat.csv > ledger.csv
+expect_on_time 25000 ledger.csv 27,000 --fee 11,000 --payer acme &
+runs="$runs $!"
+
 failures=0
 for run in $runs; do wait "$run" || failures=$((failures + 1)); done
 test $failures = 0
