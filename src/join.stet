@@ -20,6 +20,10 @@ const slot_count = 1 << slot_bits
 // A join visits sets one by one, so a Listing is quicker if many of them have equal totals.
 const max_sets_per_cell = 4
 
+// Thousands of tied cells can share a slot with thousands that don't match them, so pairing stops
+// for a while after this many misses.
+const max_misses = 1 << 18
+
 // One more than a position in the right band, or 0 at the end of a chain.
 type Link = u32
 
@@ -203,11 +207,11 @@ inline fn slot_of(packed: Int) -> Size {
   (offset + (offset >> slot_bits) * 10_007) & (slot_count - 1)
 }
 
-// Stops when the list is full, or at the end of the band.
+// Stops when the list is full, after too many misses, or at the end of the band.
 fn Join.pair_up(edit self, edit sets: List<Selection>, size: Size) {
   claim @follows(old self, old sets, sets)
 
-  var link = @link
+  var link = @link, misses = 0
   for index in @candidate_index..@candidates.size {
     invariant @is_at(index, link) and @follows(old self, old sets, sets)
 
@@ -218,7 +222,7 @@ fn Join.pair_up(edit self, edit sets: List<Selection>, size: Size) {
       invariant if link == 0 { @is_at(index + 1, 0) } else { @is_at(index, link) }
       invariant @follows(old self, old sets, sets)
 
-      if sets.size == size {
+      if sets.size == size or misses == max_misses {
         (@candidate_index, @link) = (index, link)
         return
       }
@@ -230,6 +234,8 @@ fn Join.pair_up(edit self, edit sets: List<Selection>, size: Size) {
         @listed += 1
         @common &= set
         @given = proof_only(@given + [set])
+      } else {
+        misses += 1
       }
 
       link = @links[link - 1]
