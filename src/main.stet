@@ -55,6 +55,7 @@ Options is cli.Cli {
 fn main() -> u8 {
   options = cli.read<Options>("which-paid") catch e { return cli.report(e) }
   bytes = io.reader_or_stdin(options.file.path()).read_all() catch e { return refuse("{e}") }
+  deadline = Deadline.new(options.time_limit)
   text = bytes.utf8() else return refuse("the invoices have to be saved as UTF-8 text")
   said = Known {
     payers: options.payer,
@@ -69,10 +70,11 @@ fn main() -> u8 {
   }
 
   considered = said.narrow(ledger) catch Refusal(e) { return refuse(e.message()) }
-  match_payment(considered, options)
+  match_payment(considered, options, deadline)
 }
 
-fn match_payment(considered: Considered, options: Options) -> u8 {
+fn match_payment(considered: Considered, options: Options, deadline: Deadline) -> u8 {
+  proved require (deadline.time is none) == (options.time_limit is none)
   spec all_amounts = amounts_of(considered.open)
   spec asked = Terms {
     amount: options.payment.cents,
@@ -115,7 +117,6 @@ fn match_payment(considered: Considered, options: Options) -> u8 {
     required: considered.required,
   }
 
-  deadline = Deadline.new(options.time_limit)
   wanted = if options.all { Size.largest() } else { options.show }
   Printed { count: shown, halves, progress, .. } =
     take output.print_sets(open, terms, wanted, deadline)
