@@ -243,6 +243,8 @@ pub fn key_of(name: Str) -> Text {
 
 // Pasted text often brings such characters with it. Gaps are kept.
 fn without_unseen(text: Str) -> Text {
+  if text.bytes.all(byte => byte is ' '..='~') { return text }
+
   var seen = ""
   for char in text.chars {
     is_unseen = unicode.is_default_ignorable(char) or char.is_unsafe_to_print()
