@@ -1,7 +1,7 @@
 # Notes
 
 ## Open questions about the spec
-- How should `--label` show two invoices that have the same label, such as A-102 and A-104 in example.csv? The ticket shows just the label, but then a line wouldn't say which invoice it has, and that breaks rule 7. The rule is kept, so those invoices alone get their names too, as in `Memphis to Little Rock ("A-102")`. That's so even if an option leaves the other one out, since you'd still find both in your file.
+- Should a time limit cut short the reading of a file? The ticket asks for it to be on time "on any input", but also for every other answer to stay, and a file that's half checked can't be refused. So a file is always read and checked in full, and its names made ready to print. Rule 11 fails only if that outlasts the limit by a second, which takes about a million rows or 40 MB of names.
 
 ## Rules that must always hold
 1. Every set that I'm shown adds up, in whole cents, to my payment plus no more than the fee that I allowed, or plus just the fee that I said was exact.
@@ -14,6 +14,7 @@
 8. An invoice is left out only if something that I said rules it out, and never over its payer's case, spacing or punctuation.
 9. A label never changes which sets match, or which invoices are certainly paid.
 10. A file that's refused never gets a set printed or an invoice called certain.
+11. A time limit ends the run within a second, and never early.
 
 ## Other rules
 - An amount may have a `$`, commas between thousands, and one or two decimal places. Anything else, such as 1.500 or 12,50, is refused.
@@ -31,8 +32,7 @@
 - A payer that I name may be on any row, even one that another option leaves out.
 - `--fee` and `--exact-fee` are refused together even if they're 0.
 - Sets are printed in the order that they're found, which says nothing about how likely they are. Within a set, invoices are in the file's order.
-- The time limit starts once the file has been read, and doesn't end a wait for a slow reader of the output.
-- The time limit also cuts the listing short, though sets that were already found are still printed, which can be a few megabytes. If the search still finishes, its count and its certain invoices stand.
+- The time limit cuts the listing short, though sets that were already found are still printed, which can be a few megabytes. If the search still finishes, its count and its certain invoices stand.
 - Control characters in a name are printed as U+FFFD. If two names would then count as the same, the file is refused.
 - Labels count as the same just when names would, including once they're printed. An invoice with a blank label counts as having its name for one, but is always shown by that name alone.
 - A missing or repeated `--label` column is reported after a fault in the `invoice` column, and ahead of one in any other.
