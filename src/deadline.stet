@@ -13,5 +13,7 @@ pub fn Deadline.is_past(self) -> Bool {
   @time is some(time) and Clock.monotonic() >= time
 }
 
-// Returns how long the run may still take, since it has a second's grace in which to stop.
-pub fn Deadline.time_allowed(self) -> Duration? { @time.map(time => time - Clock.monotonic() + 1s) }
+// Returns any time that's left, and the second's grace that a run has in which to stop.
+pub fn Deadline.time_allowed(self) -> Duration? {
+  @time.map(time => max(time - Clock.monotonic(), 0s) + 1s)
+}

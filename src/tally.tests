@@ -114,3 +114,10 @@ test "a tally that's short of time takes more rounds, and gets the same count"
   expect tally.count(Deadline.new(1ms)) == expected
   expect Clock.monotonic.calls.size > 2 * unhurried
 }
+
+// The clock moves on 10 s each time that it's read.
+test "a tally may be suspended until its time is long past"
+    with Clock = FakeClock { step: 10_000, frozen: true } {
+  expect Tally.new([5, 6, 11], 11, 11).count(Deadline.new(15s))
+    == Count { sets: 2, is_finished: true }
+}
