@@ -6,7 +6,7 @@ import ./subsets {
   all_totals, has, is_rising, is_symmetric, is_within, raised, total_between, total_of,
 }
 
-pub const max_invoices = 64
+pub const max_invoices = 64  // A set is one 64-bit word.
 pub const max_group_size = max_invoices / 4
 
 pub const max_total = max_group_size * money.max_cents

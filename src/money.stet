@@ -1,6 +1,7 @@
 // Amounts of money. All arithmetic is in whole cents.
 
-pub const max_cents = 999_999_999_999  // NOTES.md says why there's a limit.
+// A total has to share a 64-bit word with its set while a table is sorted.
+pub const max_cents = 999_999_999_999
 
 pub type Cents = Int where -max_cents <= it <= max_cents
 
