@@ -1,4 +1,5 @@
 import random
+import ./helpers { file_of, file_of_amounts, one_of, quoted_cell }
 
 const heading = "invoice,amount\n"
 
@@ -21,13 +22,11 @@ test "other columns, empty rows and spaces around a cell don't get a file refuse
   expect parse(text) == [Invoice { name: "A", amount: 120_000 }]
 }
 
-fn one_of(edit rng: random.Rng, texts: [Str]) -> Text { texts[rng.below(texts.size)] }
-
 // Writes a cell with or without quotes, and with or without spaces around it.
 fn written_cell(edit rng: random.Rng, value: Str) -> Text {
   padded = one_of(edit rng, ["", " ", "\u{a0}"]) + value + one_of(edit rng, ["", "\t", "\u{a0}"])
   if not value.has(',') and not value.has('\n') and rng.below(2) == 0 { return padded }
-  "{one_of(edit rng, ["", " "])}\"{padded}\"{one_of(edit rng, ["", " "])}"
+  one_of(edit rng, ["", " "]) + quoted_cell(padded) + one_of(edit rng, ["", " "])
 }
 
 test "a file's layout doesn't change the invoices that are read" (seed: u64) {
@@ -83,8 +82,10 @@ test "an invoice can't be listed twice by way of a character that can't be seen"
 
 // Returns what's wrong with a file that has these names, if anything.
 fn problem_with(names: [Text]) -> Problem? {
-  rows = names.map(name => "\"{name.replace("\"", "\"\"")}\",1\n")
-  _ = parse(heading + rows.join("")) catch BadLine(e) { return e.problem }
+  _ = parse(file_of(names.map(name => "{quoted_cell(name)},1"))) catch BadLine(e) {
+    return e.problem
+  }
+
   none
 }
 
@@ -134,7 +135,7 @@ fn file_with(edit rng: random.Rng, amount: Str, next_cell: Str) -> Text {
   columns[at].1 = next_cell
   columns.insert(at, ("amount", amount))
   cells = columns.map(column => written_cell(edit rng, column.1))
-  "{columns.map(column => column.0).join(",")}\n{cells.join(",")}\n"
+  file_of([cells.join(",")], columns.map(column => column.0).join(","))
 }
 
 test "no amount below 100,000 is read as the part before its comma" (seed: u64) {
@@ -168,12 +169,12 @@ test "a row that has another fault too is refused for that one" {
     (64, "B,1,250", Problem.too_many),
   )
 
-  rows = List.filled_by(earlier, i => "A{i},1,x\n").join("")
-  expect parse("invoice,amount,load\n{rows}{row}\n") fails BadLine(e) and e.problem == problem
+  text = file_of(List.filled_by(earlier, i => "A{i},1,x"), "invoice,amount,load")
+  expect parse("{text}{row}\n") fails BadLine(e) and e.problem == problem
 }
 
 test "there can be 64 invoices" {
-  full = heading + List.filled_by(64, i => "A{i},1\n").join("")
+  full = file_of_amounts(List.filled(64, 1))
   expect parse(full).size == 64
   expect parse("{full}B,1\n") fails BadLine { line: 66, problem: :too_many }
 }
@@ -238,11 +239,8 @@ test "a label with nothing to see is blank" {
 
 // Returns how each of these invoices, given as a name and a label, is printed.
 fn printed_with_labels(rows: [(Text, Text)]) -> List<Text> {
-  lines = rows.map(((name, label)) => {
-    "\"{name.replace("\"", "\"\"")}\",\"{label.replace("\"", "\"\"")}\",1\n"
-  })
-
-  open = parse("invoice,load,amount\n" + lines.join(""), Reading { label: "load" })
+  lines = rows.map(((name, label)) => "{quoted_cell(name)},{quoted_cell(label)},1")
+  open = parse(file_of(lines, "invoice,load,amount"), Reading { label: "load" })
   open.map(invoice => invoice.printed_name())
 }
 

@@ -1,4 +1,5 @@
 import random
+import ./helpers { certain_positions, positions_of }
 import ./listing { Listing }
 import ./money { Cents }
 import ./plain
@@ -21,7 +22,7 @@ test "a join lists sets in order, and a search can take over wherever it stops" 
   while listed.size < wanted and not join.is_finished() {
     var batch = List<Selection>()
     join.add_sets(edit batch, min(wanted - listed.size, 1 + rng.below(5)))
-    for set in batch { listed.push(group.positions(set).map(it => Int(it))) }
+    for set in batch { listed.push(positions_of(set)) }
   }
 
   expect listed == plain.in_printed_order(amounts, sets).first_items(wanted)
@@ -30,7 +31,7 @@ test "a join lists sets in order, and a search can take over wherever it stops" 
   var search = Search.new(halves, payment, join.progress())
   while not search.is_finished() { search.step() }
   expect search.count == u64(sets.size)
-  expect Verdict.of(search).certainly_paid().map(it => Int(it)) == plain.in_every_set(sets)
+  expect certain_positions(Verdict.of(search)) == plain.in_every_set(sets)
 }
 
 fn all_sets<T: Lister>(take lister: T) -> List<Selection> {

@@ -1,4 +1,5 @@
 import random
+import ./helpers { positions_of }
 import ./money { Cents }
 import ./plain
 
@@ -28,6 +29,5 @@ test "a window of any size gives the same sets in the same order" (seed: u64) {
   while not listing.is_finished() { listing.add_sets(edit sets, sets.size + 1 + rng.below(5)) }
 
   expected = plain.matching_sets(amounts, payment.amount, payment.max_fee)
-  expect sets.map(set => group.positions(set).map(it => Int(it)))
-    == plain.in_printed_order(amounts, expected)
+  expect sets.map(positions_of) == plain.in_printed_order(amounts, expected)
 }

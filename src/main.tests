@@ -1,6 +1,7 @@
 // These tests run the real main on a simulated machine.
 import random
 import server/scenarios { CommandResult, run_command, start_command }
+import ./helpers { certain_lines, file_of, file_of_amounts, one_of, quoted_cell, unpadded }
 import ./plain
 
 const open_invoices = "invoice,amount\nA1,300\nA2,300\nA3,\"1,000\"\nA4,75.50\nA5,325\n"
@@ -70,9 +71,7 @@ test "if no set matches, nothing is called paid" with scenarios {
 
 test "a search that runs out of time calls nothing certain" with scenarios {
   // Every set that matches has Big, but a search that stops early can't know that.
-  var input = "invoice,amount\n"
-  for i in 0..19 { input.add("N{i},{1 << i}\n") }
-  input.add("Big,1000000\n")
+  input = file_of_amounts(List.filled_by(19, i => 1 << i)) + "Big,1000000\n"
   with_tool(() => {
     stopped = run_command("- 1000000 --fee 600000 --time-limit 0s", input: input)
     expect stopped.exit_code == 3
@@ -102,8 +101,7 @@ test "what's printed agrees with trying every set" (
     "{set.map(at => "N{at}").join(" + ")} = {total}.00{note}"
   })
 
-  var input = "invoice,amount\n"
-  for at, dollars in amounts { input.add("N{at},{dollars}\n") }
+  input = file_of_amounts(amounts)
   with_tool(() => {
     run = run_command("- {amount} --fee {fee} --all", input: input)
     expect run.exit_code == if sets.is_empty() { 1 } else { 0 }
@@ -112,9 +110,7 @@ test "what's printed agrees with trying every set" (
     printed_sets = lines.filter_map(line => line.cut_text(". ").1).map(set => copy set)
     expect printed_sets == expected_sets
     expect sets.is_empty() or lines[sets.size + 1].starts_with("{sets.size} set")
-
-    paid = lines.filter(line => line.starts_with("  ")).map(line => line.words().list().join(" "))
-    expect paid == plain.in_every_set(sets).map(at => "N{at} {amounts[at]}.00")
+    expect certain_lines(run.stdout) == plain.in_every_set(sets).map(at => "N{at} {amounts[at]}.00")
   })
 }
 
@@ -126,8 +122,7 @@ test "a long listing has every set once, in order and numbered" with scenarios {
 
   // Long names make short batches.
   names = List.filled_by(amounts.size, at => "N{at}".pad_end(1200, '.'))
-  var input = "invoice,amount\n"
-  for at, dollars in amounts { input.add("{names[at]},{dollars}\n") }
+  input = file_of(List.filled_by(amounts.size, at => "{names[at]},{amounts[at]}"))
   with_tool(() => {
     wanted = each(sets.size - 7, sets.size + 7)
     lines = run_command("- {amount} --fee {fee} --show {wanted}", input: input).stdout.lines()
@@ -141,7 +136,7 @@ test "a long listing has every set once, in order and numbered" with scenarios {
 }
 
 test "more than a million sets are counted though none is shown" with scenarios {
-  input = "invoice,amount\n" + List.filled_by(23, i => "L{i + 1},100.00\n").join("")
+  input = file_of_amounts(List.filled(23, "100.00"))
   stdout = """
     1,352,078 sets match a payment of 1,100.00.
     Sets shown: 0. To see every one, use --all with no time limit.
@@ -161,8 +156,7 @@ test "a fee that overflows the search's window still gives the exact count" with
     32785, 139815, 142974, 116956,
   ]
 
-  var input = "invoice,amount\n"
-  for at, cents in amounts { input.add("L{at + 1},\"{money.format(cents)}\"\n") }
+  input = file_of_amounts(amounts.map(cents => quoted_cell(money.format(cents))))
   stdout = """
     417,516,931,424 sets match a payment of 40,000.00 with a fee of up to 20,000.00.
     Sets shown: 0. To see every one, use --all with no time limit.
@@ -249,16 +243,13 @@ test "whatever the names, the output says just which invoices are meant" (seed: 
   // With 16 invoices, it's a long listing.
   size = [2 + rng.below(5), 16][rng.below(2)]
   while names.size < size {
-    name = List.filled_by(1 + rng.below(4), _ => pieces[rng.below(pieces.size)]).join("")
+    name = List.filled_by(1 + rng.below(4), _ => one_of(edit rng, pieces)).join("")
     if not name.is_blank() { names.push_unique(name.words().list().join(" ")) }
   }
 
   // Each set is the last invoice and one other.
-  var input = "invoice,amount\n"
-  for at, name in names {
-    input.add("\"{name.replace("\"", "\"\"")}\",{if at == size - 1 { 100 } else { 1 }}\n")
-  }
-
+  dollars = List.filled(size - 1, 1) + [100]
+  input = file_of(List.filled_by(size, at => "{quoted_cell(names[at])},{dollars[at]}"))
   with_tool(() => {
     lines = run_command("- 101 --all", input: input).stdout.lines()
     sets = lines[..size - 1].map(line => {
@@ -395,7 +386,7 @@ test "--without leaves invoices out, however their names are typed" with scenari
 
 // Returns a file of invoices N1, N2 and so on, each for that many dollars.
 fn numbered_invoices(count: Size) -> Text {
-  "invoice,amount\n" + List.filled_by(count, i => "N{i + 1},{i + 1}\n").join("")
+  file_of(List.filled_by(count, i => "N{i + 1},{i + 1}"))
 }
 
 test "the limit of 64 counts the invoices that are considered" with scenarios {
@@ -475,8 +466,8 @@ test "a blank payer or date leaves no invoice out" with scenarios {
 }
 
 test "several payers may be allowed, and the dates are then not read" with scenarios {
-  input = "Payer,Invoice,Date,Amount\n"
-    + List.filled_by(66, i => "Bell,L{i + 1},last fall,{i + 1}00.00\n").join("")
+  from_bell = List.filled_by(66, i => "Bell,L{i + 1},last fall,{i + 1}00.00")
+  input = file_of(from_bell, "Payer,Invoice,Date,Amount")
     + "Acme,L67,11/2/26,700.00\nAcme Inc,L68,,1210.00\nAcme East,L69,,1200.00\nAcme,L70,,450.00\n"
   stdout = """
     1. L67 + L68 = 1,910.00, less a fee of 10.00
@@ -568,7 +559,7 @@ test "an invoice given by --with isn't certain if nothing matches" with scenario
 }
 
 test "an invoice given by --with isn't certain if time runs out" with scenarios {
-  input = "invoice,amount\n" + List.filled_by(22, i => "N{i},{1 << i}\n").join("")
+  input = file_of_amounts(List.filled_by(22, i => 1 << i))
   with_tool(() => {
     run = run_command("- 1000000 --fee 600000 --with N3 --time-limit 0s", input: input)
     expect run.exit_code == 3
@@ -593,7 +584,7 @@ data Row { name: Text, dollars: Int, payer: Int, day: Int, is_without: Bool, is_
 fn Row.line(self) -> Text {
   payer = if @payer == 0 { "" } else { "Payer  {@payer}" }
   date = if @day == 0 { "" } else { day_text(@day) }
-  "{@name},{@dollars},{payer},{date}\n"
+  "{@name},{@dollars},{payer},{date}"
 }
 
 fn day_text(day: Int) -> Text {
@@ -638,7 +629,7 @@ test "whatever is said, the answer agrees with trying every set of the ledger" (
     if row.is_with { said.add(" --with {row.name}") }
   }
 
-  input = "invoice,amount,payer,date\n" + rows.map(row => row.line()).join("")
+  input = file_of(rows.map(row => row.line()), "invoice,amount,payer,date")
   fee_option = if is_exact { "--exact-fee" } else { "--fee" }
   with_tool(() => {
     run = run_command("- {amount} {fee_option} {fee} --all{said}", input: input)
@@ -654,9 +645,7 @@ test "whatever is said, the answer agrees with trying every set of the ledger" (
 
     printed = lines.filter_map(line => line.cut_text(". ").1).map(set => copy set.cut_text(" = ").0)
     expect printed.sorted() == sets.map(set => set.map(at => rows[at].name).join(" + ")).sorted()
-
-    paid = lines.filter(line => line.starts_with("  ")).map(line => line.words().list().join(" "))
-    expect paid == plain.in_every_set(sets).map(at => {
+    expect certain_lines(run.stdout) == plain.in_every_set(sets).map(at => {
       "N{at} {amounts[at]}.00{if rows[at].is_with { " (as you said)" } else { "" }}"
     })
   })
@@ -675,8 +664,7 @@ test "with a long list, --with agrees with counting the others by total" (seed: 
   (count, in_all) = plain.by_total(positions.map(at => amounts[at]), amount - required_total, fee)
   certain = (required + in_all.map(at => positions[at])).sorted()
 
-  var input = "invoice,amount\n"
-  for at, cents in amounts { input.add("N{at},{money.format(cents)}\n") }
+  input = file_of_amounts(amounts.map(cents => money.format(cents)))
   said = required.map(at => "--with N{at}").join(" ")
   with_tool(() => {
     run = run_command("- {money.format(amount)} --fee 0.0{fee} {said}", input: input)
@@ -684,8 +672,7 @@ test "with a long list, --with agrees with counting the others by total" (seed: 
     if count == 0 { return }
 
     expect run.stdout.contains("\n{"{count}".with_commas()} set")
-    paid = run.stdout.lines().filter_map(line => line.strip_prefix("  N"))
-    expect paid.filter_map(line => line.cut(' ').0.to_int()) == certain
+    expect certain_lines(run.stdout).map(line => copy line.cut(' ').0) == certain.map(at => "N{at}")
   })
 }
 
@@ -870,15 +857,12 @@ test "invoices that have the same label are told apart by their names" with scen
   })
 }
 
-// Returns a run's lines, without the padding that lines up the summary.
-fn unpadded(stdout: Str) -> List<Text> { stdout.lines().map(line => line.words().list().join(" ")) }
-
 test "whatever the labels, only what the invoices are called changes" (seed: u64) with scenarios {
   var rng = random.new(seed)
   amounts = plain.mixed_amounts(edit rng, [2 + rng.below(8), 16][rng.below(2)], 9)
   labels = amounts.map(_ => if rng.below(4) == 0 { "" } else { "Load {rng.below(amounts.size)}" })
-  var input = "invoice,amount,load\n"
-  for at, dollars in amounts { input.add("<{at}>,{dollars},{labels[at]}\n") }
+  rows = List.filled_by(amounts.size, at => "<{at}>,{amounts[at]},{labels[at]}")
+  input = file_of(rows, "invoice,amount,load")
 
   var command = "- {max(amounts.sum(dollars => max(dollars, 0)) - rng.below(12), 1)}"
   for option in ["--fee 2", "--with '<0>'", "--without '<1>'", "--all"] {
@@ -896,7 +880,7 @@ test "whatever the labels, only what the invoices are called changes" (seed: u64
 
     by_label = run_command("{command} --label load", input: input)
     expect by_name.exit_code <= 1 and by_label.exit_code == by_name.exit_code
-    expect unpadded(by_label.stdout) == unpadded(expected)
+    expect by_label.stdout.lines().map(unpadded) == expected.lines().map(unpadded)
   })
 }
 

@@ -1,4 +1,5 @@
 import random
+import ./helpers { certain_positions, positions_of }
 import ./listing { Listing }
 import ./money { Cents }
 import ./plain
@@ -23,9 +24,7 @@ fn finish(amounts: [Int], amount: Int, max_fee: Int = 0) -> Search {
   search
 }
 
-fn Search.verdict(self) -> (u64, List<Int>) {
-  (@count, Verdict.of(self).certainly_paid().map(it => Int(it)))
-}
+fn Search.verdict(self) -> (u64, List<Int>) { (@count, certain_positions(Verdict.of(self))) }
 
 fn expect_plain_result(amounts: [Int], amount: Int, max_fee: Int) {
   sets = plain.matching_sets(amounts, amount, max_fee)
@@ -37,7 +36,7 @@ fn expect_plain_result(amounts: [Int], amount: Int, max_fee: Int) {
     while listed.size < wanted and not listing.is_finished() {
       var batch = List<Selection>()
       listing.add_sets(edit batch, min(wanted - listed.size, 3))
-      for set in batch { listed.push(group.positions(set).map(it => Int(it))) }
+      for set in batch { listed.push(positions_of(set)) }
     }
 
     expect listed == in_order.first_items(wanted)

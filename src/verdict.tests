@@ -1,11 +1,12 @@
 import clock { FakeClock }
 import random
 import ./group { everything }
+import ./helpers { certain_positions }
 import ./listing { Listing }
 import ./plain
 
 fn Verdict.summary(self) -> (Bool, u64, List<Int>) {
-  (@is_finished, @count, @certainly_paid().map(it => Int(it)))
+  (@is_finished, @count, certain_positions(self))
 }
 
 test "tallies find the same certain invoices as trying every set" (seed: u64) {
