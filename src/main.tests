@@ -6,11 +6,11 @@ import ./plain
 
 const open_invoices = "invoice,amount\nA1,300\nA2,300\nA3,\"1,000\"\nA4,75.50\nA5,325\n"
 
-fn with_tool(scene: fn()) {
+pub fn with_tool(scene: fn()) {
   scenarios.run(main, autostart: false, files: [("open.csv", open_invoices)], scene)
 }
 
-fn refusal(message: Str) -> CommandResult {
+pub fn refusal(message: Str) -> CommandResult {
   CommandResult { exit_code: 2, stderr: "which-paid: {message}\n" }
 }
 
@@ -165,150 +165,6 @@ test "a fee that overflows the search's window still gives the exact count" with
     """
   with_tool(() => {
     expect run_command("- 40,000 --fee 20,000 --show 0", input: input) == CommandResult { stdout }
-  })
-}
-
-test "a name can't add a line to the output, or control the terminal" with scenarios {
-  with_tool(() => {
-    stdout = run_command("- 1", input: "invoice,amount\n\"A\n\u{1b}B\",1\n").stdout
-    expect stdout.count("A\u{fffd}\u{fffd}B") == 2
-  })
-}
-
-test "a certain invoice has the name that it has in its set" with scenarios {
-  with_tool(() => {
-    stdout = run_command("- 2", input: "invoice,amount\nA\u{200e}1,2\n").stdout
-    expect stdout.starts_with("1. A\u{fffd}1 = 2.00\n")
-    expect stdout.ends_with("Certainly paid (in every set):\n  A\u{fffd}1  2.00\n")
-  })
-}
-
-test "a name with a plus sign doesn't look like a set" with scenarios {
-  stdout = """
-    1. "A + B" + C = 1,300.00
-    2. A + B + C = 1,300.00
-
-    2 sets match a payment of 1,300.00.
-    Certainly paid (in every set):
-      C  1,000.00
-
-    """
-  with_tool(() => {
-    expect run_command("- 1,300", input: "invoice,amount\nA,100\nB,200\nA + B,300\nC,1000\n")
-      == CommandResult { stdout }
-  })
-}
-
-test "a name's quotes are doubled, and the summary's columns still line up" with scenarios {
-  input = "invoice,amount\nA+,100\n\"53\"\" van\",1193\nC,7\n"
-  stdout = """
-    1. "A+" + "53"" van" + C = 1,300.00, less a fee of 10.00
-    2. "A+" + "53"" van" = 1,293.00, less a fee of 3.00
-
-    2 sets match a payment of 1,290.00 with a fee of up to 10.00.
-    Certainly paid (in every set):
-      "A+"          100.00
-      "53"" van"  1,193.00
-
-    """
-  with_tool(() => {
-    expect run_command("- 1,290 --fee 10", input: input) == CommandResult { stdout }
-  })
-}
-
-// Reads names as a person would. A plus sign that isn't between quotes comes between two of them.
-fn read_names(printed: Str) -> List<Text> {
-  var names: List<Text> = [""], is_quoted = false, previous = Char(' ')
-  for char in printed.chars {
-    if char == '"' {
-      if not is_quoted and previous == '"' { names[names.size - 1].push('"') }
-      is_quoted = not is_quoted
-    } else if char == '+' and not is_quoted {
-      names.push("")
-    } else {
-      names[names.size - 1].push_char(char)
-    }
-
-    previous = char
-  }
-
-  names.map(name => copy name.trim())
-}
-
-test "whatever the names, the output says just which invoices are meant" (seed: u64)
-    with scenarios {
-  var rng = random.new(seed), names = List<Text>()
-  pieces = ["A", "B", "+", " + ", "\"", " ", ",", " = 1.00", "1. "]
-
-  // With 16 invoices, it's a long listing.
-  size = [2 + rng.below(5), 16][rng.below(2)]
-  while names.size < size {
-    name = List.filled_by(1 + rng.below(4), _ => one_of(edit rng, pieces)).join("")
-    if not name.is_blank() { names.push_unique(name.words().list().join(" ")) }
-  }
-
-  // Each set is the last invoice and one other.
-  dollars = List.filled(size - 1, 1) + [100]
-  input = file_of(List.filled_by(size, at => "{quoted_cell(names[at])},{dollars[at]}"))
-  with_tool(() => {
-    lines = run_command("- 101 --all", input: input).stdout.lines()
-    sets = lines[..size - 1].map(line => {
-      read_names(line.cut_text(". ").1?.strip_suffix(" = 101.00") else panic("it's a set's line"))
-    })
-
-    expect sets.sorted()
-      == names[..size - 1].map(name => names[..0] + [name, names[size - 1]]).sorted()
-    expect read_names(lines[lines.size - 1].trim_suffix("100.00")) == [names[size - 1]]
-  })
-}
-
-test "two invoices whose names would be printed alike are refused" with scenarios {
-  with_tool(() => {
-    expect run_command("- 5", input: "invoice,amount\nA\tB,5\nA{each("\u{200e}", "\u{fffd}")}B,5\n")
-      == refusal("line 3: this name would be printed like the one on line 2")
-  })
-}
-
-test "a bad file is refused" with scenarios {
-  with_tool(() => {
-    expect run_command("x 1") == refusal("\"x\": no such file or folder")
-    expect run_command("- 1", input: [0xff])
-      == refusal("the invoices have to be saved as UTF-8 text")
-    expect run_command("- 1", input: "invoice,amount\nA,1\nA,2\n")
-      == refusal("line 3: this invoice is already on line 2")
-  })
-}
-
-test "an amount that may be split at a comma is refused" with scenarios {
-  (input, payment, line) = each(
-    ("invoice,amount,load\nA-108,1250.00,Tulsa\nA-109,1,250.00\n", "1,250", 3),
-    ("Amount,Invoice,Load\n500.00,A-1,Tulsa\n-$99, 999,CN-7\n", "500", 3),
-    ("invoice,amount,miles\nA-109,\"75\",\"320\"\n", "75", 2),
-  )
-
-  cures = "quote the whole amount, or write the small one with its cents"
-  with_tool(() => {
-    expect run_command("- {payment}", input: input)
-      == refusal("line {line}: the amount may be split at a comma ({cures})")
-  })
-}
-
-test "other numbers may follow an amount" with scenarios {
-  input = "invoice,amount,miles\nA-1,850,320\nA-2,75.00,320\nA-3,100,000\nA-4,60,1200\nA-5,35,45\n"
-  stdout = """
-    1. A-1 + A-2 + A-3 + A-4 + A-5 = 1,120.00
-
-    1 set matches a payment of 1,120.00.
-    Certainly paid (in every set):
-      A-1  850.00
-      A-2   75.00
-      A-3  100.00
-      A-4   60.00
-      A-5   35.00
-
-    """
-  with_tool(() => {
-    expect run_command("- 1,120", input: input) == CommandResult { stdout }
   })
 }
 
@@ -923,77 +779,5 @@ test "a payer's apostrophe doesn't matter, but its digits do" with scenarios {
     """
   with_tool(() => {
     expect run_command("- 1,305 --payer oneil2", input: input) == CommandResult { stdout }
-  })
-}
-
-test "a spreadsheet's total is refused" with scenarios {
-  name = each("Total", "Sub-Total:")
-  with_tool(() => {
-    expect run_command("- 400", input: "invoice,amount\nA,100\nB,200\n{name},300\nC,50\n")
-      == refusal("\"{name}\" looks like a total (delete or rename the row, or use --without)")
-  })
-}
-
-test "a total can be left out, and a name may have the word in it" with scenarios {
-  input = "invoice,amount\nTotal 7,100\nB,200\nGrand Total,300\n"
-  stdout = """
-    1. Total 7 + B = 300.00
-
-    Invoices considered: 2 of 3.
-    1 set matches a payment of 300.00.
-    Certainly paid (in every set):
-      Total 7  100.00
-      B        200.00
-
-    """
-  with_tool(() => {
-    expect run_command("- 300 --without 'grand total'", input: input) == CommandResult { stdout }
-  })
-}
-
-test "ditto marks that hide a row are refused" with scenarios {
-  input = each(
-    "invoice,payer,amount\nA-1,Acme,500.00\nA-2,\",665.00\nA-3,\",640.00\n",
-    "payer,invoice,amount\nAcme,A-1,500.00\n\",A-2,665.00\n\",A-3,640.00\n",
-    "invoice,amount,load\nA-1,640.00,Tulsa to Memphis\nA-2,665.00,\"\nA-3,640.00,\"\n",
-  )
-
-  with_tool(() => {
-    expect run_command("- 640", input: input)
-      == refusal("line 3: a stray quote or ditto mark may be hiding a row")
-  })
-}
-
-test "other cells with line breaks, commas, quotes or unseen characters are read" with scenarios {
-  input = """
-    invoice,amount,load
-    A-1,640.00,"Tulsa, OK,
-    to Memphis, TN"
-    A-2,665.00,\"\"\"\"
-    A-3,100.00,"Omaha,"
-    A-4,850,320\u{200b}
-
-    """
-  stdout = """
-    1. A-1 + A-2 + A-3 + A-4 = 2,255.00
-
-    1 set matches a payment of 2,255.00.
-    Certainly paid (in every set):
-      A-1  640.00
-      A-2  665.00
-      A-3  100.00
-      A-4  850.00
-
-    """
-  with_tool(() => {
-    expect run_command("- 2,255", input: input) == CommandResult { stdout }
-  })
-}
-
-test "an unseen character doesn't let a split amount through" with scenarios {
-  input = "invoice,amount,load\nA,1250.00,Tulsa\nB,1,250.00"
-  with_tool(() => {
-    pasted = run_command("- 1,250", input: "{input}{each("\u{200b}", "\u{202c}")}\n")
-    expect pasted.exit_code == 2 and pasted == run_command("- 1,250", input: input)
   })
 }
