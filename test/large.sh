@@ -96,20 +96,3 @@ expect_line '111,345,382,351,540 sets match a payment of 270,000.37.'
 test "$(tail -n 3 out)" = 'Certainly paid (in every set):
   Odd        812.37
   Large  200,000.00'
-
-expect_time_out() {
-  code=0
-  "$PROGRAM" "$@" > out || code=$?
-  test $code = 3
-  expect_line 'There may be others, so no invoice is certainly paid.'
-}
-
-# The time limit ends a tally, and a listing that would take years.
-expect_time_out most.csv 72000 --fee 25 --show=1 --time-limit 20ms
-expect_time_out most.csv 72000 --fee 10000 --show=1 --time-limit 50ms
-expect_time_out most.csv 72000 --fee 25 --all --time-limit 500ms
-expect_time_out most.csv 72000 --all --time-limit 500ms
-
-# It also ends a search that would take minutes, as these amounts are too far apart to tally.
-sed 's/\.\(..\)$/\1\1.\1/' most.csv > wide.csv
-expect_time_out wide.csv 720000000 --fee 25 --show=1 --time-limit 500ms

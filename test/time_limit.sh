@@ -19,6 +19,41 @@ expect_on_time() {
   esac || { echo "$*: a limit of $limit ms ended with $code after $took ms"; exit 1; }
 }
 
+# Takes the arguments of a run that can't finish within its limit.
+expect_time_out() {
+  code=0
+  "$PROGRAM" "$@" > out || code=$?
+  test $code = 3 && grep -qxF 'There may be others, so no invoice is certainly paid.' out ||
+    { echo "$*: expected time to run out, but it ended with $code: $(tail -n 5 out)"; exit 1; }
+}
+
+# Writes 64 invoices to a file, and prints what half of them come to. Each is for a base amount plus
+# up to so many units, in cents, but for some large ones. The draws repeat after a period.
+draw_invoices() {
+  awk -v file="$1" -v base="$2" -v units="$3" -v unit="$4" -v large="$5" -v period="$6" 'BEGIN {
+    print "invoice,amount" > file
+    for (i = 0; i < 64; i++) {
+      if (i % period == 0) seed = 1
+      seed = seed * 48271 % 2147483647
+      cents = i < large ? seed % 100000000 : base + seed % units * unit
+      printf "L%d,%.2f\n", i, cents / 100 > file
+      half += i % 2 * cents
+    }
+    printf "%.2f\n", half / 100
+  }'
+}
+
+# The time limit ends a tally, and a listing that would take years.
+draw_invoices most.csv 15000 435001 1 0 64 > /dev/null
+expect_time_out most.csv 72000 --fee 25 --show=1 --time-limit 20ms
+expect_time_out most.csv 72000 --fee 10000 --show=1 --time-limit 50ms
+expect_time_out most.csv 72000 --fee 25 --all --time-limit 500ms
+expect_time_out most.csv 72000 --all --time-limit 500ms
+
+# It also ends a search that would take minutes, as these amounts are too far apart to tally.
+sed 's/\.\(..\)$/\1\1.\1/' most.csv > wide.csv
+expect_time_out wide.csv 720000000 --fee 25 --show=1 --time-limit 500ms
+
 # Each step up in the flat rate puts most of the other half's totals out of reach at once. When that
 # happens depends on the machine's speed, so several limits are tried, side by side.
 awk 'BEGIN {
@@ -41,22 +76,6 @@ runs="$runs $!"
 failures=0
 for run in $runs; do wait "$run" || failures=$((failures + 1)); done
 test $failures = 0
-
-# Writes 64 invoices to a file, and prints what half of them come to. Each is for a base amount plus
-# up to so many units, in cents, but for some large ones. The draws repeat after a period.
-draw_invoices() {
-  awk -v file="$1" -v base="$2" -v units="$3" -v unit="$4" -v large="$5" -v period="$6" 'BEGIN {
-    print "invoice,amount" > file
-    for (i = 0; i < 64; i++) {
-      if (i % period == 0) seed = 1
-      seed = seed * 48271 % 2147483647
-      cents = i < large ? seed % 100000000 : base + seed % units * unit
-      printf "L%d,%.2f\n", i, cents / 100 > file
-      half += i % 2 * cents
-    }
-    printf "%.2f\n", half / 100
-  }'
-}
 
 # Totals that are crowded, in clumps or far apart take each way of listing and of counting.
 while read -r shape base units unit large period; do
