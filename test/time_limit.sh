@@ -1,5 +1,7 @@
 #!/bin/sh
 # Checks that a time limit ends the built program, $PROGRAM, within a second, and never early.
+# Run it by `stet test --thorough --scripts`. Without --thorough it gets a development build, whose
+# tallies are several times slower than their rounds allow for, and so can be late.
 set -e
 
 now_ms() { echo $(($(date +%s%N) / 1000000)); }
