@@ -2,6 +2,22 @@
 import server/scenarios { CommandResult, run_command }
 import ../main { refusal, with_tool }
 
+test "a spreadsheet's export is read, with its credit note and its zero" with scenarios {
+  input =
+    "\u{feff}Amount, INVOICE \r\n\"$1,200.50\",A 1\r\n,\r\n\r\n-$80,CN-2\r\n0,Free\r\n700,B\r\n"
+  stdout = """
+    2 sets match a payment of 1,120.50.
+    Sets shown: 0. To see every one, use --all with no time limit.
+    Certainly paid (in every set):
+      A 1   1,200.50
+      CN-2    -80.00
+
+    """
+  with_tool(() => {
+    expect run_command("- '$1,120.5' --show 0", input: input) == CommandResult { stdout }
+  })
+}
+
 test "a bad file is refused" with scenarios {
   with_tool(() => {
     expect run_command("x 1") == refusal("\"x\": no such file or folder")
@@ -12,9 +28,25 @@ test "a bad file is refused" with scenarios {
   })
 }
 
+test "a repeated name is reported ahead of its bad amount" with scenarios {
+  input = "invoice,amount\nLoad 7,640.00\nB,665.00\nload  7\u{200b},1.500\n"
+  with_tool(() => {
+    expect run_command("- 640", input: input)
+      == refusal("line 4: this invoice is already on line 2")
+  })
+}
+
 test "two invoices whose names would be printed alike are refused" with scenarios {
   with_tool(() => {
     expect run_command("- 5", input: "invoice,amount\nA\tB,5\nA{each("\u{200e}", "\u{fffd}")}B,5\n")
+      == refusal("line 3: this name would be printed like the one on line 2")
+  })
+}
+
+test "names that would be printed alike are refused though they have labels" with scenarios {
+  input = "invoice,amount,load\nA\tB,5,Tulsa\nA\u{fffd}B,6,Omaha\n"
+  with_tool(() => {
+    expect run_command("- 5 --label load", input: input)
       == refusal("line 3: this name would be printed like the one on line 2")
   })
 }

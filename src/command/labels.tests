@@ -133,6 +133,30 @@ test "invoices that have the same label are told apart by their names" with scen
   })
 }
 
+test "a label gets its name if a left-out one differs only in case and spacing" with scenarios {
+  input = """
+    invoice,amount,load
+    A-101,"1,850.00",Tulsa to Memphis
+    A-102,640.00,memphis to  Little Rock
+    A-104,640.00,Memphis to Little Rock
+
+    """
+  stdout = """
+    1. Tulsa to Memphis + Memphis to Little Rock ("A-104") = 2,490.00
+
+    Invoices considered: 2 of 3.
+    1 set matches a payment of 2,490.00.
+    Certainly paid (in every set):
+      Tulsa to Memphis                  1,850.00
+      Memphis to Little Rock ("A-104")    640.00
+
+    """
+  with_tool(() => {
+    expect run_command("- 2,490 --label load --without A-102", input: input)
+      == CommandResult { stdout }
+  })
+}
+
 test "--label works with the other options, which still take names" with scenarios {
   input = """
     invoice,date,payer,amount,load

@@ -140,6 +140,23 @@ test "a payer's apostrophe doesn't matter, but its digits do" with scenarios {
   })
 }
 
+test "a payer's accent matters, but not how it's typed" with scenarios {
+  input = "invoice,amount,payer\nA,640.00,Jos\u{e9}\nB,665.00,Jose\u{301}\nC,665.00,Jose\n"
+  stdout = """
+    1. A + B = 1,305.00
+
+    Invoices considered: 2 of 3.
+    1 set matches a payment of 1,305.00.
+    Certainly paid (in every set):
+      A  640.00
+      B  665.00
+
+    """
+  with_tool(() => {
+    expect run_command("- 1,305 --payer JOS\u{c9}", input: input) == CommandResult { stdout }
+  })
+}
+
 test "a payer that no row has is refused" with scenarios {
   name = each("Acme Frieght", "")
   with_tool(() => {
@@ -259,6 +276,17 @@ test "the limit of 64 counts the invoices that are considered" with scenarios {
       == refusal("there are more than 64 invoices to consider (65)")
     expect run_command("- 3", input: input + "N67,bad\n")
       == refusal("line 66: there are more than 64 invoices")
+  })
+}
+
+test "a 65th invoice's split amount is reported only if the ledger is narrowed" with scenarios {
+  rows = List.filled_by(64, i => "L{i + 1},{i + 1}.00,") + ["L65,1,250.00"]
+  input = file_of(rows, "invoice,amount,load")
+  cures = "quote the whole amount, or write the small one with its cents"
+  with_tool(() => {
+    expect run_command("- 3", input: input) == refusal("line 66: there are more than 64 invoices")
+    expect run_command("- 3 --without L1", input: input)
+      == refusal("line 66: the amount may be split at a comma ({cures})")
   })
 }
 

@@ -1,5 +1,5 @@
 // What the command says when its time runs out. test/time_limit.sh checks when that happens.
-import server/scenarios { run_command }
+import server/scenarios { CommandResult, run_command }
 import ../helpers { file_of_amounts }
 import ../main { with_tool }
 
@@ -15,6 +15,19 @@ test "a search that runs out of time calls nothing certain" with scenarios {
     finished = run_command("- 1000000 --fee 600000 --time-limit 1h", input: input)
     expect finished.exit_code == 0
     expect finished.stdout.ends_with("Certainly paid (in every set):\n  Big  1,000,000.00\n")
+  })
+}
+
+test "with no time at all, 64 invoices give no set" with scenarios {
+  input = file_of_amounts(List.filled_by(64, i => 300 + 37 * (i + 1).pow(3) % 3700))
+  stdout = """
+    Time ran out. Sets found so far for a payment of 60,000.50: 0.
+    There may be others, so no invoice is certainly paid.
+
+    """
+  with_tool(() => {
+    expect run_command("- 60,000.50 --time-limit 0s", input: input)
+      == CommandResult { exit_code: 3, stdout }
   })
 }
 
