@@ -68,6 +68,20 @@ test "the heading is required" {
   }
 }
 
+test "a heading's faults are reported in the rule's order" {
+  (columns, problem) = each(
+    ("", Problem.missing_column),
+    ("invoice,", Problem.not_one_column("load")),
+    ("invoice,load,", Problem.missing_column),
+    ("invoice,load,amount,", Problem.not_one_column("payer")),
+    ("invoice,load,amount,payer,", Problem.not_one_column("date")),
+    ("invoice,load,amount,payer,date,", Problem.hidden_row),
+  )
+
+  reading = Reading { payers: true, dates: true, label: "load" }
+  expect parse("{columns}\",\nA\"\n", reading) fails BadLine(e) and e.problem == problem
+}
+
 test "an invoice can't be listed twice, however it's capitalized" {
   expect parse("{heading}A1,1\nA2,1\n{each("A1", " a1")},2\n") fails BadLine {
     line: 4,
@@ -159,6 +173,33 @@ test "no amount below 100,000 is read as the part before its comma" (seed: u64) 
   expect parse(file_with(edit rng, "{start}{thousands}.00", rest))[0].amount == small
   other = one_of(edit rng, ["45", "1200", "250.005", "250 mi", "-250", "$250", "250,000"])
   expect parse(file_with(edit rng, "{start}{thousands}", other))[0].amount == small
+}
+
+test "whatever faults a row has, the first in the rule's order is reported" {
+  (name, amount) = (each("", "a 1", "A\u{fffd}1", "B"), each("x,", "1,250", "1,"))
+  (date, load) = (each("soon", ""), each(",\nC", "x"))
+  (earlier, excess) = (each(1, 64), each(",", ""))
+  faults: List<(Bool, Problem)> = [
+    (excess == ",", :not_csv(:wrong_cell_count)),
+    (name == "", :no_name),
+    (name == "a 1", :repeated_name(2)),
+    (amount == "x,", :bad_amount),
+    (earlier == 64, :too_many),
+    (amount == "1,250", :split_amount),
+    (name == "A\u{fffd}1", :printed_alike(2)),
+    (date == "soon", :bad_date),
+    (load == ",\nC", :hidden_row),
+  ]
+
+  var rows = List.filled_by(earlier, at => "A\t{at + 1},1,,,x")
+  rows.push("{name},{amount},{date},{quoted_cell(load)}{excess}")
+  text = file_of(rows, "invoice,amount,miles,date,load")
+  reading = Reading { dates: true, label: "load" }
+  if faults.first_where(fault => fault.0) is some((_, problem)) {
+    expect parse(text, reading) fails BadLine(e) and e == BadLine { line: earlier + 2, problem }
+  } else {
+    expect parse(text, reading).size == 2
+  }
 }
 
 test "a row that has another fault too is refused for that one" {
