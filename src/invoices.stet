@@ -4,6 +4,7 @@ import printf
 import time { Date }
 import unicode
 import ./group { max_invoices }
+import ./labels
 import ./money { Cents }
 import ./spelling { has_letter_or_digit, key_of, without_unseen }
 
@@ -20,7 +21,7 @@ pub data Invoice {
   has_lookalike: Bool = false,  // Another invoice's label, or else name, counts as the same.
 }
 
-fn Invoice.label_or_name(self) -> Text { @label else @name }
+pub fn Invoice.label_or_name(self) -> Text { @label else @name }
 
 // What the sets and the summary call the invoice. A name that follows a label is always quoted, so
 // that no other label, even one such as Tulsa (A-1), can be printed like the two together.
@@ -30,7 +31,7 @@ pub fn Invoice.printed_name(self) -> Text {
 }
 
 // Quotes keep a plus sign in a name or a label from looking like the one between two of them.
-fn printable(text: Str) -> Text {
+pub fn printable(text: Str) -> Text {
   if text.has('+') or text.has('"') { quoted(text) } else { printf.replace_control_chars(text) }
 }
 
@@ -140,58 +141,8 @@ fn read_rows(text: Str, reading: Reading) -> List<Invoice> {
     invoices.push(invoice)
   }
 
-  if label_column is not none { mark_lookalikes(edit invoices) }
+  if label_column is not none { labels.mark_lookalikes(edit invoices) }
   invoices
-}
-
-// Unlike names, labels may look the same, either in the file or once they're printed.
-spec fn look_alike(a: Text, b: Text) -> Bool {
-  key_of(a) == key_of(b) or key_of(printable(a)) == key_of(printable(b))
-}
-
-fn mark_lookalikes(edit invoices: [Invoice]) {
-  spec before = old invoices
-
-  // An invoice is marked just if another could be mistaken for it.
-  claim every at, invoice in before {
-    invoices[at].has_lookalike == any other in 0..before.size {
-      other != at and look_alike(invoice.label_or_name(), before[other].label_or_name())
-    }
-  }
-
-  // Nothing else about an invoice changes.
-  claim every at, invoice in before {
-    invoices[at] == Invoice { ..invoice, has_lookalike: invoices[at].has_lookalike }
-  }
-
-  in_file = repeats(invoices.map(invoice => key_of(invoice.label_or_name())))
-  in_print = repeats(invoices.map(invoice => key_of(printable(invoice.label_or_name()))))
-  for at in 0..invoices.size { invoices[at].has_lookalike = in_file[at] or in_print[at] }
-}
-
-// Says of each key whether it's also somewhere else in the list.
-fn repeats(keys: [Text]) -> List<Bool> {
-  claim result.size == keys.size
-  claim every at, key in keys {
-    result[at] == any other in 0..keys.size { other != at and keys[other] == key }
-  }
-
-  var seen = Set<Text>(), repeated = Set<Text>()
-  for done, key in keys {
-    invariant every text: Text {
-      seen.has(text) == any at in 0..done { keys[at] == text }
-    }
-
-    invariant every text: Text {
-      repeated.has(text) == any at in 0..done {
-        keys[at] == text and any earlier in 0..at { keys[earlier] == text }
-      }
-    }
-
-    if not seen.add(key) { repeated.add(key) }
-  }
-
-  keys.map(key => repeated.has(key))
 }
 
 // Skips empty rows, which a spreadsheet saves as lines of commas. Returns false at the end.
