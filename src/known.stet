@@ -1,7 +1,8 @@
 // Narrows the whole ledger down to the invoices to consider, by what the user knows of them.
 import time { Date }
 import ./group { Selection, max_invoices }
-import ./invoices { Invoice, Reading }
+import ./invoices { Invoice }
+import ./ledger { Reading }
 import ./spelling { key_of, letters_and_digits }
 import ./subsets { has }
 

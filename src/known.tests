@@ -52,7 +52,7 @@ fn typed(edit rng: random.Rng, letters: [List<Text>]) -> Text {
 
 // Reads a file and narrows it as main does. Returns the names of the considered invoices.
 fn considered_names(file: Str, said: Known) -> List<Text> {
-  said.narrow(invoices.parse(file, said.reading())).open.map(invoice => invoice.name)
+  said.narrow(ledger.parse(file, said.reading())).open.map(invoice => invoice.name)
 }
 
 fn refusal_of(file: Str, said: Known) -> Text? {
@@ -110,7 +110,7 @@ test "a total is never considered, however it's typed, and no other name is refu
 
 test "every other refusal comes ahead of a total" {
   file = "invoice,amount\nTotal,3\nA,1\n"
-  expect considered_names(file + "B,x\n", Known {}) fails invoices.BadLine { line: 4, .. }
+  expect considered_names(file + "B,x\n", Known {}) fails ledger.BadLine { line: 4, .. }
   expect considered_names(file, Known { without: ["B"] }) fails Refusal.no_such_invoice("B")
   expect considered_names(file, Known { without: ["A"], required: ["A"] }) fails Refusal.left_out(
     "A"

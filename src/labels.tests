@@ -1,5 +1,5 @@
 import ./helpers { file_of, quoted_cell }
-import ./invoices { Reading, parse }
+import ./ledger { Reading, parse }
 
 // Returns how each of these invoices, given as a name and a label, is printed.
 fn printed_with_labels(rows: [(Text, Text)]) -> List<Text> {

@@ -7,8 +7,9 @@ import system
 import time { Date }
 import ./deadline { Deadline }
 import ./group { Selection }
-import ./invoices { BadLine, Reading, amounts_of }
+import ./invoices { amounts_of }
 import ./known { Considered, Known, Refusal }
+import ./ledger { BadLine, Reading }
 import ./money { Amount }
 import ./output { Printed }
 import ./report
@@ -65,11 +66,11 @@ fn main() -> u8 {
   }
 
   reading = Reading { ..said.reading(), label: options.label }
-  ledger = invoices.parse(text, reading) catch BadLine(e) {
+  in_file = ledger.parse(text, reading) catch BadLine(e) {
     return refuse("line {e.line}: {e.problem.message()}")
   }
 
-  considered = said.narrow(ledger) catch Refusal(e) { return refuse(e.message()) }
+  considered = said.narrow(in_file) catch Refusal(e) { return refuse(e.message()) }
   match_payment(considered, options, deadline)
 }
 
