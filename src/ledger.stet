@@ -3,7 +3,7 @@ import csv
 import time { Date }
 import unicode
 import ./group { max_invoices }
-import ./invoices { Invoice }
+import ./invoices { Invoice, printable }
 import ./labels
 import ./money
 import ./spelling { has_letter_or_digit, key_of, without_unseen }
@@ -57,62 +57,84 @@ pub fn parse(text: Str, reading: Reading = Reading {}) -> List<Invoice> {
   claim if succeeds and not reading.any_size { result.size <= max_invoices }
 
   strict = csv.repair(text, ',', csv.Leniency { trim_around_quotes: true })
-  read_rows(strict, reading) catch csv.ParseError(e) {
-    fail BadLine { line: e.line, problem: :not_csv(e.kind) }
+  var reader = csv.reader(strict, ',')
+  var invoices = read_rows(edit reader, reading) catch e {
+    fail match e {
+      csv.ParseError(error) => BadLine { line: error.line, problem: :not_csv(error.kind) }
+      Problem(problem) => BadLine { line: reader.line, problem }
+    }
   }
+
+  if reading.label is not none { labels.mark_lookalikes(edit invoices) }
+  invoices
 }
 
-fn read_rows(text: Str, reading: Reading) -> List<Invoice> {
+// If it fails, the reader is left at the row that's at fault.
+fn read_rows(edit reader: csv.Reader, reading: Reading) -> List<Invoice> {
   claim if succeeds and not reading.any_size { result.size <= max_invoices }
 
-  var reader = csv.reader(text, ',')
-  if not next_filled_row(edit reader) { fail bad_line(reader, :missing_column) }
-  width = reader.row.size
-  name_column = find_column(reader, "invoice")
-  label_column = column_for_option(reader, reading.label)
-  amount_column = find_column(reader, "amount")
-  payer_column = column_for_option(reader, if reading.payers { "payer" } else { none })
-  date_column = column_for_option(reader, if reading.dates { "date" } else { none })
-  if may_hide_a_row(reader.row) { fail bad_line(reader, :hidden_row) }
-
-  var invoices = List<Invoice>(), first_lines = Map<Text, Size>(), printed_lines = Map<Text, Size>()
+  if not next_filled_row(edit reader) { fail Problem.missing_column }
+  columns = read_heading(reader.row, reading)
+  var invoices = List<Invoice>(), seen = SeenNames {}
   while next_filled_row(edit reader) {
-    if reader.row.size != width { fail bad_line(reader, :not_csv(:wrong_cell_count)) }
-
-    name = unicode.trim(reader.row[name_column])
-    key = key_of(name)
-    if key.is_empty() { fail bad_line(reader, :no_name) }
-
-    // An invoice that was listed twice could be used twice in one set.
-    if first_lines.get(key) is some(line) { fail bad_line(reader, :repeated_name(line)) }
-    first_lines[key] = reader.line
-
-    amount =
-      money.parse(unicode.trim(reader.row[amount_column])) else fail bad_line(reader, :bad_amount)
-    if invoices.size == max_invoices and not reading.any_size { fail bad_line(reader, :too_many) }
-    if may_be_split(reader.row, amount_column) { fail bad_line(reader, :split_amount) }
-
-    // Every control character is printed alike, which can hide the only difference of two names.
-    var invoice = Invoice { name, amount }
-    if printed_lines.put(key_of(invoice.printed_name()), reader.line) is some(line) {
-      fail bad_line(reader, :printed_alike(line))
-    }
-
-    if label_column is some(column) { invoice.label = unless_blank(reader.row[column]) }
-    if payer_column is some(column) and has_letter_or_digit(reader.row[column]) {
-      invoice.payer = unicode.trim(reader.row[column])
-    }
-
-    if date_column is some(column) and unless_blank(reader.row[column]) is some(date) {
-      invoice.date = Date.parse(date) else fail bad_line(reader, :bad_date)
-    }
-
-    if may_hide_a_row(reader.row) { fail bad_line(reader, :hidden_row) }
-    invoices.push(invoice)
+    is_one_too_many = invoices.size == max_invoices and not reading.any_size
+    invoices.push(read_row(reader.row, reader.line, columns, is_one_too_many, edit seen))
   }
 
-  if label_column is not none { labels.mark_lookalikes(edit invoices) }
   invoices
+}
+
+// Where each cell is in a row. A column that no option needs is none, and isn't read.
+type Columns { count: Size, name: Size, label: Size?, amount: Size, payer: Size?, date: Size? }
+
+// The order of these refusals is a rule, which NOTES.md gives.
+fn read_heading(heading: [Text], reading: Reading) -> Columns {
+  name = find_column(heading, "invoice")
+  label = column_for_option(heading, reading.label)
+  amount = find_column(heading, "amount")
+  payer = column_for_option(heading, if reading.payers { "payer" } else { none })
+  date = column_for_option(heading, if reading.dates { "date" } else { none })
+  if may_hide_a_row(heading) { fail Problem.hidden_row }
+  Columns { count: heading.size, name, label, amount, payer, date }
+}
+
+// The line of each name so far, by its key as it's written and as it would be printed.
+type SeenNames { written: Map<Text, Size> = Map(), printed: Map<Text, Size> = Map() }
+
+// A row may have several faults, so the order of these refusals is a rule, which NOTES.md gives.
+fn read_row(
+  row: [Text],
+  line: Size,
+  columns: Columns,
+  is_one_too_many: Bool,
+  edit seen: SeenNames,
+) -> Invoice {
+  claim if is_one_too_many { fails }
+
+  if row.size != columns.count { fail Problem.not_csv(:wrong_cell_count) }
+
+  name = unicode.trim(row[columns.name])
+  key = key_of(name)
+  if key.is_empty() { fail Problem.no_name }
+
+  // An invoice that was listed twice could be used twice in one set.
+  if seen.written.put(key, line) is some(first_line) { fail Problem.repeated_name(first_line) }
+
+  amount = money.parse(unicode.trim(row[columns.amount])) else fail Problem.bad_amount
+  if is_one_too_many { fail Problem.too_many }
+  if may_be_split(row, columns.amount) { fail Problem.split_amount }
+
+  // Every control character is printed alike, which can hide the only difference of two names.
+  if seen.printed.put(key_of(printable(name)), line) is some(first_line) {
+    fail Problem.printed_alike(first_line)
+  }
+
+  date = if columns.date is some(column) { read_date(row[column]) } else { none }
+  if may_hide_a_row(row) { fail Problem.hidden_row }
+
+  payer = if columns.payer is some(column) { read_payer(row[column]) } else { none }
+  label = if columns.label is some(column) { unless_blank(row[column]) } else { none }
+  Invoice { name, amount, payer, date, label }
 }
 
 // Skips empty rows, which a spreadsheet saves as lines of commas. Returns false at the end.
@@ -124,17 +146,25 @@ fn next_filled_row(edit reader: csv.Reader) -> Bool {
   false
 }
 
-// The reader is at the heading. Only the columns that are used need names of their own.
-fn find_column(reader: csv.Reader, name: Text) -> Size {
-  (keys, key) = (reader.row.map(cell => unicode.name_key(cell)), unicode.name_key(name))
-  if keys.count(other => other == key) > 1 { fail bad_line(reader, :not_csv(:duplicate_column)) }
-  keys.find(key) else fail bad_line(reader, :missing_column)
+// Only the columns that are used need names of their own.
+fn find_column(heading: [Text], name: Text) -> Size {
+  (keys, key) = (heading.map(cell => unicode.name_key(cell)), unicode.name_key(name))
+  if keys.count(other => other == key) > 1 { fail Problem.not_csv(:duplicate_column) }
+  keys.find(key) else fail Problem.missing_column
 }
 
 // Finds a column that only an option needs.
-fn column_for_option(reader: csv.Reader, needed: Text?) -> Size? {
+fn column_for_option(heading: [Text], needed: Text?) -> Size? {
   name = try needed
-  find_column(reader, name) catch BadLine(_) { fail bad_line(reader, :not_one_column(name)) }
+  find_column(heading, name) catch Problem(_) { fail Problem.not_one_column(name) }
+}
+
+fn read_date(cell: Str) -> Date? {
+  Date.parse(try unless_blank(cell)) else fail Problem.bad_date
+}
+
+fn read_payer(cell: Str) -> Text? {
+  if has_letter_or_digit(cell) { unicode.trim(cell) } else { none }
 }
 
 fn unless_blank(cell: Str) -> Text? {
@@ -155,8 +185,4 @@ fn may_hide_a_row(row: [Text]) -> Bool {
     inside = unicode.trim(cell)
     (inside.starts_with(",") or inside.ends_with(",")) and (cell.has('\n') or cell.has('\r'))
   })
-}
-
-fn bad_line(reader: csv.Reader, problem: Problem) -> BadLine {
-  BadLine { line: reader.line, problem }
 }
