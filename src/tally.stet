@@ -14,6 +14,7 @@ import ./deadline { Deadline }
 import ./grid { Band, Grid, Row, band_size }
 import ./group { max_invoices }
 import ./packed { Packed }
+import ./ring { Ring, ints }
 import ./subsets { all_totals, is_symmetric }
 
 // Each core keeps a count for each cent of the fee, so a Search takes over beyond this.
@@ -304,7 +305,7 @@ type Walk {
   rising_middle: packed.Cursor,
   rising_rest: grid.Cursor,
   falling: grid.Cursor,
-  window: Window,
+  ring: Ring,
 }
 
 // Cuts up the left totals that could match, from the middle down.
@@ -376,7 +377,7 @@ fn Tally.advance(self, left: Left, right: Grid, edit stretch: Stretch, cents: Si
     rising_middle: left.middle.cursor(stretch.first),
     rising_rest: left.rest.cursor(stretch.first),
     falling: right.cursor(stretch.first - @shift),
-    window: Window { recent: List.filled(@fee + 1, u32(0)) },
+    ring: Ring.of_zeros(@fee + 1),
   }
 
   end = stretch.last + @fee + 1
@@ -401,8 +402,8 @@ fn Tally.advance(self, left: Left, right: Grid, edit stretch: Stretch, cents: Si
 
     spec counts = @left_counts(stretch.first, stretch.last, start - @fee - 1, start + width)
     if @fee > 0 {
-      prove width <= 0 or walk.window.counts() + ints(band[..width]) == counts
-      walk.window.slide_over(edit band[..width])
+      prove width <= 0 or walk.ring.counts() + ints(band[..width]) == counts
+      walk.ring.slide_over(edit band[..width])
       prove every place in 0..width {
         band[place] == @lefts(stretch.first, stretch.last, start + place - @fee, start + place)
       } by {
@@ -426,40 +427,4 @@ fn Tally.advance(self, left: Left, right: Grid, edit stretch: Stretch, cents: Si
   // A set whose left total is its own mirror image was found twice.
   if 2 * stretch.first == @groups.left_total() { stretch.sets /= 2 }
   stretch.is_counted = true
-}
-
-// The counts of the last few totals, in a ring. A stretch has at most 2^31 left sets, so they fit.
-type Window { recent: List<u32>, oldest: Size = 0, sum: u32 = 0 }
-  claim @oldest < @recent.size and @sum == @recent.sum()
-
-// The oldest is first.
-spec fn Window.counts(self) -> [Int] { ints(@recent[@oldest..] + @recent[..@oldest]) }
-
-// Replaces each count with the sum of the window that ends there.
-fn Window.slide_over(edit self, edit counts: [u32]) {
-  spec all = (old self).counts() + ints(old counts)
-  claim @counts() == all[counts.size..]
-  claim every at, count in counts { count == all[at + 1..at + 1 + @recent.size].sum() }
-
-  var done: Size = 0, sum = @sum
-  while done < counts.size {
-    invariant done <= counts.size and @oldest < @recent.size and @recent.size == old @recent.size
-    invariant has_slid(all, @recent, @oldest, counts, done)
-      and sum == all[done..done + @recent.size].sum()
-
-    size = min(counts.size - done, @recent.size - @oldest)
-    edit recent = @recent[@oldest..@oldest + size]
-    for at, edit count in counts[done..done + size] {
-      invariant has_slid(all, @recent, @oldest + at, counts, done + at)
-        and sum == all[done + at..done + at + @recent.size].sum()
-
-      sum = sum - replace(edit recent[at], count) + count
-      count = sum
-    }
-
-    done += size
-    @oldest = if @oldest + size == @recent.size { 0 } else { @oldest + size }
-  }
-
-  @sum = sum
 }

@@ -82,7 +82,7 @@ spec fn Left.is_for(self, groups: Groups) -> Bool {
   }
 }
 
-// A walk's cursors are in step, and its window has the counts of the totals just before them.
+// A walk's cursors are in step, and its ring has the counts of the totals just before them.
 spec fn Tally.is_in_step(self, left: Left, right: Grid, first: Int, last: Int, walk: Walk) -> Bool {
   next = walk.next_total
   first <= next <= last + @fee + 1
@@ -91,7 +91,7 @@ spec fn Tally.is_in_step(self, left: Left, right: Grid, first: Int, last: Int, w
     and right.is_at(walk.falling)
     and walk.falling.total == next - @shift
     and (next > last or (walk.rising_middle.total == next and walk.rising_rest.total == next))
-    and (@fee == 0 or walk.window.counts() == @left_counts(first, last, next - @fee - 1, next))
+    and (@fee == 0 or walk.ring.counts() == @left_counts(first, last, next - @fee - 1, next))
 }
 
 spec fn Tally.left_counts(self, first: Int, last: Int, start: Int, end: Int) -> [Int] {
@@ -274,19 +274,4 @@ proof fn out_of_reach(tally: Tally, left: Int) {
   right = tally.groups.right()
   counting.by_last(tally.doubled_right(), left - tally.shift, left - tally.shift + tally.fee)
   counting.clamps(right, left - tally.shift, left - tally.shift + tally.fee)
-}
-
-spec fn ints(counts: [u32]) -> [Int] { counts.map(count => Int(count)) }
-
-// The ring has moved on over this many counts, and each of those is now a sum.
-spec fn has_slid(all: [Int], ring: [u32], oldest: Int, counts: [u32], done: Int) -> Bool {
-  all.size == ring.size + counts.size
-    and 0 <= oldest <= ring.size
-    and 0 <= done <= counts.size
-    and (every at, count in ring {
-      count == all[done + at - oldest + if at < oldest { ring.size } else { 0 }]
-    })
-    and every at, count in counts {
-      count == if at < done { all[at + 1..at + 1 + ring.size].sum() } else { all[at + ring.size] }
-    }
 }
