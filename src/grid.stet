@@ -13,7 +13,8 @@ import ./tournament { Tournament }
 // A band's counts have to fit in the processor's fastest cache.
 pub const band_size = 8192
 
-pub const max_total = (1 << 30) - 1 - band_size
+// A cell's total has to fit in a Column, even a band later.
+pub const max_cell_total = (1 << 30) - 1 - band_size
 
 pub type Width = Int where 1 <= it <= band_size
 
@@ -97,7 +98,7 @@ pub fn columns_of(amounts: [Int]) -> List<i32> {
   group.sorted_sums(steps)
 }
 
-// The columns are in order, from 0 to `max_total`.
+// The columns are in order, from 0 to `max_cell_total`.
 pub fn Grid.new(take rows: List<Row>, totals: [i32]) -> Grid {
   proved require is_sorted_by_total(rows) and is_rising(group.values(totals))
   claim every total: Int {
@@ -113,15 +114,15 @@ pub fn Grid.new(take rows: List<Row>, totals: [i32]) -> Grid {
 
 fn Grid.column_count(self) -> Size { @columns.size - lanes }
 
-// Returns about how many cells have totals from `start` up to `end`, going by a sample of the rows.
+// Returns about how many cells are in this many cents from `start`, going by a sample of the rows.
 // As the rows are in order, it's out by no more than the cells that one sample stands for.
-pub fn Grid.cells_between(self, start: Int, end: Int) -> Int {
+pub fn Grid.cells_from(self, start: Int, cents: Int) -> Int {
   stride = min(cells_per_sample / @columns.size, @rows.size)
   columns = @columns[..@column_count()]
   var cells = 0
   for row in 0..@rows.size by stride {
     total = Int(@rows[row].total)
-    cells += columns.partition_point(column => total + column < end)
+    cells += columns.partition_point(column => total + column < start + cents)
       - columns.partition_point(column => total + column < start)
   }
 

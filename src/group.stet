@@ -9,7 +9,7 @@ import ./subsets {
 pub const max_invoices = 64  // A set is one 64-bit word.
 pub const max_group_size = max_invoices / 4
 
-pub const max_total = max_group_size * money.max_cents
+pub const max_group_total = max_group_size * money.max_cents
 
 // A set of invoices. Bit i stands for the invoice at position i in the whole list.
 pub type Selection = u64
@@ -72,11 +72,14 @@ fn is_in_order(totals: [Int]) -> Bool {
   }
 
   claim if result {
-    every total in totals { -max_total <= total <= max_total }
+    every total in totals { -max_group_total <= total <= max_group_total }
   }
 
   (some(lowest), some(highest)) = (totals.first(), totals.last()) else return false
-  if lowest < -max_total or highest > max_total or not totals.is_sorted() { return false }
+  if lowest < -max_group_total or highest > max_group_total or not totals.is_sorted() {
+    return false
+  }
+
   every at, total in totals { total + totals[totals.size - 1 - at] == lowest + highest }
 }
 

@@ -148,17 +148,17 @@ pub simd fn Printer.fill(self, edit lines: Lines, count_before: Size, sets: [Sel
     total = total_of(@amounts, set)
     @terms.is_met_by(@amounts, set)
       and lines.each[index]
-        == label_for(count_before + index + 1) + joined(@names, set) + @ending(total)
+        == prefix_for(count_before + index + 1) + joined(@names, set) + @ending(total)
   }
 
   var size: Size = 0
   spec var each: [List<u8>] = []
-  var label = Block.of("{count_before + 1}. ")
+  var prefix = Block.of("{count_before + 1}. ")
   var ending = Block.of("")
   var ending_total = 0
   for index, set in sets {
-    // The label is counted up in place, so it's always that of the next line.
-    invariant each.size == index and label.text() == label_for(count_before + index + 1)
+    // The prefix is counted up in place, so it's always that of the next line.
+    invariant each.size == index and prefix.text() == prefix_for(count_before + index + 1)
     invariant ending_total == 0 or ending.text() == @ending(ending_total)
 
     answer = @terms.check(@amounts, set) else panic("the search found a set that doesn't add up")
@@ -173,10 +173,10 @@ pub simd fn Printer.fill(self, edit lines: Lines, count_before: Size, sets: [Sel
     }
 
     proof names_something(@names, @amounts, set, @names.size)
-    spec each = each + [label.text() + joined(@names, set) + ending.text()]
+    spec each = each + [prefix.text() + joined(@names, set) + ending.text()]
     edit out = lines.bytes[..]
-    size = label.put(edit out, size)
-    label.count_up(proof_only(count_before + index + 1))
+    size = prefix.put(edit out, size)
+    prefix.count_up(proof_only(count_before + index + 1))
     size = @put_names(edit out, size, answer.set)
     size = ending.put(edit out, size)
   }
@@ -186,7 +186,8 @@ pub simd fn Printer.fill(self, edit lines: Lines, count_before: Size, sets: [Sel
   lines.sets = proof_only(sets)
 }
 
-spec fn label_for(number: Int) -> [u8] { signed_decimal(number) + ". " }
+// What a line begins with, such as "2. ".
+spec fn prefix_for(number: Int) -> [u8] { signed_decimal(number) + ". " }
 
 // A short text, such as a line's number or its ending.
 type Block { bytes: [u8; block_size], size: Int where 0 <= it <= block_size }
@@ -211,10 +212,10 @@ inline fn Block.put(self, edit out: [u8], at: Size) -> Size {
   at + @size
 }
 
-// Adds one to the number in a label such as "19. ".
+// Adds one to the number in a prefix such as "19. ".
 inline fn Block.count_up(edit self, number: ProofOnly<Int>) {
-  proved require number >= 1 and @text() == label_for(number)
-  claim @text() == label_for(number + 1)
+  proved require number >= 1 and @text() == prefix_for(number)
+  claim @text() == prefix_for(number + 1)
 
   var at = @size - 3
   while at >= 0 and @bytes[at] == '9' {

@@ -178,7 +178,9 @@ fn Tally.span(self) -> (Int, Int) {
 // If it can, so can a count of just the sets that have some chosen invoices.
 pub fn Tally.cost(self) -> Int? {
   if not @is_in_reach { return 0 }
-  if @groups.left_total() + @groups.right_total() > grid.max_total or @fee > max_fee { return none }
+  if @groups.left_total() + @groups.right_total() > grid.max_cell_total or @fee > max_fee {
+    return none
+  }
 
   (first, last) = @span()
   max(last - first, 0)
@@ -353,8 +355,8 @@ fn Tally.cents_in(self, time: Duration, left: Left, right: Grid, stretch: Stretc
   rows = 2 * left.rest.row_count() + right.row_count()
   var cents = stretch.last + @fee + 1 - start
   while cents > 1 {
-    cells = left.rest.cells_between(start, (stretch.last + 1).clamp(start, start + cents))
-      + right.cells_between(start - @shift, start + cents - @shift)
+    cells = left.rest.cells_from(start, (stretch.last + 1 - start).clamp(0, cents))
+      + right.cells_from(start - @shift, cents)
     micros = (cells / cells_per_ns + rows * (cents / band_size) * visit_ns) / 1000
     if micros <= time.micros() { break }
 

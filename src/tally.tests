@@ -73,7 +73,7 @@ test "every invoice is in one group, and no group is too large" (drawn: List<u8>
 }
 
 test "amounts and fees that are too large to tally are left to a search" {
-  expect Tally.new([grid.max_total, 1], 1, 1).cost() is none
+  expect Tally.new([grid.max_cell_total, 1], 1, 1).cost() is none
   expect Tally.new([max_fee, 6], 1, 2 + max_fee).cost() is none
 }
 
