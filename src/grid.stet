@@ -8,7 +8,7 @@ import masks
 import cpu/simd
 import ./group
 import ./subsets { all_totals, is_rising }
-import ./tournament { Tournament }
+import ./tournament { Tournament, exhausted }
 
 // A band's counts have to fit in the processor's fastest cache.
 pub const band_size = 8192
@@ -27,7 +27,6 @@ pub const extra_column_invoices = 3
 const max_columns = 1 << (group.max_group_size + extra_column_invoices)
 const cells_per_sample = 1 << 24
 const lanes = 16
-const exhausted = 1 << 62
 
 type Column = i32 where 0 <= it < 1 << 30
 

@@ -10,7 +10,7 @@ import cpu/simd512
 import ./grid { Band, Row, Width, band_size, ways }
 import ./group { values }
 import ./subsets { is_rising }
-import ./tournament { Tournament }
+import ./tournament { Tournament, exhausted }
 
 // The table is only packed if that takes no more than this many bytes for each of its sets.
 const max_bytes_per_set = 32
@@ -27,8 +27,6 @@ const batch_size = few * (255 / 15)
 
 const half_band = band_size / 2
 const block_size = 256  // how many bytes are added up at once, in registers
-
-const exhausted = 1 << 62
 
 type TwoCounts = u8 where it <= max_count * 0x11
 

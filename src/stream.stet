@@ -13,11 +13,7 @@ part proofs/stream
 import sorted/numbers
 import ./group { Bucket, Group, Selection, everything, max_group_size }
 import ./subsets { is_rising, is_within }
-import ./tournament { Tournament }
-
-// A cell's key is its total, which a falling stream negates. The heap has the key of each row's
-// next cell, or this if it has none left.
-const exhausted = 1 << 62
+import ./tournament { Tournament, exhausted }
 
 // A band is made wider or narrower, to hold about this many cells.
 const band_cells = 4096
@@ -37,6 +33,8 @@ pub table Direction | sign: Int {
 // Stands for the sets that have one total from each group.
 pub data Cell { total: Int, row: u16, column: u16 }
 
+// A cell's key is its total, which a falling stream negates. The heap has the key of each row's
+// next cell, or `exhausted` if it has none left.
 pub type Stream {
   pub readonly rows: Group,
   pub readonly columns: Group,

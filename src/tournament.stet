@@ -5,6 +5,9 @@
 // the tree and back, with no unpredictable branch. An ordinary binary heap would sift for each of
 // them.
 
+// The key for a leaf that has nothing left to give. It's above any total.
+pub const exhausted = 1 << 62
+
 // The root is at 1, node n's children are at 2n and 2n + 1, and the leaves are the second half.
 pub type Tournament {
   nodes: List<Int>,
