@@ -2,7 +2,6 @@
 import time { Date }
 import ./group { Selection, max_invoices }
 import ./invoices { Invoice }
-import ./ledger { Reading }
 import ./spelling { key_of, letters_and_digits }
 import ./subsets { has }
 
@@ -42,15 +41,7 @@ pub fn Refusal.message(self) -> Text {
   }
 }
 
-fn Known.is_nothing(self) -> Bool { self == Known {} }
-
-pub fn Known.reading(self) -> Reading {
-  Reading {
-    any_size: not @is_nothing(),
-    payers: not @payers.is_empty(),
-    dates: @through is not none,
-  }
-}
+pub fn Known.is_nothing(self) -> Bool { self == Known {} }
 
 spec fn is_named(names: [Text], name: Text) -> Bool {
   any given in names { key_of(given) == key_of(name) }

@@ -1,5 +1,7 @@
 import random
 import ./helpers { file_of, one_of, quoted_cell }
+import ./ledger
+import ./options { reading_for }
 
 // Spaces, punctuation, symbols and unseen characters, or often nothing.
 const fillers: List<Text> = [
@@ -52,7 +54,7 @@ fn typed(edit rng: random.Rng, letters: [List<Text>]) -> Text {
 
 // Reads a file and narrows it as main does. Returns the names of the considered invoices.
 fn considered_names(file: Str, said: Known) -> List<Text> {
-  said.narrow(ledger.parse(file, said.reading())).open.map(invoice => invoice.name)
+  said.narrow(ledger.parse(file, reading_for(said))).open.map(invoice => invoice.name)
 }
 
 fn refusal_of(file: Str, said: Known) -> Text? {

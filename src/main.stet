@@ -4,13 +4,12 @@
 import cli
 import io
 import system
-import time { Date }
 import ./deadline { Deadline }
 import ./group { Selection }
 import ./invoices { amounts_of }
-import ./known { Considered, Known, Refusal }
-import ./ledger { BadLine, Reading }
-import ./money { Amount }
+import ./known { Considered, Refusal }
+import ./ledger { BadLine }
+import ./options { Options, reading_for }
 import ./output { Printed }
 import ./report
 import ./subsets { has }
@@ -22,51 +21,13 @@ const exit_no_match = 1
 const exit_bad_input = 2
 const exit_unfinished = 3
 
-type Received = Amount where it.cents > 0, "must be more than 0"
-type Fee = Amount where it.cents >= 0, "can't be negative"
-
-// Finds which open invoices add up to a payment.
-data Options {
-  file: cli.FileOrDash,  // CSV with the columns invoice and amount, or - for standard input
-  payment: Received,  // the amount that arrived
-  fee: Fee?,  // the most that may have been kept back from the payment
-  exact_fee: Fee?,  // just what was kept back, if you know it
-  payer: List<Text>,  // leave out invoices whose payer column names someone else
-  through: Date?,  // leave out invoices whose date column is after this day, such as 2026-11-30
-  without: List<Text>,  // leave out this invoice
-  required: List<Text>,  // only match sets that have this invoice
-  label: Text?,  // show each invoice by its cell in this column, in place of its name
-  show: Size = 20,  // how many sets to print, though all of them are counted
-  all: Bool,  // print every set
-  time_limit: Duration?,  // give up after this long, such as 30s, and call nothing certain
-} where fee is none or exact_fee is none, "give --fee or --exact-fee, but not both"
-
-Options is cli.Cli {
-  file as "FILE",
-  payment as "PAYMENT",
-  fee as "--fee AMOUNT",
-  exact_fee as "--exact-fee AMOUNT",
-  payer as "--payer NAME",
-  through as "--through DATE",
-  without as "--without INVOICE",
-  required as "--with INVOICE",
-  label as "--label COLUMN"
-}
-
 fn main() -> u8 {
   options = cli.read<Options>("which-paid") catch e { return cli.report(e) }
   bytes = io.reader_or_stdin(options.file.path()).read_all() catch e { return refuse("{e}") }
   deadline = Deadline.new(options.time_limit)
   text = bytes.utf8() else return refuse("the invoices have to be saved as UTF-8 text")
-  said = Known {
-    payers: options.payer,
-    through: options.through,
-    without: options.without,
-    required: options.required,
-  }
-
-  reading = Reading { ..said.reading(), label: options.label }
-  in_file = ledger.parse(text, reading) catch BadLine(e) {
+  said = options.known()
+  in_file = ledger.parse(text, reading_for(said, options.label)) catch BadLine(e) {
     return refuse("line {e.line}: {e.problem.message()}")
   }
 
@@ -77,6 +38,8 @@ fn main() -> u8 {
 fn match_payment(considered: Considered, options: Options, deadline: Deadline) -> u8 {
   proved require (deadline.time is none) == (options.time_limit is none)
   spec all_amounts = amounts_of(considered.open)
+
+  // This is written apart from `Options.terms`, which it checks.
   spec asked = Terms {
     amount: options.payment.cents,
     max_fee: (options.exact_fee else options.fee)?.cents else 0,
@@ -111,16 +74,9 @@ fn match_payment(considered: Considered, options: Options, deadline: Deadline) -
   claim if options.time_limit is none { result != exit_unfinished }
 
   open = considered.open
-  terms = Terms {
-    amount: options.payment.cents,
-    max_fee: (options.exact_fee else options.fee)?.cents else 0,
-    is_fee_exact: options.exact_fee is not none,
-    required: considered.required,
-  }
-
-  wanted = if options.all { Size.largest() } else { options.show }
+  terms = options.terms(considered.required)
   Printed { count: shown, halves, progress, .. } =
-    take output.print_sets(open, terms, wanted, deadline)
+    take output.print_sets(open, terms, options.sets_to_print(), deadline)
   rest = terms.remainder(open.map(invoice => invoice.amount))
   outcome =
     verdict.reach(rest.amounts, rest.payment, halves, progress, deadline).including(terms.required)
