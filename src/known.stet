@@ -1,4 +1,7 @@
 // Narrows the whole ledger down to the invoices to consider, by what the user knows of them.
+//
+// It also makes the refusals that have to wait for the whole ledger: a name that isn't in it or is
+// left out, too many invoices to consider, and a considered one that looks like a total.
 import time { Date }
 import ./group { Selection, max_invoices }
 import ./invoices { Invoice }
@@ -26,7 +29,8 @@ pub type Refusal =
   | no_such_payer(name: Text)
   | no_such_invoice(name: Text)
   | left_out(name: Text)
-  | too_many(count: Size)
+  // If nothing was said, the reading has already stopped at the limit, with `too_many_rows`.
+  | too_many_considered(count: Size)
   | like_a_total(name: Text)
 
 pub fn Refusal.message(self) -> Text {
@@ -34,7 +38,7 @@ pub fn Refusal.message(self) -> Text {
     :no_such_payer(name) => "no such payer: {name}"
     :no_such_invoice(name) => "no such invoice: {name}"
     :left_out(name) => "--with names an invoice that is left out by another option: {name}"
-    :too_many(count) =>
+    :too_many_considered(count) =>
       "there are more than {max_invoices} invoices to consider ({count.with_commas()})"
     :like_a_total(name) =>
       "\"{name}\" looks like a total (delete or rename the row, or use --without)"
@@ -59,6 +63,7 @@ spec fn Known.rules_out(self, invoice: Invoice) -> Bool {
       and (date.year, date.month, date.day) > (last.year, last.month, last.day))
 }
 
+// The order of these refusals is a rule, which NOTES.md gives.
 pub fn Known.narrow(self, ledger: [Invoice]) -> Considered {
   claim if succeeds { result.open.size <= max_invoices }
 
@@ -107,7 +112,7 @@ pub fn Known.narrow(self, ledger: [Invoice]) -> Considered {
     if not kept.has(key_of(name)) { fail Refusal.left_out(name) }
   }
 
-  if open.size > max_invoices { fail Refusal.too_many(open.size) }
+  if open.size > max_invoices { fail Refusal.too_many_considered(open.size) }
   for invoice in open {
     if total_names.has(letters_and_digits(invoice.name)) { fail Refusal.like_a_total(invoice.name) }
   }

@@ -119,5 +119,5 @@ test "every other refusal comes ahead of a total" {
   )
 
   long = file_of(["Total,3", "A,1"] + List.filled_by(64, at => "N{at},1"))
-  expect considered_names(long, Known { without: ["A"] }) fails Refusal.too_many(65)
+  expect considered_names(long, Known { without: ["A"] }) fails Refusal.too_many_considered(65)
 }

@@ -19,7 +19,7 @@ pub type Problem =
   | no_name
   | repeated_name(first_line: Size)
   | bad_amount
-  | too_many
+  | too_many_rows  // See `Reading.will_be_narrowed`.
   | split_amount
   | printed_alike(first_line: Size)
   | not_one_column(name: Text)
@@ -35,7 +35,7 @@ pub fn Problem.message(self) -> Text {
     :no_name => "the invoice has no name"
     :repeated_name(first_line) => "this invoice is already on line {first_line}"
     :bad_amount => "the amount {money.expected_form}"
-    :too_many => "there are more than {max_invoices} invoices"
+    :too_many_rows => "there are more than {max_invoices} invoices"
     :split_amount => "the amount may be split at a comma "
       + "(quote the whole amount, or write the small one with its cents)"
     :printed_alike(first_line) => "this name would be printed like the one on line {first_line}"
@@ -47,14 +47,17 @@ pub fn Problem.message(self) -> Text {
 
 // What the options ask of the file.
 pub data Reading {
-  any_size: Bool = false,  // The caller will see to the limit, once it has left some invoices out.
+  // If no option narrows the ledger, the reading stops at the first row over the limit, with
+  // `too_many_rows`. Otherwise the limit is left to `Known.narrow` and its `too_many_considered`.
+  will_be_narrowed: Bool = false,
+
   payers: Bool = false,
   dates: Bool = false,
   label: Text? = none,  // the heading of the column to show invoices by, as the user gave it
 }
 
 pub fn parse(text: Str, reading: Reading = Reading {}) -> List<Invoice> {
-  claim if succeeds and not reading.any_size { result.size <= max_invoices }
+  claim if succeeds and not reading.will_be_narrowed { result.size <= max_invoices }
 
   strict = csv.repair(text, ',', csv.Leniency { trim_around_quotes: true })
   var reader = csv.reader(strict, ',')
@@ -71,13 +74,13 @@ pub fn parse(text: Str, reading: Reading = Reading {}) -> List<Invoice> {
 
 // If it fails, the reader is left at the row that's at fault.
 fn read_rows(edit reader: csv.Reader, reading: Reading) -> List<Invoice> {
-  claim if succeeds and not reading.any_size { result.size <= max_invoices }
+  claim if succeeds and not reading.will_be_narrowed { result.size <= max_invoices }
 
   if not next_filled_row(edit reader) { fail Problem.missing_column }
   columns = read_heading(reader.row, reading)
   var invoices = List<Invoice>(), seen = SeenNames {}
   while next_filled_row(edit reader) {
-    is_one_too_many = invoices.size == max_invoices and not reading.any_size
+    is_one_too_many = invoices.size == max_invoices and not reading.will_be_narrowed
     invoices.push(read_row(reader.row, reader.line, columns, is_one_too_many, edit seen))
   }
 
@@ -121,7 +124,7 @@ fn read_row(
   if seen.written.put(key, line) is some(first_line) { fail Problem.repeated_name(first_line) }
 
   amount = money.parse(unicode.trim(row[columns.amount])) else fail Problem.bad_amount
-  if is_one_too_many { fail Problem.too_many }
+  if is_one_too_many { fail Problem.too_many_rows }
   if may_be_split(row, columns.amount) { fail Problem.split_amount }
 
   // Every control character is printed alike, which can hide the only difference of two names.

@@ -110,7 +110,7 @@ test "a row that can't be read is refused, and not skipped" {
 test "there can be 64 invoices" {
   full = file_of_amounts(List.filled(64, 1))
   expect parse(full).size == 64
-  expect parse("{full}B,1\n") fails BadLine { line: 66, problem: :too_many }
+  expect parse("{full}B,1\n") fails BadLine { line: 66, problem: :too_many_rows }
 }
 
 test "damaged text is read or refused, with no panic" (position: u8, new_byte: u8?) {
@@ -325,7 +325,7 @@ test "whatever faults a row has, the first in the rule's order is reported" {
     (name == "", :no_name),
     (name == "a 1", :repeated_name(2)),
     (amount == "x,", :bad_amount),
-    (earlier == 64, :too_many),
+    (earlier == 64, :too_many_rows),
     (amount == "1,250", :split_amount),
     (name == "A\u{fffd}1", :printed_alike(2)),
     (date == "soon", :bad_date),
@@ -348,7 +348,7 @@ test "a row that has another fault too is refused for that one" {
     (1, "B,1,250,x", Problem.not_csv(:wrong_cell_count)),
     (1, ",1,250", Problem.no_name),
     (1, "A0,1,250", Problem.repeated_name(2)),
-    (64, "B,1,250", Problem.too_many),
+    (64, "B,1,250", Problem.too_many_rows),
   )
 
   text = file_of(List.filled_by(earlier, i => "A{i},1,x"), "invoice,amount,load")

@@ -45,7 +45,7 @@ pub fn Options.known(self) -> Known {
 // How to read the file, for what's known of its invoices and the column to show them by.
 pub fn reading_for(said: Known, label: Text? = none) -> Reading {
   Reading {
-    any_size: not said.is_nothing(),
+    will_be_narrowed: not said.is_nothing(),
     payers: not said.payers.is_empty(),
     dates: said.through is not none,
     label,
