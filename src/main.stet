@@ -75,9 +75,9 @@ fn match_payment(considered: Considered, options: Options, deadline: Deadline) -
 
   open = considered.open
   terms = options.terms(considered.required)
-  Printed { count: shown, halves, progress, .. } =
-    take output.print_sets(open, terms, options.sets_to_print(), deadline)
   rest = terms.remainder(open.map(invoice => invoice.amount))
+  Printed { count: shown, halves, progress, .. } =
+    take output.print_sets(open, terms, rest, options.sets_to_print(), deadline)
   outcome =
     verdict.reach(rest.amounts, rest.payment, halves, progress, deadline).including(terms.required)
 

@@ -24,10 +24,16 @@ const min_invoices_for_threads = 16
 // What was printed, and what's left for a search to go on with.
 pub data Printed { count: Size, page: Page, progress: Progress, halves: Halves }
 
-pub fn print_sets(open: [Invoice], terms: Terms, wanted: Size, deadline: Deadline) -> Printed {
-  spec searched = terms.remainder(open.map(invoice => invoice.amount))
-  claim result.halves.is_split() and result.halves.amounts == searched.amounts
-  claim result.progress.is_true_of(searched.amounts, searched.payment)
+pub fn print_sets(
+  open: [Invoice],
+  terms: Terms,
+  rest: Remainder,
+  wanted: Size,
+  deadline: Deadline,
+) -> Printed {
+  proved require rest == terms.remainder(open.map(invoice => invoice.amount))
+  claim result.halves.is_split() and result.halves.amounts == rest.amounts
+  claim result.progress.is_true_of(rest.amounts, rest.payment)
   claim result.count == result.page.sets.size
 
   // With no time limit, it only leaves a set out if it has printed as many as were wanted.
@@ -37,8 +43,7 @@ pub fn print_sets(open: [Invoice], terms: Terms, wanted: Size, deadline: Deadlin
     }
   }
 
-  Remainder { amounts, payment } = terms.remainder(open.map(invoice => invoice.amount))
-  halves = Halves.new(amounts)
+  (halves, payment) = (Halves.new(rest.amounts), rest.payment)
   printer = Printer.new(open, terms)
   is_short = wanted <= batch_size(printer) or open.size < min_invoices_for_threads
   if not is_short and join.suits(halves, payment) {
