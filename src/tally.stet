@@ -6,7 +6,7 @@
 //
 // Only the lower half of the left totals is streamed. Each stands for its mirror image too, which
 // is the total of the left invoices that it leaves out.
-part proofs/tally
+part tally/groups, tally/cost, proofs/tally
 
 import parallel
 import ./counting { count_between }
@@ -16,9 +16,6 @@ import ./group { max_invoices }
 import ./packed { Packed }
 import ./ring { Ring, ints }
 import ./subsets { all_totals, is_symmetric }
-
-// Each core keeps a count for each cent of the fee, so a Search takes over beyond this.
-const max_fee = 1 << 20
 
 // The left totals are cut into stretches, which the cores count apart. Those near the middle take
 // longest, so there have to be several for each core.
@@ -31,18 +28,6 @@ const round_ns = 200_000_000
 // So a round stops its stretches partway if it has to, to end in the time allowed even on a single
 // core that's this many times slower than expected.
 const slowness = 4
-
-const cells_per_ns = 2
-const visit_ns = 25
-const table_ns_per_set = 20
-
-// The four groups. No amount is zero or negative.
-data Groups {
-  left_rows: List<Int>,
-  left_columns: List<Int>,
-  right_rows: List<Int>,
-  right_columns: List<Int>,
-}
 
 pub type Tally {
   groups: Groups,
@@ -101,67 +86,6 @@ pub fn Tally.new(amounts: [Int], lowest: Int, highest: Int) -> Tally {
   }
 }
 
-// Small amounts make the best columns, as their totals are close together. Repeated amounts make
-// the best rows, where equal totals are merged.
-fn split(amounts: [Int]) -> Groups {
-  claim is_permutation(result.right() + result.left(), amounts)
-
-  ordered = amounts.sorted_by(amount => (amounts.count(other => other == amount), amount))
-  size = min(amounts.size / 4 + grid.extra_column_invoices, amounts.size / 2)
-  (left_columns, right_columns) = (ordered[..size], ordered[size..2 * size])
-
-  // The right half takes rows until the two would take about as long. It starts with the repeated
-  // amounts, since rows of unequal weights cost it nothing extra.
-  rows = ordered[2 * size..]
-  balance = 2 * count_totals(rows) * left_row_ns(left_columns) / (right_row_ns(right_columns) + 1)
-  most = min(size, max_invoices / 2 - size)
-  var left_rows = List<Int>(), right_rows = List<Int>()
-  for done, amount in reverse rows {
-    invariant is_permutation(left_rows + right_rows, rows[done..])
-
-    suits_right = count_totals(copy right_rows + [amount]).pow(2) <= balance
-    if left_rows.size == most or (suits_right and right_rows.size < most) {
-      right_rows.push(amount)
-    } else {
-      left_rows.push(amount)
-    }
-  }
-
-  Groups { left_rows, left_columns, right_rows, right_columns }
-}
-
-// Returns about how many nanoseconds it takes to tally a row. On average, half of it is streamed.
-fn left_row_ns(columns: [Int]) -> Int {
-  (sets, cents) = (1 << columns.size, columns.sum())
-  if packed.is_crowded(sets, cents * 2 / 3) {
-    cents / 300
-  } else {
-    sets / 2 + visits_ns(columns) / 2
-  }
-}
-
-fn right_row_ns(columns: [Int]) -> Int { (1 << columns.size) / 3 + visits_ns(columns) }
-
-// A row comes out of the heap once for each band that it has a cell in.
-fn visits_ns(columns: [Int]) -> Int {
-  visit_ns * min(1 << columns.size, columns.sum() / band_size + 1)
-}
-
-// Returns the most totals that the amounts could make, given which of them are repeated.
-fn count_totals(amounts: [Int]) -> Int {
-  var count = 1
-  for at, amount in amounts {
-    earlier = amounts[..at].count(other => other == amount)
-    count = count / (earlier + 1) * (earlier + 2)
-  }
-
-  min(count, amounts.sum() + 1)
-}
-
-fn Groups.left_total(self) -> Int { @left_rows.sum() + @left_columns.sum() }
-
-fn Groups.right_total(self) -> Int { @right_rows.sum() + @right_columns.sum() }
-
 // Returns the first and last of the left totals below the middle that could match.
 fn Tally.span(self) -> (Int, Int) {
   below_middle = (@groups.left_total() - 1).floor_div(2)
@@ -172,21 +96,6 @@ fn Tally.span(self) -> (Int, Int) {
   }
 
   (max(@shift - @fee, 0), min(last_shift + @groups.right_total(), below_middle))
-}
-
-// Returns about how many nanoseconds the count would take on one core, or none if it can't be done.
-// If it can, so can a count of just the sets that have some chosen invoices.
-pub fn Tally.cost(self) -> Int? {
-  if not @is_in_reach { return 0 }
-  if @groups.left_total() + @groups.right_total() > grid.max_cell_total or @fee > max_fee {
-    return none
-  }
-
-  (first, last) = @span()
-  max(last - first, 0)
-    + (table_ns_per_set << @groups.left_columns.size)
-    + count_totals(@groups.left_rows) * left_row_ns(@groups.left_columns)
-    + count_totals(@groups.right_rows) * right_row_ns(@groups.right_columns)
 }
 
 // The left half's columns are shared between a packed table and a plain one.
