@@ -6,7 +6,7 @@
 //
 // Only the lower half of the left totals is streamed. Each stands for its mirror image too, which
 // is the total of the left invoices that it leaves out.
-part tally/groups, tally/cost, proofs/tally
+part tally/groups, tally/cost, tally/rounds, proofs/tally
 
 import parallel
 import ./counting { count_between }
@@ -16,18 +16,6 @@ import ./group { max_invoices }
 import ./packed { Packed }
 import ./ring { Ring, ints }
 import ./subsets { all_totals, is_symmetric }
-
-// The left totals are cut into stretches, which the cores count apart. Those near the middle take
-// longest, so there have to be several for each core.
-const shares_per_round = 24
-
-// That many stretches take about this long on one core, on average.
-const round_ns = 200_000_000
-
-// The clock is only read between rounds, and where totals are crowded one stretch can take seconds.
-// So a round stops its stretches partway if it has to, to end in the time allowed even on a single
-// core that's this many times slower than expected.
-const slowness = 4
 
 pub type Tally {
   groups: Groups,
@@ -140,6 +128,7 @@ fn Tally.right_grid(self) -> Grid {
 
 pub data Count { sets: u64, is_finished: Bool }
 
+// Counts in rounds, and gives up between two of them if the deadline has passed.
 pub fn Tally.count(self, deadline: Deadline) -> Count {
   // It says that it finished only if it counted every set, and each of them once.
   claim if result.is_finished { result.sets == @sets() }
@@ -148,16 +137,9 @@ pub fn Tally.count(self, deadline: Deadline) -> Count {
 
   if not @is_in_reach { return Count { sets: 0, is_finished: true } }
 
-  cost = @cost() else panic("these amounts can't be tallied")
+  share_width = @share_width()
   (left, right) = parallel.both_complete(() => Left.new(@groups), () => @right_grid())
-
-  (first, last) = @span()
-  shares = (cost / round_ns + 1) * shares_per_round
-  bands_per_share = max((last + 1 - first).ceil_div(shares * band_size), 1)
-
-  // A stretch looks up a fee's worth of right totals past its end, so it's at least that wide. Only
-  // one that's been made wider for that takes more than a round.
-  var stretches = @stretches(max(bands_per_share * band_size, @fee.round_up(band_size)))
+  var stretches = @stretches(@stretch_width(share_width))
   var sets = u64(0)
   while not stretches.is_empty() and not deadline.is_past() {
     invariant sets + stretches.sum(stretch => @worth(stretch)) == @sets_of_sizes()
@@ -165,9 +147,9 @@ pub fn Tally.count(self, deadline: Deadline) -> Count {
       not stretch.is_counted and @is_on_course(left, right, stretch)
     }
 
-    time_each = deadline.time_allowed().map(time => time / (shares_per_round * slowness))
+    budget = Budget.new(share_width, deadline)
     spec before = stretches
-    stretches.first_items(shares_per_round + 1).parallel_each((index, edit stretch) => {
+    stretches.first_items(stretches_per_round).parallel_each((index, edit stretch) => {
       invariant stretches.size == before.size
       invariant every at, other in stretches {
         if at < index {
@@ -178,8 +160,7 @@ pub fn Tally.count(self, deadline: Deadline) -> Count {
       }
 
       prove identical(stretch, before[index]) and @is_on_course(left, right, before[index])
-      var cents = 2 * bands_per_share * band_size
-      if time_each is some(time) { cents = min(cents, @cents_in(time, left, right, stretch)) }
+      cents = @cents_within(budget, left, right, stretch)
       @advance(left, right, edit stretch, cents)
     })
 
@@ -255,25 +236,6 @@ fn Tally.stretches(self, width: Int) -> List<Stretch> {
   proof covers_every_set(self, first, last)
   prove @pairs(next + 1, last) == @pairs(first, last)
   stretches
-}
-
-// Returns how many more cents of a stretch can be counted in about this long. One cent is always
-// quick, since it has at most one cell for each column.
-fn Tally.cents_in(self, time: Duration, left: Left, right: Grid, stretch: Stretch) -> Size {
-  start = stretch.paused?.next_total else stretch.first
-  rows = 2 * left.rest.row_count() + right.row_count()
-  var cents = stretch.last + @fee + 1 - start
-  while cents > 1 {
-    cells = left.rest.cells_from(start, (stretch.last + 1 - start).clamp(0, cents))
-      + right.cells_from(start - @shift, cents)
-    micros = (cells / cells_per_ns + rows * (cents / band_size) * visit_ns) / 1000
-    if micros <= time.micros() { break }
-
-    // Aiming just under the time keeps a round's stretches even, so that no core waits for long.
-    cents = max(cents / 2, cents * time.micros() / micros * 15 / 16)
-  }
-
-  cents
 }
 
 // Counts up to this many more cents of a stretch.
