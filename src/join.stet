@@ -6,16 +6,21 @@
 part proofs/join
 
 import sorted/numbers
-import ./group { Selection, everything }
+import ./group { Selection }
 import ./halves { Halves }
-import ./listing { Lister, bands_per_call }
+import ./lister { Given, Lister, bands_per_call }
 import ./payment { Payment }
 import ./search { Progress }
 import ./stream { offset_of }
-import ./subsets { is_among, is_within, total_of }
+import ./subsets { is_among, total_of }
 
 const slot_bits = 13
 const slot_count = 1 << slot_bits
+
+// In a narrow band, no two offsets share a slot. A wider band wraps around the table, and each lap
+// is shifted by this much more. It's odd, so that offsets a whole number of laps apart are spread
+// over every slot, and a prime, so that it has no factor in common with round amounts.
+const lap_shift = 10_007
 
 // A join visits sets one by one, so a Listing is quicker if many of them have equal totals.
 const max_sets_per_cell = 4
@@ -40,21 +45,17 @@ pub type Join {
   candidate_index: Size = 0,
   link: Link = 0,
 
-  listed: Size = 0,  // how many sets have been listed
-  count_before_band: Size = 0,
-  common: Selection = everything,
-  given: ProofOnly<List<Selection>> = proof_only([]),
+  given: Given = Given.new(),
 }
   // Every matching set has been given, or is still to come.
   claim every set: Selection {
     if @matches(set) {
-      @given.has(set) or @is_still_to_come(set, @candidate_index, @link)
+      @given.sets.has(set) or @is_still_to_come(set, @candidate_index, @link)
     }
   }
 
-  claim @listed == @given.size and every set in @given { is_within(@common, set) }
   claim every set: Selection {
-    if @matches(set) and @halves.rising.share_of(set) < @band_start { @count_before_band > 0 }
+    if @matches(set) and @halves.rising.share_of(set) < @band_start { @given.count_below > 0 }
   }
   claim @halves.is_split() and @halves.rising.is_unmerged() and @halves.falling.is_unmerged()
   claim is_chained(@halves.falling.band, @heads, @links, 0)
@@ -68,8 +69,7 @@ spec fn Join.matches(self, set: Selection) -> Bool {
 spec fn Join.follows(self, before: Join, sets_before: [Selection], sets: [Selection]) -> Bool {
   @total == before.total
     and @halves.amounts == before.halves.amounts
-    and sets_before.is_prefix_of(sets)
-    and @given == before.given + sets[sets_before.size..]
+    and @given.follows(before.given, sets_before, sets)
 }
 
 pub fn suits(halves: Halves, payment: Payment) -> Bool {
@@ -81,7 +81,7 @@ pub fn Join.new(halves: Halves, total: Int) -> Join {
   proved require halves.is_split()
   claim result.total == total
     and result.halves.amounts == halves.amounts
-    and result.given.is_empty()
+    and result.given.sets.is_empty()
 
   var rising = halves.rising.unmerged(), falling = halves.falling.unmerged()
   band_start = max(rising.lowest(), total - falling.highest())
@@ -94,16 +94,11 @@ pub fn Join.new(halves: Halves, total: Int) -> Join {
 pub Join is Lister {
   spec fn is_match(self, set: Selection) -> Bool { @matches(set) }
 
-  spec fn given_sets(self) -> [Selection] { @given }
+  spec fn given_sets(self) -> [Selection] { @given.sets }
 
-  fn count(self) -> Size { @listed }
+  fn count(self) -> Size { @given.count }
 
   fn is_finished(self) -> Bool {
-    // No matching set is left out.
-    claim every set: Selection {
-      if result and @matches(set) { @given.has(set) }
-    }
-
     @candidate_index == @candidates.size
       and (@halves.rising.is_heap_empty() or @halves.falling.is_heap_empty())
   }
@@ -125,11 +120,7 @@ pub Join is Lister {
       }
     }
 
-    if @is_finished() {
-      Progress { left_total: @halves.rising.highest() + 1, count: u64(@listed), common: @common }
-    } else {
-      Progress { left_total: @band_start, count: u64(@count_before_band), common: @common }
-    }
+    @given.progress(@halves, @band_start, @is_finished())
   }
 }
 
@@ -144,7 +135,7 @@ fn Join.load_bands(edit self) {
   while not (rising.fill_band(start, @band_width)
       and falling.fill_band(start - @total, @band_width)) {
     invariant every set: Selection {
-      if was.matches(set) and not was.given.has(set) {
+      if was.matches(set) and not was.given.sets.has(set) {
         rising.is_in_heap(set) and falling.is_in_heap(set)
       }
     }
@@ -155,7 +146,7 @@ fn Join.load_bands(edit self) {
   }
 
   prove every set: Selection {
-    if was.matches(set) and not was.given.has(set) {
+    if was.matches(set) and not was.given.sets.has(set) {
       rising.share_of(set) >= start
         and ((rising.is_in_heap(set) and falling.is_in_heap(set))
           or (rising.band.has(rising.packed_of(set, start))
@@ -165,7 +156,7 @@ fn Join.load_bands(edit self) {
 
   @band_start = start
   @band_width = stream.next_width(@band_width, max(rising.band.size, falling.band.size))
-  @count_before_band = @listed
+  @given.move_on()
   @candidate_index = 0
   @links.grow_to(falling.band.size, 0)
   chain(falling.band, edit @heads, edit @links)
@@ -201,10 +192,9 @@ inline fn find_candidates(band: [Int], all_heads: [Link], edit candidates: List<
   numbers.sort_ints(edit candidates)
 }
 
-// In a narrow band, no two offsets share a slot.
 inline fn slot_of(packed: Int) -> Size {
   offset = offset_of(packed)
-  (offset + (offset >> slot_bits) * 10_007) & (slot_count - 1)
+  (offset + (offset >> slot_bits) * lap_shift) & (slot_count - 1)
 }
 
 // Stops when the list is full, after too many misses, or at the end of the band.
@@ -229,11 +219,7 @@ fn Join.pair_up(edit self, edit sets: List<Selection>, size: Size) {
 
       right = @halves.falling.band[link - 1]
       if offset_of(right) == offset_of(left) {
-        set = left_set | @halves.falling.only_set(right)
-        sets.push(set)
-        @listed += 1
-        @common &= set
-        @given = proof_only(@given + [set])
+        @given.add(edit sets, left_set | @halves.falling.only_set(right))
       } else {
         misses += 1
       }

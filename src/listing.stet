@@ -6,39 +6,12 @@
 // window, it's streamed again for the next left set.
 part proofs/listing
 
-import ./group { Selection, everything }
+import ./group { Selection }
 import ./halves { Halves, Room, left_total_of, max_window }
+import ./lister { Given, Lister, bands_per_call }
 import ./payment { Payment }
 import ./search { Progress }
 import ./stream { Cell }
-import ./subsets { is_within }
-
-// Gives the matching sets in the order that they're printed in.
-pub trait Lister {
-  spec is_match(self, set: Selection) -> Bool
-  spec given_sets(self) -> [Selection]
-
-  count(self) -> Size
-    claim result == @given_sets().size
-
-  // No matching set is left out.
-  is_finished(self) -> Bool
-    claim every set: Selection {
-      if result and @is_match(set) { @given_sets().has(set) }
-    }
-
-  // Adds the next sets to a list, until it's of this size. It never takes long, so it may stop
-  // short.
-  add_sets(edit self, edit sets: List<Selection>, size: Size)
-    claim every set: Selection { @is_match(set) == (old self).is_match(set) }
-    claim (old sets).is_prefix_of(sets)
-      and @given_sets() == (old self).given_sets() + sets[(old sets).size..]
-
-  // Where a search should take over, to count the sets that it hasn't given.
-  progress(self) -> Progress
-}
-
-pub const bands_per_call = 32
 
 pub type Listing {
   pub readonly payment: Payment,
@@ -53,19 +26,17 @@ pub type Listing {
   window_index: Size = 0,
   right_number: Size = 0,
 
-  listed: Size = 0,            // how many sets have been listed
-  count_below_left: Size = 0,  // how many of them have a lower left total
-  common: Selection = everything,
-  given: ProofOnly<List<Selection>> = proof_only([]),
+  given: Given = Given.new(),
 }
   // Every matching set has been given, or is still to come.
   claim every set: Selection {
-    if @matches(set) { @given.has(set) or @is_still_to_come(set, @right_number) }
+    if @matches(set) {
+      @given.sets.has(set) or @is_still_to_come(set, @right_number)
+    }
   }
 
-  claim @listed == @given.size and every set in @given { is_within(@common, set) }
   claim every set: Selection {
-    if @matches(set) and @halves.rising.share_of(set) < @left.total { @count_below_left > 0 }
+    if @matches(set) and @halves.rising.share_of(set) < @left.total { @given.count_below > 0 }
   }
   claim @halves.is_ready() and @halves.is_split()
   claim @window.size <= @room
@@ -83,15 +54,14 @@ spec fn Listing.follows(
 ) -> Bool {
   @payment == before.payment
     and @halves.amounts == before.halves.amounts
-    and sets_before.is_prefix_of(sets)
-    and @given == before.given + sets[sets_before.size..]
+    and @given.follows(before.given, sets_before, sets)
 }
 
 pub fn Listing.new(take halves: Halves, payment: Payment) -> Listing {
   proved require halves.is_split()
   claim result.payment == payment
     and result.halves.amounts == halves.amounts
-    and result.given.is_empty()
+    and result.given.sets.is_empty()
 
   lowest = halves.rising.lowest()
   halves.seek(payment, lowest)
@@ -101,16 +71,11 @@ pub fn Listing.new(take halves: Halves, payment: Payment) -> Listing {
 pub Listing is Lister {
   spec fn is_match(self, set: Selection) -> Bool { @matches(set) }
 
-  spec fn given_sets(self) -> [Selection] { @given }
+  spec fn given_sets(self) -> [Selection] { @given.sets }
 
-  fn count(self) -> Size { @listed }
+  fn count(self) -> Size { @given.count }
 
   fn is_finished(self) -> Bool {
-    // No matching set is left out.
-    claim every set: Selection {
-      if result and @payment.is_met_by(@halves.amounts, set) { @given.has(set) }
-    }
-
     @window.is_empty() and (@halves.rising.is_finished() or @halves.falling.is_finished())
   }
 
@@ -126,11 +91,7 @@ pub Listing is Lister {
   fn progress(self) -> Progress {
     claim result.is_true_of(@halves.amounts, @payment)
 
-    if @is_finished() {
-      Progress { left_total: @halves.rising.highest() + 1, count: u64(@listed), common: @common }
-    } else {
-      Progress { left_total: @left.total, count: u64(@count_below_left), common: @common }
-    }
+    @given.progress(@halves, @left.total, @is_finished())
   }
 }
 
@@ -152,9 +113,8 @@ fn Listing.add_band(edit self, edit sets: List<Selection>, size: Size) {
       right = @window[@window_index]
       for number in @right_number..@halves.falling.count(right) {
         invariant @follows(old self, old sets, sets)
-        invariant @listed == @given.size and every set in @given { is_within(@common, set) }
         invariant every set: Selection {
-          if @matches(set) { @given.has(set) or @is_still_to_come(set, number) }
+          if @matches(set) { @given.sets.has(set) or @is_still_to_come(set, number) }
         }
 
         if sets.size == size {
@@ -162,11 +122,7 @@ fn Listing.add_band(edit self, edit sets: List<Selection>, size: Size) {
           return
         }
 
-        set = left_set | @halves.falling.set(right, number)
-        sets.push(set)
-        @listed += 1
-        @common &= set
-        @given = proof_only(@given + [set])
+        @given.add(edit sets, left_set | @halves.falling.set(right, number))
       }
 
       @right_number = 0
@@ -238,7 +194,7 @@ inline fn Listing.next_left_cell(edit self) -> Bool {
   }
 
   left = @halves.rising.next_cell()
-  if left.total != @left.total { @count_below_left = @listed }
+  if left.total != @left.total { @given.move_on() }
   @left = left
   @left_number = 0
   true

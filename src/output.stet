@@ -6,7 +6,8 @@ import ./group { Selection }
 import ./halves { Halves }
 import ./invoices { Invoice, amounts_of }
 import ./join { Join }
-import ./listing { Lister, Listing }
+import ./lister { Lister }
+import ./listing { Listing }
 import ./printer { Lines, Page, Printer }
 import ./search { Progress }
 import ./subsets { is_within }

@@ -32,9 +32,7 @@ spec fn Join.is_still_to_come(self, set: Selection, index: Int, link: Int) -> Bo
 
 // It has given every matching set that comes before this candidate and link.
 spec fn Join.is_at(self, index: Int, link: Int) -> Bool {
-  @listed == @given.size
-    and (every set in @given { is_within(@common, set) })
-    and every set: Selection {
-      if @matches(set) { @given.has(set) or @is_still_to_come(set, index, link) }
-    }
+  every set: Selection {
+    if @matches(set) { @given.sets.has(set) or @is_still_to_come(set, index, link) }
+  }
 }
