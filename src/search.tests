@@ -74,6 +74,22 @@ test "it agrees when amounts are spread out" (seed: u64) {
   expect_plain_result(amounts, 1 + rng.below(amounts.sum()), rng.below(30))
 }
 
+test "it agrees on every small case where nothing or less is due" {
+  var amounts = List<Int>()
+  for _ in 0..each(0..5) { amounts.push(each(-2, -1, 0, 1)) }
+  for amount in -4..=0 {
+    for max_fee in 0..=2 { expect_plain_result(amounts, amount, max_fee) }
+  }
+}
+
+test "it agrees when more is due, or owed back, than any one amount can be" (seed: u64) {
+  var rng = random.new(seed)
+  most = money.max_cents
+  amounts = List.filled_by(rng.below(10), _ => [most, -most, 1][rng.below(3)])
+  amount = [-64, 66, rng.below(9) - 4, rng.below(9) - 4][rng.below(4)] * most
+  expect_plain_result(amounts, amount, [0, most][rng.below(2)])
+}
+
 test "the fee is allowed to the cent, and only above the payment" {
   expect finish([1000], each(975, 1000), 25).verdict() == (1, [0])
   expect finish([1000], each(974, 1001), 25).verdict() == (0, [])
@@ -167,20 +183,4 @@ test "a window of any size gives the same count and certain invoices" (seed: u64
   var search = Search { ..take_over(start(amounts, amount, max_fee), amount, max_fee), window }
   while not search.is_finished() { search.step() }
   expect search.verdict() == plain.by_total(amounts, amount, max_fee)
-}
-
-test "it agrees on every small case where nothing or less is due" {
-  var amounts = List<Int>()
-  for _ in 0..each(0..5) { amounts.push(each(-2, -1, 0, 1)) }
-  for amount in -4..=0 {
-    for max_fee in 0..=2 { expect_plain_result(amounts, amount, max_fee) }
-  }
-}
-
-test "it agrees when more is due, or owed back, than any one amount can be" (seed: u64) {
-  var rng = random.new(seed)
-  most = money.max_cents
-  amounts = List.filled_by(rng.below(10), _ => [most, -most, 1][rng.below(3)])
-  amount = [-64, 66, rng.below(9) - 4, rng.below(9) - 4][rng.below(4)] * most
-  expect_plain_result(amounts, amount, [0, most][rng.below(2)])
 }
