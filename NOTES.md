@@ -14,12 +14,11 @@
 11. A time limit ends the run within a second, and never early. But a file is always read and checked in full, and its names made ready to print, even if that outlasts the limit.
 
 ## Other rules
-- An amount may have a `$`, commas between thousands, and one or two decimal places. Anything else, such as 1.500 or 12,50, is refused. So is an amount of ten billion or more.
-- An invoice may be for zero, or be negative, as a credit note is. The payment has to be more than zero, and the fee can't be negative.
+- The payment has to be more than zero, and the fee can't be negative.
 - The fee is one amount for the whole payment, and is never added to it, so a set that comes to less than the payment never matches. `--fee` and `--exact-fee` are refused together even if they're 0.
-- The file has to be UTF-8. Its headings may be in any case and order. Other columns, empty rows and spaces around a cell are ignored. Any other row has to have as many cells as the heading, which has to have each column that's used just once.
-- Names count as the same if they differ only in case, in the kind or number of spaces between words, or in characters that can't be seen. A file is refused if two of its names count as the same, either as they are or once they're printed, with each control character as U+FFFD. Labels count as the same just when names would, in either of those ways.
-- A name, a date or a label with nothing to see in it is blank, and a row with a blank name is refused. An invoice with a blank label counts as having its name for one, but is always shown by that name alone.
+- The file's headings may be in any case and order. Other columns, empty rows and spaces around a cell are ignored. Any other row has to have as many cells as the heading, which has to have each column that's used just once.
+- Control characters in a name are printed as U+FFFD. The file's names are compared with each other just as a name that I type is, both as they're written and as they're printed, and the file is refused if two count as the same. Labels count as the same just when names would.
+- A name, a date or a label with nothing to see in it is blank. An invoice with a blank label counts as having its name for one, but is always shown by that name alone.
 - In a payer, an accent or a vowel sign is part of its letter, however it's typed, so `José` isn't `Jose`. Numerals such as Ⅳ count as digits, and the Turkish İ and ı as i.
 - A payer that I name may be on any row, even one that another option leaves out. A blank isn't a payer, so `--payer ""` and `--payer "?"` are refused as no such payer.
 - Only the first fault is reported, in this order:
