@@ -1,5 +1,4 @@
-// Marks the invoices whose labels could be mistaken for another's, so that they get their names
-// too.
+// Marks each invoice whose label could be mistaken for another's, so that its name is shown too.
 import ./invoices { Invoice, printable }
 import ./spelling { key_of }
 

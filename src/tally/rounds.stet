@@ -52,7 +52,7 @@ fn Tally.cents_within(self, budget: Budget, left: Left, right: Grid, stretch: St
 fn Tally.cents_in(self, time: Duration, left: Left, right: Grid, stretch: Stretch) -> Size {
   start = stretch.paused?.next_total else stretch.first
 
-  // Each left row is visited twice in a band: for the packed table, and for the plain one.
+  // A left row may be visited twice in a band: for the packed table, and for the plain one.
   rows = 2 * left.rest.row_count() + right.row_count()
   var cents = stretch.last + @fee + 1 - start
   while cents > 1 {
