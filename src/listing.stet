@@ -122,7 +122,16 @@ fn Listing.add_band(edit self, edit sets: List<Selection>, size: Size) {
           return
         }
 
-        @given.add(edit sets, left_set | @halves.falling.set(right, number))
+        next = left_set | @halves.falling.set(right, number)
+
+        // Moving on passes over no set but this one.
+        prove every set: Selection {
+          if @matches(set) and @is_still_to_come(set, number) {
+            set == next or @is_still_to_come(set, number + 1)
+          }
+        }
+
+        @given.add(edit sets, next)
       }
 
       @right_number = 0
